@@ -1,0 +1,79 @@
+// Line heights and the space between blocks, and how they snap to the baseline grid.
+import ./design { Design, Gap, Hundredths, Leading, Rhythm, Width }
+import ./pixels { Pixels }
+import ./roles { Role }
+import ./scale
+
+// Round numbers often give a length that's exactly between two grid lines, and a browser's floats
+// could then go either way. The style rules add this too, so that such a tie always goes up.
+pub const tie_break: Pixels = 0.001
+
+// How one role's text is set at one width.
+pub data Style { size: Pixels, line_height: Pixels, above: Pixels, below: Pixels }
+
+pub fn style_at(design: Design, role: Role, width: Width) -> Style {
+  spec unit = design.rhythm.grid_unit * 1_000_000
+  claim result.size == scale.size_at(design, role, width)
+  claim result.size.units >= design.minimum.units * 10_000
+  claim if design.rhythm.has_grid { result.line_height.units % unit == 0 }
+  claim if design.rhythm.has_grid {
+    result.above.units % unit == 0 and result.below.units % unit == 0
+  }
+
+  // However coarse the grid is, it never squeezes a line to less than the size of its text.
+  claim result.line_height >= result.size
+
+  rhythm = design.rhythm
+  size = scale.size_at(design, role, width)
+  Style {
+    size,
+    line_height: line_height(rhythm, size, leading(rhythm, role)),
+    above: snapped(rhythm, times(size, gap_above(rhythm, role))),
+    below: snapped(rhythm, times(size, gap_below(rhythm, role))),
+  }
+}
+
+pub fn leading(rhythm: Rhythm, role: Role) -> Leading {
+  if role.is_heading() { rhythm.heading_leading } else { rhythm.body_leading }
+}
+
+pub fn gap_above(rhythm: Rhythm, role: Role) -> Gap {
+  if role.is_heading() { rhythm.above_heading } else { 0 }
+}
+
+pub fn gap_below(rhythm: Rhythm, role: Role) -> Gap {
+  if role.is_heading() { rhythm.below_heading } else { rhythm.below_paragraph }
+}
+
+fn line_height(rhythm: Rhythm, size: Pixels, multiple: Leading) -> Pixels {
+  require size >= 0
+  claim result >= size
+
+  wanted = times(size, multiple)
+  if not rhythm.has_grid { return wanted }
+
+  // Snapping takes off at most half a unit, so start at least that far above the text's size.
+  half_unit = Pixels.units(rhythm.grid_unit * 500_000)
+  snapped(rhythm, max(wanted, size + half_unit))
+}
+
+// The nearest whole number of grid units, or the length itself if the grid is off.
+fn snapped(rhythm: Rhythm, length: Pixels) -> Pixels {
+  require length >= 0
+  claim if rhythm.has_grid {
+    result.units % (rhythm.grid_unit * 1_000_000) == 0
+  } else {
+    result == length
+  }
+
+  claim -rhythm.grid_unit * 500_000 <= result.units - length.units
+  claim result.units - length.units <= rhythm.grid_unit * 500_000 + tie_break.units
+
+  if not rhythm.has_grid { return length }
+  unit = pixels.whole(rhythm.grid_unit)
+  unit * (((length + tie_break).units + unit.units / 2) / unit.units)
+}
+
+fn times(size: Pixels, multiple: Hundredths) -> Pixels {
+  Pixels.units(size.units * multiple.units / 100)
+}

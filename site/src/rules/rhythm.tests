@@ -1,0 +1,21 @@
+import ./examples { plain }
+
+test "without the grid, lengths are plain multiples of the size" {
+  design = Design { ..plain, rhythm: Rhythm { has_grid: false } }
+  expect style_at(design, :h4, 600) == Style { size: 30, line_height: 34.5, above: 37.5, below: 15 }
+  expect style_at(design, :body, 600) == Style { size: 17, line_height: 25.5, above: 0, below: 17 }
+}
+
+test "with the grid, each goes to the nearest grid line" {
+  expect style_at(plain, :h4, 600) == Style { size: 30, line_height: 36, above: 36, below: 16 }
+  expect style_at(plain, :body, 600) == Style { size: 17, line_height: 24, above: 0, below: 16 }
+}
+
+test "a line height that's between two grid lines goes up" {
+  expect style_at(plain, :body, 1200).line_height == 32
+}
+
+test "a coarse grid doesn't round a line down to less than its text" {
+  design = Design { ..plain, rhythm: Rhythm { grid_unit: 16, body_leading: 1 } }
+  expect style_at(design, :body, 600).line_height == 32
+}
