@@ -1,8 +1,9 @@
-import ./design { Design, Screen }
+import ./design { Design, Limits, Screen }
 
 // A design whose sizes are easy to work out by hand. Its range's middle is 800 px.
 pub const plain = Design {
   narrow: Screen { width: 400, base: 16, ratio: 1.25 },
   wide: Screen { width: 1200, base: 20, ratio: 1.5 },
   minimum: 12,
+  limits: Limits { longest_line: 90 },
 }

@@ -1,0 +1,21 @@
+// How long the lines of body text are.
+import ./design { Design, Thousandths, Width }
+import ./scale
+
+// The average width of a character in the body's font, as a share of the font's size.
+pub type CharacterWidth = Thousandths where it > 0
+
+// The width in pixels of the column that the text is set in.
+pub fn column_at(design: Design, width: Width) -> Int {
+  claim 0 < result <= design.widest_column and result + 2 * design.margin <= width
+
+  min(width - 2 * design.margin, design.widest_column)
+}
+
+// How many average characters fit on a line of body text.
+pub fn length_at(design: Design, character: CharacterWidth, width: Width) -> Int {
+  size = scale.size_at(design, :body, width)
+
+  // Both sides of the division are in billionths of a pixel.
+  column_at(design, width) * 1_000_000_000 / (size.units * character.units)
+}

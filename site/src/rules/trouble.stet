@@ -1,0 +1,76 @@
+// Finds the widths at which a design reads badly.
+import ./design { Design, Width }
+import ./lines { CharacterWidth }
+import ./pixels
+import ./roles { Role }
+import ./scale
+import ./spans { Span }
+
+pub table Trouble | title: Str            | lane: Str {
+  collapse        | "Headings collapse"   | "Headings"
+  long_lines      | "Lines run long"      | "Long lines"
+  short_lines     | "Lines run short"     | "Short lines"
+  held            | "Held at the minimum" | "Minimum"
+}
+
+pub data Finding { trouble: Trouble, span: Span }
+
+// A heading and the one just below it.
+pub data Pair { higher: Role, lower: Role }
+
+const pairs = [
+  Pair { higher: :h1, lower: :h2 },
+  Pair { higher: :h2, lower: :h3 },
+  Pair { higher: :h3, lower: :h4 },
+  Pair { higher: :h4, lower: :h5 },
+  Pair { higher: :h5, lower: :h6 },
+]
+
+pub fn chosen_range(design: Design) -> Span {
+  Span { from: design.narrow.width, to: design.wide.width }
+}
+
+pub fn findings(design: Design, character: CharacterWidth) -> List<Finding> {
+  Trouble.all.flat_map(trouble => {
+    spans_with(trouble, design, character).map(span => Finding { trouble, span })
+  })
+}
+
+pub fn spans_with(trouble: Trouble, design: Design, character: CharacterWidth) -> List<Span> {
+  // No troubled width in the chosen range is missed, and no other width is marked.
+  claim every width: Width {
+    result.any(span => span.has(width))
+      == (design.narrow.width <= width <= design.wide.width
+        and occurs(trouble, design, character, width))
+  }
+
+  chosen_range(design).runs_where(width => occurs(trouble, design, character, width))
+}
+
+pub fn occurs(trouble: Trouble, design: Design, character: CharacterWidth, width: Width) -> Bool {
+  match trouble {
+    :collapse => compared_pairs(design).any(pair => is_collapsed(design, pair, width))
+    :long_lines => lines.length_at(design, character, width) > design.limits.longest_line
+    :short_lines => lines.length_at(design, character, width) < design.limits.shortest_line
+    :held => Role.all.any(role => is_held(design, role, width))
+  }
+}
+
+pub fn compared_pairs(design: Design) -> [Pair] { pairs[..design.limits.headings - 1] }
+
+// Whether the higher heading is too close in size to the lower to be told from it.
+pub fn is_collapsed(design: Design, pair: Pair, width: Width) -> Bool {
+  // Two headings of the same size are always reported, however low the limit is set.
+  claim if scale.size_at(design, pair.higher, width) == scale.size_at(design, pair.lower, width) {
+    result
+  }
+
+  higher = scale.size_at(design, pair.higher, width)
+  lower = scale.size_at(design, pair.lower, width)
+  higher * 100 < lower * (100 + design.limits.contrast)
+}
+
+// Whether the scale asks for less than the minimum.
+pub fn is_held(design: Design, role: Role, width: Width) -> Bool {
+  scale.fluid_size(design, role, width) < pixels.exactly(design.minimum)
+}
