@@ -1,0 +1,95 @@
+// Reads a pasted article, which may be Markdown or plain text, into blocks.
+import ./plain_words { plain_words }
+import ./roles { Role }
+
+// A figure is a picture with a caption. An item's marker is its bullet or its number.
+pub type Kind = heading(Role) | paragraph | item(marker: Text) | quote | figure
+pub data Block { kind: Kind, text: Text }
+
+// In plain text, a longer line isn't taken for a heading.
+const longest_heading = 80
+
+pub fn Block.role(self) -> Role {
+  match @kind {
+    :heading(role) => role
+    :figure => :caption
+    else => :body
+  }
+}
+
+pub fn parse(source: Str) -> List<Block> {
+  lines = source.lines().map(line => line.trim())
+  is_markdown = lines.any(line => marked_block(line)?.kind is some(:heading(_)))
+  var blocks = List<Block>()
+  for i, line in lines {
+    if is_break(line) { continue }
+    block = marked_block(line) else Block { kind: :paragraph, text: line }
+    is_wrapped =
+      i > 0 and not is_break(lines[i - 1]) and (is_markdown or looks_wrapped(lines[i - 1], line))
+    if is_wrapped and blocks.last() is some(last) and can_run_on(last.kind, block.kind) {
+      blocks[blocks.size - 1].text += " {block.text}"
+    } else {
+      blocks.push(block)
+    }
+  }
+
+  for edit block in blocks { block.text = plain_words(block.text) }
+  if not is_markdown { guess_headings(edit blocks) }
+  blocks
+}
+
+// A line with nothing to show: a blank one, a rule, a code fence or a gap in a quotation.
+fn is_break(line: Str) -> Bool {
+  line.bytes.all(c => c is '-' | '*' | '_' | '=' | '`' | '>' | ' ')
+}
+
+table can_run_on(earlier: Kind, later: Kind) -> Bool {
+  :paragraph or :item(_) or :quote | :paragraph => true
+  :quote                           | :quote     => true
+  _                                | _          => false
+}
+
+fn marked_block(line: Str) -> Block? {
+  if line.strip_prefix("![") is some(picture)
+      and picture.cut_text("](") is (caption, some(_))
+      and line.ends_with(")") {
+    return Block { kind: :figure, text: caption }
+  }
+
+  (mark, rest) = line.cut(' ')
+  Block { kind: try kind_marked_by(mark), text: (try rest).trim() }
+}
+
+fn kind_marked_by(mark: Str) -> Kind? {
+  if 1 <= mark.size <= 6 and mark.bytes.all(c => c == '#') {
+    return :heading(Role.all[mark.size - 1])
+  }
+
+  if mark is "-" | "*" | "+" | "•" { return :item("•") }
+  if mark == ">" { return :quote }
+  if mark == "Caption:" { return :figure }
+
+  // A longer number is likelier to be a year that ends a sentence.
+  number = try (try mark.strip_suffix(".")).parse_digits(10)
+  if number < 1000 { :item(mark) } else { none }
+}
+
+// Plain text has either a line for each paragraph, or lines that were broken at some 70 columns.
+fn looks_wrapped(earlier: Str, line: Str) -> Bool {
+  line[0] is 'a'..='z'
+    or (earlier.char_count() >= 60 and line.char_count() <= 100 and not ends_a_phrase(earlier))
+}
+
+fn ends_a_phrase(text: Str) -> Bool {
+  [".", ",", ":", ";", "!", "…", "。", "\"", "”", "’", ")"].any(mark => text.ends_with(mark))
+}
+
+fn guess_headings(edit blocks: List<Block>) {
+  for i, edit block in blocks {
+    if block.kind is :paragraph
+        and block.text.char_count() <= longest_heading
+        and not ends_a_phrase(block.text) {
+      block.kind = :heading(if i == 0 { :h1 } else { :h2 })
+    }
+  }
+}

@@ -1,0 +1,34 @@
+fn outline(source: Str) -> List<Text> {
+  parse(source).map(block => "{block.role().label}: {block.text}")
+}
+
+expect parse("").is_empty() and parse(" \n\n---\n").is_empty()
+
+test "Markdown's marks say what each block is" {
+  expect parse("# One\r\n###### Six\n- a\n2. b\n> c\n> d\n![A *map*](map.png)\nCaption: e") == [
+    Block { kind: :heading(:h1), text: "One" },
+    Block { kind: :heading(:h6), text: "Six" },
+    Block { kind: :item("•"), text: "a" },
+    Block { kind: :item("2."), text: "b" },
+    Block { kind: :quote, text: "c d" },
+    Block { kind: :figure, text: "A map" },
+    Block { kind: :figure, text: "e" },
+  ]
+}
+
+test "a paragraph of Markdown runs on to the next blank line" {
+  expect outline("# Title\nIt ended in\n1984. Then\n\n#hashtag")
+    == ["H1: Title", "Body: It ended in 1984. Then", "Body: #hashtag"]
+}
+
+test "in plain text, a short line with no full stop is a heading" {
+  expect outline("Tides\nThey rise.\nThey fall.\nWhy?\nIt's the moon.")
+    == ["H1: Tides", "Body: They rise.", "Body: They fall.", "H2: Why?", "Body: It's the moon."]
+}
+
+test "plain text that was wrapped is joined again" {
+  first = "The ferry leaves at nine in the morning, and by noon it has reached"
+  expect outline("{first}\nMull, where it\nwaits.") == ["Body: {first} Mull, where it waits."]
+}
+
+test "any text can be read" (source: Text) { expect parse(source).size <= source.lines().size }

@@ -1,0 +1,46 @@
+// Takes Markdown's links and emphasis out of a line, and leaves the words that a reader would see.
+pub fn plain_words(line: Str) -> Text { without_emphasis(without_links(line)) }
+
+fn without_links(line: Str) -> Text {
+  var words = ""
+  for i, piece in line.split('[').list() {
+    if i == 0 {
+      words.add(piece)
+    } else if piece.cut_text("](") is (label, some(link)) and link.cut(')') is (_, some(after)) {
+      words.add("{label}{after}")
+    } else {
+      words.add("[{piece}")
+    }
+  }
+
+  words
+}
+
+const marks = ascii_set("*_`")
+
+fn without_emphasis(line: Str) -> Text {
+  var kept = List<u8>(), at = 0
+  while at < line.size {
+    end = max(line.bytes.skip(at, marks), at + 1)
+    before = line.bytes.get(at - 1) else ' '
+    after = line.bytes.get(end) else ' '
+    if not marks.has(line[at]) or is_literal_between(before, after) {
+      kept.extend(line.bytes[at..end])
+    }
+
+    at = end
+  }
+
+  kept.utf8_lossy()
+}
+
+// A mark means just itself in "2 * 3" and in "snake_case".
+fn is_literal_between(before: u8, after: u8) -> Bool {
+  (before == ' ' and after == ' ') or (is_in_word(before) and is_in_word(after))
+}
+
+fn is_in_word(byte: u8) -> Bool { byte is 'a'..='z' | 'A'..='Z' | '0'..='9' }
+
+expect plain_words("A **bold.** move, *café*, `code`") == "A bold. move, café, code"
+expect plain_words("See [1] and [the map](/a_b).") == "See [1] and the map."
+expect plain_words("2 * 3 in snake_case") == "2 * 3 in snake_case"
