@@ -7,8 +7,11 @@ import ./typefaces { Typeface }
 pub type Hundredths = Decimal(2)
 pub type Thousandths = Decimal(3)
 
+pub const least_width = 200
+pub const greatest_width = 3840
+
 // These four are in CSS pixels.
-pub type Width = Int where 200 <= it <= 3840
+pub type Width = Int where least_width <= it <= greatest_width
 pub type FontSize = Hundredths where 6 <= it <= 40
 pub type GridUnit = Int where 2 <= it <= 16
 pub type Margin = Int where 0 <= it <= 80

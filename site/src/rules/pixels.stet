@@ -10,3 +10,20 @@ pub fn exactly(size: Hundredths) -> Pixels { Pixels.units(size.units * 10_000) }
 
 // Rounds a length to the nearest hundredth of a pixel.
 pub fn rounded(length: Pixels) -> Hundredths { Hundredths.units((length.units + 5000) / 10_000) }
+
+pub fn to_float(length: Pixels) -> F64 { F64(length.units) / 1e6 }
+
+// A length as people are shown it, such as "17" or "27.38".
+pub fn text(length: Pixels) -> Text { trimmed(rounded(length)) }
+
+// A number with no zeros at the end of its fraction.
+pub fn trimmed<D: Decimal>(number: D) -> Text {
+  var digits = number.text()
+  while digits.has('.') and (digits.ends_with("0") or digits.ends_with(".")) {
+    digits.truncate(digits.size - 1)
+  }
+
+  digits
+}
+
+expect text(100) == "100" and text(0) == "0" and text(12.8) == "12.8" and text(35.025) == "35.03"

@@ -1,0 +1,33 @@
+article { margin-inline: auto; text-size-adjust: none; -webkit-text-size-adjust: none }
+
+.block { position: relative; overflow-wrap: anywhere }
+
+/* Lines break as they would with the exported rules alone, whatever the look says. */
+p { margin: 0; max-width: none; font: inherit; letter-spacing: normal; text-wrap: wrap }
+p[role="heading"] { font-weight: 700 }
+[data-role="caption"] p { color: var(--muted-foreground) }
+
+.item { position: relative; padding-inline-start: 1.6em }
+.item span { position: absolute; inset-inline-start: 0; color: var(--muted-foreground) }
+.quote { padding-inline-start: 1em; border-inline-start: 3px solid var(--border); font-style: italic }
+
+/* A tag hangs beside the sheet, and stays the same size when the sheet is scaled down. */
+.tag {
+  position: absolute;
+  top: 0;
+  right: calc(50% + var(--sheet-width) / 2 + 8px / var(--zoom));
+  padding: 0 0.4em;
+  border-radius: 0.3em;
+  font: 500 calc(11px / var(--zoom)) / 1.6 var(--font-sans);
+  font-variant-numeric: tabular-nums;
+  color: var(--muted-foreground);
+  white-space: nowrap;
+  user-select: none;
+}
+
+.picture svg { display: block; width: 100%; height: calc(100% - 8px); background: var(--desk) }
+.picture rect { fill: var(--muted-foreground); opacity: 0.45 }
+
+@container (width < 600px) {
+  .tag { display: none }
+}

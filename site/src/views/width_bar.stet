@@ -1,0 +1,43 @@
+// The ways to choose a screen width, apart from the ruler.
+import icons { Icon }
+import ../rules/design { Width }
+import ../state/viewport
+
+table Device | label: Str | width: Width {
+  phone      | "Phone"    | 360
+  tablet     | "Tablet"   | 768
+  laptop     | "Laptop"   | 1280
+  desktop    | "Desktop"  | 1920
+}
+
+pub view WidthBar() {
+  <div class="width-bar">
+    <div class="width">
+      <input
+        aria-label="Screen width in pixels"
+        inputmode="numeric"
+        value={Int(viewport.width)}
+        on.change={viewport.show(value)}
+      />
+      <span class="muted">"px"</span>
+    </div>
+    <div class="segmented" role="group" aria-label="Devices">
+      for device in Device.all {
+        <button
+          class="small"
+          aria-label={device.label}
+          aria-pressed={viewport.width == device.width}
+          data-tip="{device.label}, {device.width} px"
+          on.click={viewport.show(device.width)}
+        >
+          match device {
+            :phone => <Icon name={icons.smartphone}/>
+            :tablet => <Icon name={icons.tablet}/>
+            :laptop => <Icon name={icons.laptop}/>
+            :desktop => <Icon name={icons.monitor}/>
+          }
+        </button>
+      }
+    </div>
+  </div>
+}
