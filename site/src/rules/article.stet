@@ -38,6 +38,16 @@ pub fn parse(source: Str) -> List<Block> {
   blocks
 }
 
+// Enough of the body text to find the width of its average character.
+pub fn sample_of_prose(blocks: [Block]) -> Text {
+  prose = blocks.filter(block => block.role() == :body).map(block => block.text).join(" ")
+  if prose.is_blank() {
+    return "An article with no paragraphs is measured by this sentence instead."
+  }
+
+  prose.first_bytes(8000)
+}
+
 // A line with nothing to show: a blank one, a rule, a code fence or a gap in a quotation.
 fn is_break(line: Str) -> Bool {
   line.bytes.all(c => c is '-' | '*' | '_' | '=' | '`' | '>' | ' ')

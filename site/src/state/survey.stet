@@ -1,0 +1,21 @@
+// What's wrong with the design, for this article in this font.
+import ../rules/article
+import ../rules/design { Thousandths }
+import ../rules/lines { CharacterWidth }
+import ../rules/trouble
+import ./fonts { Fonts }
+import ./manuscript
+import ./studio
+
+pub var character: CharacterWidth = 0.5
+pub live findings = trouble.findings(studio.current, @character)
+
+live face = studio.current.body_face
+live prose = article.sample_of_prose(manuscript.blocks)
+
+task measure_characters {
+  restart on @face, @prose
+
+  average = Fonts.width_of(@prose, @face.stack) / F64(@prose.char_count())
+  if Thousandths.from_float(average, :half_up) is some(share) and share > 0 { @character = share }
+}

@@ -1,0 +1,26 @@
+// What the page tests share.
+import json
+import test_tabs { BrowserTab, open_blank_tab }
+import ../rules/design { Design }
+import ../state/fonts { Fonts }
+
+// Every character is half as wide as its font's size, or 0.6 in the monospace font.
+pub data EvenFonts {}
+
+pub EvenFonts is Fonts {
+  fn width_of(self, text: Str, stack: Str) -> F64 {
+    F64(text.char_count()) * if stack.contains("monospace") { 0.6 } else { 0.5 }
+  }
+}
+
+pub fn open_with(saved: Design) -> BrowserTab {
+  tab = open_blank_tab()
+  tab.store(:local, "design", json.encode(saved))
+  tab.visit("/")
+  tab
+}
+
+pub fn enter(tab: BrowserTab, field: Str, text: Str) {
+  tab.type(field, text)
+  tab.press("enter")
+}
