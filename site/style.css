@@ -15,3 +15,10 @@
 .long_lines { --tone: light-dark(#a85f00, #f2ae49) }
 .short_lines { --tone: light-dark(#7a45c2, #bd9bf5) }
 .held { --tone: light-dark(#16787a, #5cc8c4) }
+
+/* The panels at the sides are columns of titled sections. */
+.panel { position: relative; height: 100%; overflow-y: auto }
+.panel > section { display: grid; row-gap: 0.4rem; padding: 1rem }
+.panel > section + section { border-top: 1px solid var(--border) }
+.panel h2 { margin: 0 0 0.2rem; font-size: 0.84rem; font-weight: 650; letter-spacing: 0 }
+.panel > section > small { font-size: 0.73rem; line-height: 1.4; color: var(--muted-foreground) }

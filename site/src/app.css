@@ -1,3 +1,1 @@
-.app { display: grid; grid-template: auto minmax(0, 1fr) / minmax(0, 1fr); height: 100dvh }
-
-main { display: flex; flex-direction: column; height: 100% }
+.app { display: grid; grid-template: auto minmax(0, 1fr) / minmax(0, 1fr); height: max(100dvh, 38rem) }

@@ -20,8 +20,11 @@ pub fn Role.outranks(self, other: Role) -> Bool {
   @is_heading() and other.is_heading() and Int(self) < Int(other)
 }
 
+pub const lowest_step = -3
+pub const highest_step = 8
+
 // Step 0 is the base size, and each step up multiplies it by the ratio.
-pub type Step = Int where -3 <= it <= 8
+pub type Step = Int where lowest_step <= it <= highest_step
 
 pub data Steps {
   h1: Step = 5,

@@ -15,6 +15,7 @@ pub EvenFonts is Fonts {
 
 pub fn open_with(saved: Design) -> BrowserTab {
   tab = open_blank_tab()
+  tab.resize(1600, 900)
   tab.store(:local, "design", json.encode(saved))
   tab.visit("/")
   tab

@@ -1,0 +1,71 @@
+// Lays out the settings, the ruler and what's under it. A window that has no room for panes shows
+// the side panels as tabs.
+import extra/panes { Pane, Panes }
+import widgets/tabs
+import ./preview { Preview }
+import ./ruler { Ruler }
+import ./settings_panel { SettingsPanel }
+import ./width_bar { WidthBar }
+
+table Tab  | label: Str | is_side_panel: Bool {
+  preview  | "Preview"  | false
+  settings | "Settings" | true
+}
+
+const room_for_panes = 1100
+
+const layout = [
+  Pane { label: "Settings pane", size: 308, least: 296, most: 480, collapses: true },
+  Pane { label: "Preview pane", least: 480 },
+]
+
+var has_panes = Window.size().0 >= room_for_panes
+var chosen_tab = Tab.preview
+
+task follow_window {
+  loop {
+    await Window.wait_for(["resize"])
+    @has_panes = Window.size().0 >= room_for_panes
+  }
+}
+
+pub view Workspace() {
+  if @has_panes {
+    <Panes panes={layout}>
+      view pane(index) {
+        match index {
+          0 => <SettingsPanel/>
+          else => <Bench/>
+        }
+      }
+    </Panes>
+  } else {
+    <Bench/>
+  }
+}
+
+view Bench() {
+  live offered = Tab.all.filter(tab => not (@has_panes and tab.is_side_panel))
+  live shown = if @offered.has(@chosen_tab) { @chosen_tab } else { Tab.preview }
+
+  <main>
+    <WidthBar/>
+    <Ruler/>
+    <tabs.Tabs
+      id="bench"
+      class="tabs"
+      aria-label="Views"
+      items={@offered}
+      selected={@shown}
+      on.select={@chosen_tab = value}
+    >
+      view label(tab) { {tab.label} }
+    </tabs.Tabs>
+    <tabs.Panel id="bench" class="tab-panel">
+      match @shown {
+        :preview => <Preview/>
+        :settings => <SettingsPanel/>
+      }
+    </tabs.Panel>
+  </main>
+}
