@@ -1,7 +1,7 @@
 // Everything that a designer chooses. The limits are on the types, so a design that's read from
 // storage or from a link is held to them too.
 import json { Json }
-import ./roles { Steps }
+import ./roles { Role, Steps }
 import ./typefaces { Typeface }
 
 pub type Hundredths = Decimal(2)
@@ -69,3 +69,7 @@ pub Screen is Json
 pub Rhythm is Json
 pub Limits is Json
 pub Design is Json
+
+pub fn Design.face_of(self, role: Role) -> Typeface {
+  if role.is_heading() { @heading_face } else { @body_face }
+}

@@ -1,5 +1,6 @@
 // How long the lines of body text are.
 import ./design { Design, Thousandths, Width }
+import ./pixels { Pixels }
 import ./scale
 
 // The average width of a character in the body's font, as a share of the font's size.
@@ -18,4 +19,10 @@ pub fn length_at(design: Design, character: CharacterWidth, width: Width) -> Int
 
   // Both sides of the division are in billionths of a pixel.
   column_at(design, width) * 1_000_000_000 / (size.units * character.units)
+}
+
+// How far across the column the longest line that's allowed would reach.
+pub fn limit_at(design: Design, character: CharacterWidth, width: Width) -> Pixels {
+  size = scale.size_at(design, :body, width)
+  Pixels.units(size.units * character.units * design.limits.longest_line / 1000)
 }

@@ -6,8 +6,6 @@ pub data Span { from: Width, to: Width } where from <= to
 
 pub fn Span.has(self, width: Int) -> Bool { @from <= width <= @to }
 
-pub fn Span.middle(self) -> Width { (@from + @to) / 2 }
-
 pub fn Span.text(self) -> Text {
   if @from == @to { "{@from} px" } else { "{@from}–{@to} px" }
 }

@@ -70,6 +70,12 @@ pub fn is_collapsed(design: Design, pair: Pair, width: Width) -> Bool {
   higher * 100 < lower * (100 + design.limits.contrast)
 }
 
+// Whether a heading is too close to the one above it or the one below.
+pub fn is_crowded(design: Design, role: Role, width: Width) -> Bool {
+  compared_pairs(design)
+    .any(pair => (pair.higher == role or pair.lower == role) and is_collapsed(design, pair, width))
+}
+
 // Whether the scale asks for less than the minimum.
 pub fn is_held(design: Design, role: Role, width: Width) -> Bool {
   scale.fluid_size(design, role, width) < pixels.exactly(design.minimum)

@@ -2,10 +2,11 @@
 import ../rules/article
 import ../rules/design { Thousandths }
 import ../rules/lines { CharacterWidth }
-import ../rules/trouble
+import ../rules/trouble { Trouble }
 import ./fonts { Fonts }
 import ./manuscript
 import ./studio
+import ./viewport
 
 pub var character: CharacterWidth = 0.5
 pub live findings = trouble.findings(studio.current, @character)
@@ -18,4 +19,9 @@ task measure_characters {
 
   average = Fonts.width_of(@prose, @face.stack) / F64(@prose.char_count())
   if Thousandths.from_float(average, :half_up) is some(share) and share > 0 { @character = share }
+}
+
+// Whether the previewed width has this trouble, even if it's outside the chosen range.
+pub fn is_showing(kind: Trouble) -> Bool {
+  trouble.occurs(kind, studio.current, @character, viewport.width)
 }

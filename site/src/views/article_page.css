@@ -25,6 +25,16 @@ p[role="heading"] { font-weight: 700 }
   user-select: none;
 }
 
+.tag.collapse { background: var(--tone); color: var(--background) }
+
+.overrun {
+  position: absolute;
+  inset: 0 0 0 var(--line-limit);
+  border-left: 1px dashed var(--tone);
+  background: color-mix(in srgb, var(--tone) 13%, transparent);
+  pointer-events: none;
+}
+
 .picture svg { display: block; width: 100%; height: calc(100% - 8px); background: var(--desk) }
 .picture rect { fill: var(--muted-foreground); opacity: 0.45 }
 

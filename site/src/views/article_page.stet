@@ -1,35 +1,53 @@
-// The article, set as it would be on a screen of a given width.
+// The article, set as it would be on a screen of the previewed width.
 import ../rules/article { Block }
-import ../rules/design { Design, Width }
 import ../rules/lines
 import ../rules/pixels
 import ../rules/rhythm { Style }
 import ../rules/roles { Role }
+import ../rules/trouble
+import ../state/manuscript
+import ../state/studio
+import ../state/survey
+import ../state/viewport
 
-pub view ArticlePage(blocks: [Block], chosen: Design, width: Width) {
-  live styles = Role.all.map(role => rhythm.style_at(chosen, role, width))
+// These are worked out once for each role, since a long article has many blocks.
+live styles = Role.all.map(role => rhythm.style_at(studio.current, role, viewport.width))
+live crowded = Role.all.filter(role => trouble.is_crowded(studio.current, role, viewport.width))
+live has_long_lines = survey.is_showing(:long_lines)
 
-  <article style.width="{lines.column_at(chosen, width)}px">
-    for i, block in blocks key i {
-      role = block.role()
-      style = @styles[Int(role)]
-      face = if role.is_heading() { chosen.heading_face } else { chosen.body_face }
+pub view ArticlePage() {
+  live limit = lines.limit_at(studio.current, survey.character, viewport.width)
 
+  <article
+    style.width="{lines.column_at(studio.current, viewport.width)}px"
+    style.--line-limit="{pixels.to_float(@limit)}px"
+  >
+    for i, block in manuscript.blocks key i {
       if block.kind is :figure { <Picture style={@styles[Int(Role.body)]}/> }
-      <div
-        class="block"
-        data-role={role.name}
-        style.font-family={face.stack}
-        style.font-size="{pixels.to_float(style.size)}px"
-        style.line-height="{pixels.to_float(style.line_height)}px"
-        style.margin-top="{if i == 0 { 0.0 } else { pixels.to_float(style.above) }}px"
-        style.margin-bottom="{pixels.to_float(style.below)}px"
-      >
-        <span class="tag" aria-hidden="true">"{role.label} {pixels.text(style.size)}"</span>
-        <Words block={block}/>
-      </div>
+      <SetBlock block={block} is_first={i == 0}/>
     }
   </article>
+}
+
+view SetBlock(block: Block, is_first: Bool) {
+  live role = block.role()
+  live style = @styles[Int(@role)]
+
+  <div
+    class="block"
+    data-role={@role.name}
+    style.font-family={studio.current.face_of(@role).stack}
+    style.font-size="{pixels.to_float(@style.size)}px"
+    style.line-height="{pixels.to_float(@style.line_height)}px"
+    style.margin-top="{if is_first { 0.0 } else { pixels.to_float(@style.above) }}px"
+    style.margin-bottom="{pixels.to_float(@style.below)}px"
+  >
+    <span class="tag" class.collapse={@crowded.has(@role)} aria-hidden="true">
+      "{@role.label} {pixels.text(@style.size)}"
+    </span>
+    <Words block={block}/>
+    if @has_long_lines and block.kind is :paragraph { <span class="overrun long_lines"></span> }
+  </div>
 }
 
 view Words(block: Block) {

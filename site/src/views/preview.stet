@@ -2,7 +2,6 @@
 import page
 import extra/panes/divider { Divider }
 import ../rules/design
-import ../state/manuscript
 import ../state/studio
 import ../state/viewport
 import ./article_page { ArticlePage }
@@ -26,7 +25,7 @@ pub view Preview() {
           class.ruled={@shows_grid and @rhythm.has_grid}
           style.--unit="{@rhythm.grid_unit}px"
         >
-          <ArticlePage blocks={manuscript.blocks} chosen={studio.current} width={viewport.width}/>
+          <ArticlePage/>
           <Edge zoom={@zoom}/>
         </div>
       </div>

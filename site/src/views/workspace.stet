@@ -2,6 +2,8 @@
 // the side panels as tabs.
 import extra/panes { Pane, Panes }
 import widgets/tabs
+import ../state/viewport
+import ./findings_panel { FindingsPanel }
 import ./preview { Preview }
 import ./ruler { Ruler }
 import ./settings_panel { SettingsPanel }
@@ -10,6 +12,7 @@ import ./width_bar { WidthBar }
 table Tab  | label: Str | is_side_panel: Bool {
   preview  | "Preview"  | false
   settings | "Settings" | true
+  findings | "Findings" | true
 }
 
 const room_for_panes = 1100
@@ -17,6 +20,7 @@ const room_for_panes = 1100
 const layout = [
   Pane { label: "Settings pane", size: 308, least: 296, most: 480, collapses: true },
   Pane { label: "Preview pane", least: 480 },
+  Pane { label: "Findings pane", size: 284, least: 240, most: 480, collapses: true },
 ]
 
 var has_panes = Window.size().0 >= room_for_panes
@@ -29,13 +33,19 @@ task follow_window {
   }
 }
 
+fn preview_at(width: Int) {
+  viewport.show(width)
+  @chosen_tab = :preview
+}
+
 pub view Workspace() {
   if @has_panes {
     <Panes panes={layout}>
       view pane(index) {
         match index {
           0 => <SettingsPanel/>
-          else => <Bench/>
+          1 => <Bench/>
+          else => <FindingsPanel on.visit={preview_at(value)}/>
         }
       }
     </Panes>
@@ -65,6 +75,7 @@ view Bench() {
       match @shown {
         :preview => <Preview/>
         :settings => <SettingsPanel/>
+        :findings => <FindingsPanel on.visit={preview_at(value)}/>
       }
     </tabs.Panel>
   </main>

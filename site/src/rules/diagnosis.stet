@@ -1,0 +1,79 @@
+// Says where a finding is at its worst, and how bad it is there.
+import ./design { Design, Width }
+import ./lines { CharacterWidth }
+import ./pixels
+import ./roles { Role }
+import ./scale
+import ./spans { Span }
+import ./trouble { Finding, Pair }
+
+pub data Diagnosis { worst: Width, detail: Text }
+
+pub type Tenths = Decimal(1)
+
+pub fn diagnose(finding: Finding, design: Design, character: CharacterWidth) -> Diagnosis {
+  span = finding.span
+  match finding.trouble {
+    :collapse => closest_headings(design, span)
+    :held => smallest_text(design, span)
+    :long_lines => {
+      worst = lowest_in(span, width => -lines.length_at(design, character, width))
+      line_at(design, character, worst, "at most {design.limits.longest_line}")
+    }
+    :short_lines => {
+      worst = lowest_in(span, width => lines.length_at(design, character, width))
+      line_at(design, character, worst, "at least {design.limits.shortest_line}")
+    }
+  }
+}
+
+// How many percent larger the higher heading is. It's rounded down, so that a gap that's under the
+// limit is never shown as reaching it.
+pub fn gap_at(design: Design, pair: Pair, width: Width) -> Tenths {
+  claim (result.units < design.limits.contrast * 10) == trouble.is_collapsed(design, pair, width)
+
+  higher = scale.size_at(design, pair.higher, width)
+  lower = scale.size_at(design, pair.lower, width)
+  Tenths.units(higher.units * 1000 / lower.units - 1000)
+}
+
+fn closest_headings(design: Design, span: Span) -> Diagnosis {
+  worst = lowest_in(span, width => gap_at(design, closest_pair(design, width), width).units)
+  pair = closest_pair(design, worst)
+  gap = gap_at(design, pair, worst)
+  comparison = if gap == 0 { "the same size as" } else { "only {pixels.trimmed(gap)}% larger than" }
+  found = "At {worst} px, {pair.higher.label} is {comparison} {pair.lower.label}."
+  Diagnosis { worst, detail: "{found} You asked for a gap of {design.limits.contrast}%." }
+}
+
+fn closest_pair(design: Design, width: Width) -> Pair {
+  trouble.compared_pairs(design).min_by(pair => gap_at(design, pair, width))
+    else panic("at least two headings are compared")
+}
+
+fn line_at(design: Design, character: CharacterWidth, worst: Width, limit: Str) -> Diagnosis {
+  length = lines.length_at(design, character, worst).with_noun("character", "characters")
+  Diagnosis { worst, detail: "At {worst} px, a line holds about {length}. You asked for {limit}." }
+}
+
+fn smallest_text(design: Design, span: Span) -> Diagnosis {
+  role = Role.all.min_by(it => design.steps.step(it)) else panic("there are roles")
+  worst = lowest_in(span, width => scale.fluid_size(design, role, width).units)
+  wanted = pixels.text(scale.fluid_size(design, role, worst))
+  minimum = pixels.trimmed(design.minimum)
+  Diagnosis {
+    worst,
+    detail: "At {worst} px, {role.label} would be {wanted} px, so it’s held at {minimum}.",
+  }
+}
+
+// The first width with the lowest score.
+fn lowest_in(span: Span, score: fn(Width) -> Int) -> Width {
+  var lowest = (score(span.from), span.from)
+  for width in span.from..=span.to {
+    tried = score(width)
+    if tried < lowest.0 { lowest = (tried, width) }
+  }
+
+  lowest.1
+}

@@ -1,0 +1,80 @@
+// The ruler's marks in words, and the scale as it stands at the previewed width.
+import icons { Icon }
+import ../rules/diagnosis
+import ../rules/lines
+import ../rules/pixels
+import ../rules/rhythm
+import ../rules/roles { Role }
+import ../rules/trouble { Finding }
+import ../state/studio
+import ../state/survey
+import ../state/viewport
+
+pub view FindingsPanel(on.visit: Int) {
+  <aside class="panel" aria-label="Findings">
+    <section tabindex="-1">
+      <h2>"Across {trouble.chosen_range(studio.current).text()}"</h2>
+      if survey.findings.is_empty() {
+        <p class="all-clear">
+          <Icon name={icons.circle_check}/>
+          "No trouble at any width in this range."
+        </p>
+      }
+      for i, finding in survey.findings key i {
+        <FindingCard finding={finding} on.visit={on.visit(value)}/>
+      }
+    </section>
+    <section>
+      <h2>"At {viewport.width} px"</h2>
+      <LineLength/>
+      <ol class="ladder">
+        for role in Role.all { <Rung role={role}/> }
+      </ol>
+      <small>"Size / line height, and how much larger a heading is than the next."</small>
+    </section>
+  </aside>
+}
+
+view FindingCard(finding: Finding, on.visit: Int) {
+  live found = diagnosis.diagnose(finding, studio.current, survey.character)
+
+  <div class="finding {finding.trouble.name}">
+    <header><h3>{finding.trouble.title}</h3><span>{finding.span.text()}</span></header>
+    <p>{@found.detail}</p>
+    <button class="link" on.click={on.visit(@found.worst)}>"See it at {@found.worst} px"</button>
+  </div>
+}
+
+view LineLength() {
+  live length = lines.length_at(studio.current, survey.character, viewport.width)
+
+  <p
+    class="line-length"
+    class.long_lines={survey.is_showing(:long_lines)}
+    class.short_lines={survey.is_showing(:short_lines)}
+  >
+    "About {@length.with_noun("character", "characters")} to a line"
+  </p>
+}
+
+view Rung(role: Role) {
+  live style = rhythm.style_at(studio.current, role, viewport.width)
+  live pair = trouble.compared_pairs(studio.current).first_where(it => it.higher == role)
+
+  <li>
+    <span
+      class="specimen"
+      class.heading={role.is_heading()}
+      style.font-family={studio.current.face_of(role).stack}
+      style.font-size="{pixels.to_float(@style.size)}px"
+    >
+      {role.label}
+    </span>
+    <span class="measures">"{pixels.text(@style.size)} / {pixels.text(@style.line_height)}"</span>
+    if @pair is some(pair) {
+      <span class="gap" class.collapse={trouble.is_collapsed(studio.current, pair, viewport.width)}>
+        "+{diagnosis.gap_at(studio.current, pair, viewport.width)}%"
+      </span>
+    }
+  </li>
+}

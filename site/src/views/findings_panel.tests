@@ -1,0 +1,52 @@
+import test_tabs { css }
+import ../rules/design { Design, Limits }
+import ../rules/examples { plain }
+import ../state/fonts { Fonts }
+import ./driving { EvenFonts, enter, open_with }
+
+with test_tabs, Fonts = EvenFonts {}
+
+const all_clear = "No trouble at any width in this range."
+
+test "each finding says where it's worst, and can take the preview there" {
+  limits = Limits { contrast: 30, longest_line: 75, shortest_line: 46 }
+  tab = open_with(Design { ..plain, minimum: 13, limits })
+  expect tab.texts(css(".finding p")) == [
+    "At 400 px, H2 is only 24.9% larger than H3. You asked for a gap of 30%.",
+    "At 750 px, a line holds about 80 characters. You asked for at most 75.",
+    "At 400 px, a line holds about 45 characters. You asked for at least 46.",
+    "At 400 px, Caption would be 12.8 px, so it’s held at 13.",
+  ]
+  expect not tab.is_visible(all_clear)
+  tab.click("See it at 750 px")
+  expect tab.texts(css(".line-length.long_lines")) == ["About 80 characters to a line"]
+}
+
+test "headings that the minimum makes equal are found" {
+  tab = open_with(plain)
+  expect tab.is_visible(all_clear)
+  enter(tab, "Minimum size", "32")
+  expect tab.has_text(css(".finding.collapse"), "At 400 px, H3 is the same size as H4.")
+}
+
+test "the ladder has the sizes, line heights and gaps at the previewed width" {
+  tab = open_with(plain)
+  tab.type("Ruler", "800")
+  expect tab.texts(css(".measures")) == [
+    "100.36 / 116", "70.16 / 80", "49.38 / 56", "35 / 40", "25 / 28", "18 / 20", "18 / 28",
+    "13.07 / 20",
+  ]
+  expect tab.texts(css(".gap")) == ["+43.0%", "+42.0%", "+41.0%"]
+}
+
+test "the preview marks the headings that collapse, and the part of each line that's too long" {
+  tab = open_with(Design { ..plain, limits: Limits { contrast: 42, longest_line: 75 } })
+  tab.type("Ruler", "800")
+  expect tab.texts(css(".tag.collapse")) == ["H3 49.38", "H4 35", "H3 49.38", "H4 35"]
+
+  // The column is 720 px wide, and 75 characters take 675.
+  tab.click("Actual size")
+  expect tab.bounding_boxes(css(".overrun"))[0].width == 45.0
+  tab.type("Ruler", "1200")
+  expect tab.count(css(".tag.collapse, .overrun")) == 0
+}
