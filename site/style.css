@@ -22,3 +22,8 @@
 .panel > section + section { border-top: 1px solid var(--border) }
 .panel h2 { margin: 0 0 0.2rem; font-size: 0.84rem; font-weight: 650; letter-spacing: 0 }
 .panel > section > small { font-size: 0.73rem; line-height: 1.4; color: var(--muted-foreground) }
+
+/* A tab with a sentence and some buttons over what it holds. */
+.handout { display: grid; grid-template-columns: minmax(0, 1fr); gap: 0.75rem; padding: 1rem }
+.handout > header { display: flex; flex-wrap: wrap; align-items: center; gap: 0.5rem }
+.handout > header p { flex: 1 1 16rem; margin: 0; color: var(--muted-foreground) }

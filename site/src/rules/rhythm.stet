@@ -53,9 +53,10 @@ fn line_height(rhythm: Rhythm, size: Pixels, multiple: Leading) -> Pixels {
   if not rhythm.has_grid { return wanted }
 
   // Snapping takes off at most half a unit, so start at least that far above the text's size.
-  half_unit = Pixels.units(rhythm.grid_unit * 500_000)
-  snapped(rhythm, max(wanted, size + half_unit))
+  snapped(rhythm, max(wanted, size + half_unit(rhythm)))
 }
+
+pub fn half_unit(rhythm: Rhythm) -> Pixels { Pixels.units(rhythm.grid_unit * 500_000) }
 
 // The nearest whole number of grid units, or the length itself if the grid is off.
 fn snapped(rhythm: Rhythm, length: Pixels) -> Pixels {

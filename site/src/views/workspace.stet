@@ -6,11 +6,13 @@ import ../state/viewport
 import ./findings_panel { FindingsPanel }
 import ./preview { Preview }
 import ./ruler { Ruler }
+import ./rules_view { RulesView }
 import ./settings_panel { SettingsPanel }
 import ./width_bar { WidthBar }
 
 table Tab  | label: Str | is_side_panel: Bool {
   preview  | "Preview"  | false
+  rules    | "CSS"      | false
   settings | "Settings" | true
   findings | "Findings" | true
 }
@@ -74,6 +76,7 @@ view Bench() {
     <tabs.Panel id="bench" class="tab-panel">
       match @shown {
         :preview => <Preview/>
+        :rules => <RulesView/>
         :settings => <SettingsPanel/>
         :findings => <FindingsPanel on.visit={preview_at(value)}/>
       }
