@@ -1,3 +1,4 @@
+import widgets/toasts { ToastList }
 import widgets/tooltips { Tooltips }
 import ./state/fonts { CanvasFonts, Fonts }
 import ./views/workspace { Workspace }
@@ -8,6 +9,7 @@ view Page() {
   <div class="app">
     <header class="top-bar"><h1>"Fluid Type Scale"</h1></header>
     <Workspace/>
+    <ToastList/>
     <Tooltips/>
   </div>
 }

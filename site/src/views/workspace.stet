@@ -8,10 +8,12 @@ import ./preview { Preview }
 import ./ruler { Ruler }
 import ./rules_view { RulesView }
 import ./settings_panel { SettingsPanel }
+import ./table_view { TableView }
 import ./width_bar { WidthBar }
 
 table Tab  | label: Str | is_side_panel: Bool {
   preview  | "Preview"  | false
+  sizes    | "Table"    | false
   rules    | "CSS"      | false
   settings | "Settings" | true
   findings | "Findings" | true
@@ -76,6 +78,7 @@ view Bench() {
     <tabs.Panel id="bench" class="tab-panel">
       match @shown {
         :preview => <Preview/>
+        :sizes => <TableView/>
         :rules => <RulesView/>
         :settings => <SettingsPanel/>
         :findings => <FindingsPanel on.visit={preview_at(value)}/>

@@ -1,0 +1,54 @@
+import test_tabs { BrowserTab, css }
+import ../rules/examples { plain }
+import ../state/fonts { Fonts }
+import ./driving { EvenFonts, open_with }
+
+with test_tabs, Fonts = EvenFonts {}
+
+const from_end_to_end: List<Text> = [
+  "H1 | 5 | 48.83 → 151.88 | 56 → 176 | 60 → 188 | 24 → 76",
+  "H2 | 4 | 39.06 → 101.25 | 44 → 116 | 48 → 128 | 20 → 52",
+  "H3 | 3 | 31.25 → 67.5 | 36 → 76 | 40 → 84 | 16 → 32",
+  "H4 | 2 | 25 → 45 | 28 → 52 | 32 → 56 | 12 → 24",
+  "H5 | 1 | 20 → 30 | 24 → 36 | 24 → 36 | 12 → 16",
+  "H6 | 0 | 16 → 20 | 20 → 24 | 20 → 24 | 8 → 12",
+  "Body | 0 | 16 → 20 | 24 → 32 | 0 → 0 | 16 → 20",
+  "Caption | -1 | 12.8 → 13.33 | 20 → 20 | 0 → 0 | 12 → 12",
+]
+
+fn open_table() -> BrowserTab {
+  tab = open_with(plain)
+  tab.click("Table")
+  tab
+}
+
+fn shown_rows(tab: BrowserTab) -> List<Text> {
+  tab.texts(css("tbody td, tbody th")).chunks(6).map(cells => cells.join(" | "))
+}
+
+test "the table has every role at both ends of the range, and so does its copy" {
+  tab = open_table()
+  expect shown_rows(tab) == from_end_to_end
+  tab.click("Copy as Markdown")
+  markdown = tab.copied() else ""
+  copied = markdown.lines()
+  expect copied[0] == "In pixels, on a screen of 400 → 1200 px."
+  expect copied[4..].join("\n") == from_end_to_end.map(row => "| {row} |").join("\n")
+  expect tab.is_visible("Copied the table.")
+}
+
+test "the table can follow the ruler" {
+  tab = open_table()
+  tab.click("This width")
+  tab.type("Ruler", "600")
+  expect shown_rows(tab)[3] == "H4 | 2 | 30 | 36 | 36 | 16"
+}
+
+test "the download has a row for each role at each end" {
+  tab = open_table()
+  tab.click("Download CSV")
+  text = tab.downloads()[0].text()
+  rows = text.lines()
+  expect rows.size == 17
+  expect rows[1] == "400,H1,5,48.83,56,60,24" and rows[15] == "1200,Body,0,20,32,0,20"
+}
