@@ -6,7 +6,7 @@ import ./views/workspace { Workspace }
 with Fonts = CanvasFonts {}
 
 view Page() {
-  <div class="app">
+  <div class="app" on.paste={workspace.preview_paste(event)}>
     <header class="top-bar"><h1>"Fluid Type Scale"</h1></header>
     <Workspace/>
     <ToastList/>

@@ -22,6 +22,9 @@ pub view ArticlePage() {
     style.width="{lines.column_at(studio.current, viewport.width)}px"
     style.--line-limit="{pixels.to_float(@limit)}px"
   >
+    if manuscript.blocks.is_empty() {
+      <div class="empty">"There’s no article yet. Paste one here, or under Article."</div>
+    }
     for i, block in manuscript.blocks key i {
       if block.kind is :figure { <Picture style={@styles[Int(Role.body)]}/> }
       <SetBlock block={block} is_first={i == 0}/>

@@ -2,7 +2,10 @@
 // the side panels as tabs.
 import extra/panes { Pane, Panes }
 import widgets/tabs
+import ../state/manuscript
+import ../state/rich_paste
 import ../state/viewport
+import ./article_editor { ArticleEditor }
 import ./findings_panel { FindingsPanel }
 import ./preview { Preview }
 import ./ruler { Ruler }
@@ -13,6 +16,7 @@ import ./width_bar { WidthBar }
 
 table Tab  | label: Str | is_side_panel: Bool {
   preview  | "Preview"  | false
+  article  | "Article"  | false
   sizes    | "Table"    | false
   rules    | "CSS"      | false
   settings | "Settings" | true
@@ -39,6 +43,17 @@ task follow_window {
 
 fn preview_at(width: Int) {
   viewport.show(width)
+  @chosen_tab = :preview
+}
+
+// A paste that no field takes is a new article.
+pub fn preview_paste(event: TextEvent) {
+  if event.in_text_field { return }
+
+  // A textarea drops carriage returns, so its caret wouldn't match an article that kept them.
+  pasted = rich_paste.as_markdown(event.html) else event.text.replace("\r\n", "\n")
+  if pasted.is_blank() { return }
+  if pasted != manuscript.source { manuscript.replace_with(pasted) }
   @chosen_tab = :preview
 }
 
@@ -78,6 +93,7 @@ view Bench() {
     <tabs.Panel id="bench" class="tab-panel">
       match @shown {
         :preview => <Preview/>
+        :article => <ArticleEditor/>
         :sizes => <TableView/>
         :rules => <RulesView/>
         :settings => <SettingsPanel/>

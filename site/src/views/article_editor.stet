@@ -1,0 +1,51 @@
+// Where the article is pasted and edited.
+import ../rules/article
+import ../state/manuscript
+import ../state/rich_paste
+
+pub view ArticleEditor() {
+  <div class="handout editor">
+    <header>
+      <p>
+        "Paste from a web page, a document or Markdown. Start a line with " <code>"#"</code> " to "
+        <code>"######"</code> " for a heading, or with " <code>"Caption:"</code> " for a caption."
+      </p>
+      <button class="small" disabled={manuscript.source.is_empty()} on.click={clear()}>
+        "Clear"
+      </button>
+      <button
+        class="small"
+        disabled={manuscript.source == manuscript.sample}
+        on.click={manuscript.replace_with(manuscript.sample)}
+      >
+        "Use the sample"
+      </button>
+    </header>
+    <textarea
+      id="source"
+      aria-label="Your article"
+      placeholder="Paste your article here."
+      value={manuscript.source}
+      on.input={manuscript.revise(value)}
+      on.paste={paste_as_markdown(event)}
+    ></textarea>
+    <small id="contents" class="muted">{article.contents(manuscript.blocks)}</small>
+  </div>
+}
+
+fn clear() {
+  manuscript.replace_with("")
+  Window.focus("source")
+}
+
+fn paste_as_markdown(event: TextEvent) {
+  markdown = rich_paste.as_markdown(event.html) else return
+  (start, end) = event.selection else return
+  event.prevent_default()
+
+  // A heading only counts on a line of its own.
+  before = "{manuscript.source[..start].trim()}\n\n{markdown}"
+  after = copy manuscript.source[end..].trim()
+  manuscript.revise("{before.trim()}\n\n{after}")
+  Window.place_caret("source", before.trim())
+}

@@ -1,0 +1,75 @@
+import test_tabs { BrowserTab, css }
+import ../rules/examples { plain }
+import ../state/fonts { Fonts }
+import ./driving { EvenFonts, open_with }
+
+with test_tabs, Fonts = EvenFonts {}
+
+const sample_title = "The Long Way Back to the Margin"
+
+fn set_as(tab: BrowserTab, role: Str) -> List<Text> { tab.texts(css("[data-role={role}] p")) }
+
+test "an article that's typed is counted, previewed and kept" {
+  tab = open_with(plain)
+  tab.click("Article")
+  tab.type("Your article", "# Tides\nThey <b>rise.\n\nThey fall.\nCaption: Low water")
+  expect tab.texts(css("#contents")) == ["7 words: 1 × H1, 2 × Body, 1 × Caption"]
+  tab.reload()
+  expect set_as(tab, "h1") == ["Tides"] and set_as(tab, "caption") == ["Low water"]
+  expect set_as(tab, "body") == ["They <b>rise.", "They fall."]
+}
+
+test "a paste anywhere replaces the article, which can be brought back even after a second paste" {
+  tab = open_with(plain)
+  tab.click("Table")
+  for _ in 0..2 { tab.paste(css("h1"), "Tides\r\nThey rise.") }
+  expect set_as(tab, "h1") == ["Tides"]
+  tab.click("Bring it back")
+  expect set_as(tab, "h1") == [sample_title]
+}
+
+test "a paste into a setting, or of nothing, leaves the article alone" {
+  tab = open_with(plain)
+  tab.paste("Minimum size", "1")
+  tab.paste(css("h1"), " ")
+  expect set_as(tab, "h1") == [sample_title]
+}
+
+test "a paste from a web page keeps its headings and captions" {
+  tab = open_with(plain)
+  html = "<style>x</style><h3>Low <i>tide</i></h3><ul><li><p>Mud</p></ul><p>A<br>B<figcaption>Mull"
+  tab.paste(css("h1"), "Low tide", html: html)
+  expect set_as(tab, "h3") == ["Low tide"]
+  tab.click("Article")
+  expect tab.value("Your article") == "### Low tide\n\n- Mud\n\nA B\n\nCaption: Mull"
+}
+
+test "a paste from a web page goes in at the caret" {
+  tab = open_with(plain)
+  tab.paste(css("h1"), "One\r\ncafé")
+  tab.click("Article")
+  tab.press_in("Your article", "ctrl+end")
+  tab.paste("Your article", "Next", html: "<h2>Next</h2>")
+  expect tab.value("Your article") == "One\ncafé\n\n## Next\n\n"
+}
+
+test "an empty article says what to do, and an edit withdraws the offer to bring the old one back" {
+  tab = open_with(plain)
+  tab.click("Article")
+  tab.click("Clear")
+  tab.click("Preview")
+  expect tab.has_text(css(".sheet"), "There’s no article yet.") and tab.is_visible("Bring it back")
+  tab.click("Article")
+  tab.type("Your article", "New")
+  expect not tab.is_visible("Bring it back")
+  tab.click("Use the sample")
+  expect tab.value("Your article").contains(sample_title)
+}
+
+test "the page still works when nothing can be saved" {
+  tab = open_with(plain)
+  tab.set_storage_full(true)
+  tab.paste(css("h1"), "# Tides")
+  tab.type("H1 step", "-1")
+  expect set_as(tab, "h1") == ["Tides"] and tab.value("H2 step") == "-1"
+}
