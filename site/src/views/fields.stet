@@ -18,14 +18,14 @@ pub view NumberField(setting: Setting, label: Str? = none, has_slider: Bool = fa
     @problem = none
   }
 
-  fn enter(typed: Str) {
+  fn enter(typed: Str, is_sliding: Bool = false) {
     next = setting.entered(studio.current, typed) catch refusal {
       @problem = setting.explain(refusal)
       return
     }
 
     @problem = none
-    studio.change_to(next)
+    if is_sliding { studio.slide_to(next) } else { studio.change_to(next) }
   }
 
   <div class="number-field">
@@ -48,7 +48,8 @@ pub view NumberField(setting: Setting, label: Str? = none, has_slider: Bool = fa
         max={setting.most.text()}
         step={setting.notch.text()}
         value={@shown}
-        on.input={enter(value)}
+        on.input={enter(value, is_sliding: true)}
+        on.change={studio.end_slide()}
       />
     }
     if @problem is some(problem) { <small role="alert" class="danger">{problem}</small> }
@@ -86,7 +87,8 @@ pub view StepField(role: Role) {
       min={roles.lowest_step}
       max={roles.highest_step}
       value={@step}
-      on.input={studio.change_to(Design {
+      on.change={studio.end_slide()}
+      on.input={studio.slide_to(Design {
         ..studio.current,
         steps: studio.current.steps.moved(role, value),
       })}
