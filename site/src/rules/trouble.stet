@@ -49,7 +49,7 @@ pub fn spans_with(trouble: Trouble, design: Design, character: CharacterWidth) -
 
 pub fn occurs(trouble: Trouble, design: Design, character: CharacterWidth, width: Width) -> Bool {
   match trouble {
-    :collapse => compared_pairs(design).any(pair => is_collapsed(design, pair, width))
+    :collapse => has_collapse(design, width)
     :long_lines => lines.length_at(design, character, width) > design.limits.longest_line
     :short_lines => lines.length_at(design, character, width) < design.limits.shortest_line
     :held => Role.all.any(role => is_held(design, role, width))
@@ -57,6 +57,10 @@ pub fn occurs(trouble: Trouble, design: Design, character: CharacterWidth, width
 }
 
 pub fn compared_pairs(design: Design) -> [Pair] { pairs[..design.limits.headings - 1] }
+
+pub fn has_collapse(design: Design, width: Width) -> Bool {
+  compared_pairs(design).any(pair => is_collapsed(design, pair, width))
+}
 
 // Whether the higher heading is too close in size to the lower to be told from it.
 pub fn is_collapsed(design: Design, pair: Pair, width: Width) -> Bool {

@@ -3,9 +3,10 @@ import icons { Icon }
 import ../rules/diagnosis
 import ../rules/lines
 import ../rules/pixels
+import ../rules/remedies
 import ../rules/rhythm
 import ../rules/roles { Role }
-import ../rules/trouble { Finding }
+import ../rules/trouble { Finding, Trouble }
 import ../state/studio
 import ../state/survey
 import ../state/viewport
@@ -37,12 +38,31 @@ pub view FindingsPanel(on.visit: Int) {
 
 view FindingCard(finding: Finding, on.visit: Int) {
   live found = diagnosis.diagnose(finding, studio.current, survey.character)
+  live remedy = remedies.remedy_for(finding.trouble, studio.current, survey.character)
 
   <div class="finding {finding.trouble.name}">
     <header><h3>{finding.trouble.title}</h3><span>{finding.span.text()}</span></header>
     <p>{@found.detail}</p>
     <button class="link" on.click={on.visit(@found.worst)}>"See it at {@found.worst} px"</button>
+    if @remedy is some(remedy) {
+      // The next card moves up into this one's place, so the rest of a double click is ignored.
+      <button
+        class="small remedy"
+        on.click={if event.click_count <= 1 { studio.change_to(remedy.mended) }}
+      >
+        <Icon name={icons.wrench}/>{remedy.label}
+      </button>
+    } else {
+      <small class="muted">{advice(finding.trouble)}</small>
+    }
   </div>
+}
+
+table advice(kind: Trouble) -> Str {
+  :collapse    => "Try steps that are further apart, or a lower minimum."
+  :long_lines  => "Try larger body text, or a wider font."
+  :short_lines => "Try smaller body text, slimmer margins or a wider column."
+  :held        => "That’s safe to leave. A higher step would put it back on the scale."
 }
 
 view LineLength() {

@@ -50,3 +50,16 @@ test "the preview marks the headings that collapse, and the part of each line th
   tab.type("Ruler", "1200")
   expect tab.count(css(".tag.collapse, .overrun")) == 0
 }
+
+test "each remedy does what it says, and a double click applies only one" {
+  tab = open_with(Design { ..plain, limits: Limits { contrast: 30, longest_line: 75 } })
+  tab.double_click("Set the narrow ratio to 1.305")
+  expect tab.value("Narrow ratio") == "1.305"
+    and tab.texts(css(".finding h3")) == ["Lines run long"]
+
+  // Lines first run long at 707 px, where 75 characters take 657.6.
+  tab.click("Set the column to 650 px")
+  expect tab.value("Widest column") == "650" and tab.is_visible(all_clear)
+  tab.click("Undo")
+  expect tab.texts(css(".finding header span")) == ["707–989 px"]
+}

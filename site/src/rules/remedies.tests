@@ -1,0 +1,21 @@
+import ./design { Limits }
+import ./examples { plain }
+
+fn offer(kind: Trouble, chosen: Design) -> Text? { remedy_for(kind, chosen, 0.5)?.label }
+
+test "only the ratios that are too small are raised" {
+  expect offer(:collapse, Design { ..plain, limits: Limits { contrast: 30 } })
+    == "Set the narrow ratio to 1.305"
+  expect offer(:collapse, Design { limits: Limits { contrast: 30 } })
+    == "Set the narrow ratio to 1.305 and the wide ratio to 1.305"
+}
+
+test "headings on one step are moved apart, if there's a step left" {
+  mended = remedy_for(:collapse, Design { ..plain, steps: Steps { h4: 3 } }, 0.5)?.mended
+  expect mended == Design { ..plain, steps: Steps { h1: 6, h2: 5, h3: 4, h4: 3 } }
+  expect offer(:collapse, Design { ..plain, steps: Steps { h1: 8, h2: 8 } }) is none
+}
+
+test "nothing is offered if no column is narrow enough" {
+  expect offer(:long_lines, Design { ..plain, limits: Limits { longest_line: 10 } }) is none
+}
