@@ -53,8 +53,8 @@ fn separate_steps(chosen: Design) -> Steps? {
 }
 
 // The first ratio from `start` up that keeps the headings apart at one end of the range.
-fn least_ratio(take trial: Design, end: Width, start: Ratio) -> Ratio? {
-  var ratio = start
+fn least_ratio(chosen: Design, end: Width, start: Ratio) -> Ratio? {
+  var trial = copy chosen, ratio = start
   loop {
     trial.narrow.ratio = ratio
     trial.wide.ratio = ratio

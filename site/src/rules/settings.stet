@@ -56,7 +56,7 @@ fn from_whole(number: Int) -> Thousandths { Thousandths.units(number * 1000) }
 fn from_hundredths(number: Hundredths) -> Thousandths { Thousandths.units(number.units * 10) }
 
 // The design with this setting changed to what was typed.
-pub fn Setting.entered(self, take chosen: Design, typed: Str) -> Design {
+pub fn Setting.entered(self, chosen: Design, typed: Str) -> Design {
   digits = typed.trim().replace(",", ".")
   number = (digits.strip_suffix(@unit) else digits).trim()
   if number.to_float() is none { fail Refusal.not_a_number }
@@ -68,8 +68,9 @@ pub fn Setting.entered(self, take chosen: Design, typed: Str) -> Design {
   if self == :narrow_width and value >= from_whole(chosen.wide.width) { fail Refusal.widths_cross }
   if self == :wide_width and value <= from_whole(chosen.narrow.width) { fail Refusal.widths_cross }
 
-  @store(edit chosen, value)
-  chosen
+  var changed = chosen
+  @store(edit changed, value)
+  changed
 }
 
 fn Setting.store(self, edit chosen: Design, value: Thousandths) {
