@@ -1,3 +1,4 @@
+import widgets/dialog { ConfirmDialog }
 import widgets/shortcuts { Command }
 import widgets/toasts { ToastList }
 import widgets/tooltips { Tooltips }
@@ -29,6 +30,7 @@ view Page() {
   <div class="app" on.keydown={press(event)} on.paste={workspace.preview_paste(event)}>
     <TopBar/>
     <Workspace/>
+    <ConfirmDialog/>
     <ToastList/>
     <Tooltips/>
   </div>

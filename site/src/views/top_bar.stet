@@ -2,6 +2,7 @@
 import icons { Icon }
 import widgets/menus { Menu, MenuItem }
 import ../rules/presets { Preset }
+import ../state/sharing
 import ../state/studio
 
 pub view TopBar() {
@@ -33,5 +34,11 @@ pub view TopBar() {
         <MenuItem on.click={studio.change_to(preset.design())}>{preset.label}</MenuItem>
       }
     </Menu>
+    <button
+      data-tip="The link has your design, and not your article"
+      on.click={sharing.copy_link()}
+    >
+      <Icon name={icons.link}/>"Copy link"
+    </button>
   </header>
 }
