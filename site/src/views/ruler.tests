@@ -1,4 +1,4 @@
-import test_tabs { css }
+import test_tabs { css, wait }
 import ../rules/design { Design, Limits }
 import ../rules/examples { plain }
 import ../state/fonts { Fonts }
@@ -36,4 +36,25 @@ test "each curve is drawn from its own sizes" {
 test "the gap between each collapsed pair is shaded" {
   expect open_with(plain).count(css("polygon.collapse")) == 0
   expect open_with(Design {}).count(css("polygon.collapse")) == 3
+}
+
+test "a sweep crosses the range in eight seconds, and ends" {
+  tab = open_with(plain)
+  tab.set_frame_rate(4)
+  tab.click("Sweep")
+  wait(4s)
+  expect 750 <= (tab.value("Ruler").to_int() else 0) <= 800
+  wait(5s)
+  expect tab.value("Ruler") == "1200" and tab.is_visible("Sweep")
+}
+
+test "a sweep gives way to whoever stops it or chooses a width" {
+  tab = open_with(plain)
+  tab.set_frame_rate(4)
+  tab.click("Sweep")
+  wait(1s)
+  tab.click(each("Stop", "Tablet", "Screen width in pixels"))
+  stopped_at = tab.value("Ruler")
+  wait(2s)
+  expect tab.value("Ruler") == stopped_at
 }

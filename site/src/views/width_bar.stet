@@ -17,10 +17,18 @@ pub view WidthBar() {
         aria-label="Screen width in pixels"
         inputmode="numeric"
         value={Int(viewport.width)}
+        on.focus={viewport.sweep.stop()}
         on.change={viewport.show(value)}
       />
       <span class="muted">"px"</span>
     </div>
+    <button class="small" on.click={viewport.toggle_sweep()}>
+      if viewport.sweep.running {
+        <Icon name={icons.square}/>"Stop"
+      } else {
+        <Icon name={icons.play}/>"Sweep"
+      }
+    </button>
     <div class="segmented" role="group" aria-label="Devices">
       for device in Device.all {
         <button
