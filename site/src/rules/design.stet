@@ -60,7 +60,7 @@ pub data Design {
   rhythm: Rhythm = Rhythm {},
   heading_face: Typeface = :grotesque,
   body_face: Typeface = :book,
-  widest_column: Width = 720,
+  widest_column: Width = 660,
   margin: Margin = 20,
   limits: Limits = Limits {},
 } where narrow.width < wide.width

@@ -5,5 +5,6 @@ pub const plain = Design {
   narrow: Screen { width: 400, base: 16, ratio: 1.25 },
   wide: Screen { width: 1200, base: 20, ratio: 1.5 },
   minimum: 12,
+  widest_column: 720,
   limits: Limits { longest_line: 90 },
 }

@@ -5,7 +5,8 @@ import ./studio
 
 const sweep_milliseconds = 8000.0
 
-pub var width: Width = 768
+// On a phone, a tablet's page would be scaled down too far to read.
+pub var width: Width = if Window.size().0 < 600 { 360 } else { 768 }
 
 // Goes to the nearest width that can be previewed.
 pub fn show(wanted: Int) {

@@ -8,7 +8,7 @@ input[type="range"] { width: 100%; min-width: 0; height: 1.4rem; min-height: 0; 
 input[inputmode] { flex: none; width: 4.9rem; padding-inline: 0.2rem 1.6rem; text-align: end; font-variant-numeric: tabular-nums }
 .unit { position: absolute; right: 0; width: 1.35rem; font-size: 0.7rem; color: var(--muted-foreground) }
 
-.step-field { display: grid; grid-template-columns: 3rem 1fr 1rem 5rem; align-items: center; gap: 0.3rem; font-variant-numeric: tabular-nums }
+.step-field { display: grid; grid-template-columns: 3rem 1fr 1rem 5.5rem; align-items: center; gap: 0.3rem; font-variant-numeric: tabular-nums }
 .step-field :is(b, small) { justify-self: end; white-space: nowrap }
 .step-field small { font-size: 0.69rem; color: var(--muted-foreground) }
 

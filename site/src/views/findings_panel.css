@@ -13,7 +13,16 @@ p, h3 { margin: 0 }
 .finding header { display: flex; flex-wrap: wrap; align-items: baseline; justify-content: space-between; column-gap: 0.5rem; width: 100% }
 .finding h3 { font-size: inherit; color: var(--tone) }
 .finding :is(span, p, button) { font-size: 0.78rem; font-variant-numeric: tabular-nums }
-.remedy { width: 100%; height: auto; padding-block: 0.35rem; white-space: normal }
+.remedy {
+  width: 100%;
+  height: auto;
+  padding-block: 0.35rem;
+  border: 1px solid color-mix(in srgb, var(--tone) 45%, transparent);
+  background: var(--paper);
+  white-space: normal;
+}
+
+.remedy:hover { border-color: var(--tone) }
 
 .all-clear {
   display: flex;
