@@ -1,4 +1,5 @@
 import ./design { Limits }
+import ./diagnosis
 import ./examples { plain }
 
 fn offer(kind: Trouble, chosen: Design) -> Text? { remedy_for(kind, chosen, 0.5)?.label }
@@ -18,4 +19,12 @@ test "headings on one step are moved apart, if there's a step left" {
 
 test "nothing is offered if no column is narrow enough" {
   expect offer(:long_lines, Design { ..plain, limits: Limits { longest_line: 10 } }) is none
+}
+
+test "any design's findings can be explained and searched for a remedy" (chosen: Design) {
+  for finding in trouble.findings(chosen, 0.45) {
+    expect finding.span.has(diagnosis.diagnose(finding, chosen, 0.45).worst)
+    remedy = remedy_for(finding.trouble, chosen, 0.45) else continue
+    expect remedy.label.starts_with("Set the ")
+  }
 }

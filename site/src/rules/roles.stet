@@ -17,6 +17,8 @@ pub fn Role.is_heading(self) -> Bool { self != :body and self != :caption }
 
 // Whether both are headings, and this is the higher one.
 pub fn Role.outranks(self, other: Role) -> Bool {
+  claim result == (Int(self) < Int(other) <= Int(Role.h6))
+
   @is_heading() and other.is_heading() and Int(self) < Int(other)
 }
 
