@@ -13,11 +13,11 @@ data Case is Json { rules: Text, samples: List<Sample> }
 const designs = [
   Design {},
   Design { rhythm: Rhythm { has_grid: false, body_leading: 1.62 }, minimum: 19.5 },
-  // Many of its lengths are exactly between two grid lines.
+  // Many of its lengths are exactly between two grid lines, and a float puts 40 × 1.15 just under.
   Design {
     narrow: Screen { width: 400, base: 20, ratio: 1.25 },
-    wide: Screen { width: 1200, base: 20, ratio: 1.5 },
-    rhythm: Rhythm { body_leading: 1.3, heading_leading: 1.1, below_paragraph: 0.7 },
+    wide: Screen { width: 1200, base: 40, ratio: 1.5 },
+    rhythm: Rhythm { body_leading: 1.3, heading_leading: 1.15, below_paragraph: 0.7 },
   },
   // Its sizes shrink as the screen grows, on a coarse grid.
   Design {

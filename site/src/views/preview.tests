@@ -1,4 +1,6 @@
 import test_tabs { BrowserTab, css, open_tab }
+import ../rules/examples
+import ./driving
 
 with test_tabs
 
@@ -48,4 +50,38 @@ test "the sheet's edge can be dragged, and Escape takes the drag back" {
   tab.press("escape")
   tab.pointer_up()
   expect tab.value("Screen width in pixels") == "360"
+}
+
+test "each block gets its own role's font, size and spacing" {
+  tab = driving.open_with(examples.plain)
+  tab.type("Ruler", "600")
+  heading = tab.attribute(css("article > :nth-child(5)"), "style") else ""
+  for part in [
+    "Helvetica",
+    "font-size: 30px",
+    "line-height: 36px",
+    "margin-top: 36px",
+    "margin-bottom: 16px",
+  ] {
+    expect heading.contains(part)
+  }
+
+  body = tab.attribute(css("article > :nth-child(3)"), "style") else ""
+  for part in ["Charter", "font-size: 17px", "line-height: 24px", "margin-top: 0px"] {
+    expect body.contains(part)
+  }
+}
+
+test "the length that's given for a line is the length that the browser sets" {
+  tab = driving.open_with(examples.plain)
+  tab.type("Ruler", "800")
+  tab.click("Actual size")
+  for word in ["i ", "W "] {
+    tab.paste(css("h1"), word.repeat(3000))
+    stated = tab.texts(css(".line-length"))[0].words().list()[1].to_float() else 0.0
+    line_count = tab.bounding_box(css(".block")).height / 28.0
+
+    // Lines end at whole words, and the last is only partly full.
+    expect (6000.0 / line_count / stated - 1.0).abs() < 0.05
+  }
 }

@@ -26,6 +26,7 @@ test "the rules have the design's exact sizes" {
       --above: 1.25em;
       --below: 0.5em;
     """)
+  expect rules.contains("h5, h6) \{\n  font-family: 'Helvetica Neue'")
   expect rules.contains("line-height: round(max(var(--leading), 1em + 2px) + 0.001px, 4px);")
 }
 
