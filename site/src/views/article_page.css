@@ -9,7 +9,12 @@ p[role="heading"] { font-weight: 700 }
 
 .item { position: relative; padding-inline-start: 1.6em }
 .item span { position: absolute; inset-inline-start: 0; color: var(--muted-foreground) }
-.quote { padding-inline-start: 1em; border-inline-start: 3px solid var(--border); font-style: italic }
+
+.quote {
+  padding-inline-start: 1em;
+  border-inline-start: 3px solid var(--border);
+  font-style: italic;
+}
 
 /* A tag hangs beside the sheet, and stays the same size when the sheet is scaled down. */
 .tag {

@@ -10,7 +10,15 @@ p, h3 { margin: 0 }
   background: color-mix(in srgb, var(--tone) 9%, transparent);
 }
 
-.finding header { display: flex; flex-wrap: wrap; align-items: baseline; justify-content: space-between; column-gap: 0.5rem; width: 100% }
+.finding header {
+  display: flex;
+  flex-wrap: wrap;
+  align-items: baseline;
+  justify-content: space-between;
+  column-gap: 0.5rem;
+  width: 100%;
+}
+
 .finding h3 { font-size: inherit; color: var(--tone) }
 .finding :is(span, p, button) { font-size: 0.78rem; font-variant-numeric: tabular-nums }
 .remedy {
@@ -36,8 +44,24 @@ p, h3 { margin: 0 }
 
 .line-length, .gap { color: var(--tone, var(--muted-foreground)) }
 
-.ladder { min-width: 0; margin: 0; padding: 0; list-style: none; font-size: 0.75rem; font-variant-numeric: tabular-nums }
-.ladder li { display: grid; grid-template-columns: minmax(0, 1fr) auto 3.6rem; align-items: center; margin: 0; padding-block: 0.25rem; border-top: 1px solid var(--border) }
+.ladder {
+  min-width: 0;
+  margin: 0;
+  padding: 0;
+  list-style: none;
+  font-size: 0.75rem;
+  font-variant-numeric: tabular-nums;
+}
+
+.ladder li {
+  display: grid;
+  grid-template-columns: minmax(0, 1fr) auto 3.6rem;
+  align-items: center;
+  margin: 0;
+  padding-block: 0.25rem;
+  border-top: 1px solid var(--border);
+}
+
 .specimen { max-height: 6rem; overflow: hidden; line-height: 1.2; white-space: nowrap }
 .specimen.heading, .gap.collapse { font-weight: 700 }
 .gap { justify-self: end }

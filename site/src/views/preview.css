@@ -30,7 +30,12 @@
     var(--paper);
 }
 
-.edge { position: absolute; inset: 0 auto 0 100%; width: calc(16px / var(--zoom)); cursor: ew-resize }
+.edge {
+  position: absolute;
+  inset: 0 auto 0 100%;
+  width: calc(16px / var(--zoom));
+  cursor: ew-resize;
+}
 
 .edge::after {
   content: "";
@@ -47,6 +52,14 @@
 
 .edge:is(:hover, :focus-visible, .dragging)::after { opacity: 1 }
 
-footer { display: flex; flex-wrap: wrap; align-items: center; gap: 0.25rem 1rem; padding: 0.4rem 1rem; border-top: 1px solid var(--border) }
+footer {
+  display: flex;
+  flex-wrap: wrap;
+  align-items: center;
+  gap: 0.25rem 1rem;
+  padding: 0.4rem 1rem;
+  border-top: 1px solid var(--border);
+}
+
 footer > * { font-size: 0.75rem }
 #zoom { margin-inline-end: auto; font-variant-numeric: tabular-nums }

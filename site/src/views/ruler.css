@@ -14,10 +14,25 @@
 
 svg { display: block; width: 100%; height: clamp(7rem, 15vh, 10rem) }
 polygon { fill: var(--tone); opacity: 0.4 }
-polyline { fill: none; stroke: var(--foreground); stroke-width: 1.25; vector-effect: non-scaling-stroke }
+
+polyline {
+  fill: none;
+  stroke: var(--foreground);
+  stroke-width: 1.25;
+  vector-effect: non-scaling-stroke;
+}
+
 polyline[data-role="body"] { stroke: var(--primary-text); stroke-width: 2 }
 polyline[data-role="caption"] { stroke: var(--muted-foreground); stroke-dasharray: 3 3 }
-.dot { position: absolute; width: 6px; height: 6px; translate: -50% -50%; border-radius: 50%; background: var(--primary-text) }
+
+.dot {
+  position: absolute;
+  width: 6px;
+  height: 6px;
+  translate: -50% -50%;
+  border-radius: 50%;
+  background: var(--primary-text);
+}
 
 .ticks { height: 1.6rem; margin-block: 0.25rem 0.4rem; border-top: 1px solid var(--foreground) }
 
@@ -29,14 +44,40 @@ polyline[data-role="caption"] { stroke: var(--muted-foreground); stroke-dasharra
 }
 
 .lane { height: 0.55rem; margin-top: 0.35rem; border-radius: 2px; background: var(--muted) }
-.mark { position: absolute; inset-block: 0; min-width: 2px; border-radius: 2px; background: var(--tone) }
+
+.mark {
+  position: absolute;
+  inset-block: 0;
+  min-width: 2px;
+  border-radius: 2px;
+  background: var(--tone);
+}
 
 /* The thumb has no width, so that the slider's ends are the ruler's. */
-input { position: absolute; inset: 0; width: 100%; height: 100%; margin: 0; appearance: none; opacity: 0; cursor: ew-resize; touch-action: pan-y }
+input {
+  position: absolute;
+  inset: 0;
+  width: 100%;
+  height: 100%;
+  margin: 0;
+  appearance: none;
+  opacity: 0;
+  cursor: ew-resize;
+  touch-action: pan-y;
+}
+
 input::-webkit-slider-thumb { appearance: none; width: 1px; height: 14rem; border: 0 }
 input::-moz-range-thumb { width: 1px; border: 0 }
 
-.needle { position: absolute; inset-block: 0 -4px; width: 2px; translate: -50%; background: var(--primary-text); pointer-events: none }
+.needle {
+  position: absolute;
+  inset-block: 0 -4px;
+  width: 2px;
+  translate: -50%;
+  background: var(--primary-text);
+  pointer-events: none;
+}
+
 .needle.outside { background: var(--muted-foreground) }
 
 .needle span {

@@ -1,4 +1,10 @@
-.width-bar { display: flex; flex-wrap: wrap; align-items: center; gap: 0.5rem; padding: 0.75rem 1rem 0.25rem }
+.width-bar {
+  display: flex;
+  flex-wrap: wrap;
+  align-items: center;
+  gap: 0.5rem;
+  padding: 0.75rem 1rem 0.25rem;
+}
 
 .width { display: flex; align-items: baseline; gap: 0.4rem; margin-inline-end: auto }
 
