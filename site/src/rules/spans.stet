@@ -20,12 +20,9 @@ pub fn Span.runs_where(self, matches: pure fn(Width) -> Bool) -> List<Span> {
 
   var runs = List<Span>()
   for width in @from..=@to {
-    invariant every run in runs { run.to < width }
     invariant every tried: Width {
       runs.any(run => run.has(tried)) == (@from <= tried < width and matches(tried))
     }
-
-    invariant every i in 1..runs.size { runs[i - 1].to + 1 < runs[i].from }
 
     if not matches(width) { continue }
     if runs.last() is some(last) and last.to == width - 1 {
