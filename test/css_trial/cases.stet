@@ -11,7 +11,9 @@ data Sample is Json { width: Int, column: Int, styles: List<List<Pixels>> }
 data Case is Json { rules: Text, samples: List<Sample> }
 
 const designs = [
+  // examples.js uses these first two.
   Design {},
+  Design { rhythm: Rhythm { has_grid: false, below_paragraph: 0.5 } },
   Design { rhythm: Rhythm { has_grid: false, body_leading: 1.62 }, minimum: 19.5 },
   // Many of its lengths are exactly between two grid lines, and a float puts 40 × 1.15 just under.
   Design {

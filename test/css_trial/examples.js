@@ -1,0 +1,41 @@
+// Small articles whose lengths were worked out by hand.
+function tryExamples() {
+  const [usual, gridless] = cases.map(({ rules }) => rules);
+
+  for (const [rules, line, space] of [[usual, 24, 16], [gridless, 25.5, 8.5]]) {
+    for (const list of ["ul", "ol"]) {
+      const article = draw(rules, 320, `<p>A</p><${list}><li>B<li>C</${list}><p>D</p>`);
+      const lines = [...article.querySelectorAll("p, li")];
+      lines.forEach((element, i) => {
+        expectLength(`Line ${i} round ${list}`, box(element).height, line);
+        if (i > 0) expectLength(`Gap ${i} round ${list}`, gap(lines[i - 1], element), space);
+      });
+      expectLength(`The width of the text in ${list}`, box(lines[1]).width, 252.8);
+    }
+  }
+
+  const quoted = draw(usual, 320, "<blockquote><p>A</p></blockquote>").querySelector("p");
+  expectLength("The width of a quotation's text", box(quoted).width, 260);
+
+  for (const [width, column] of [[320, 280], [768, 660]]) {
+    const article = draw(usual, width, "<figure><figcaption>A</figcaption></figure><p>B</p>");
+    const [caption, next] = article.querySelectorAll("figcaption, p");
+    expectLength(`At ${width} px, a caption's width`, box(caption).width, column);
+    expectLength(`At ${width} px, the gap below a caption`, gap(caption, next), 16);
+  }
+
+  for (const [html, height] of [
+    ["<p>A <code>b</code></p>", 24],
+    ["<p>A <small>b</small></p>", 24],
+    ["<h2>A <small>b</small></h2>", 28],
+  ]) {
+    expectLength(`The height of ${html}`, box(draw(usual, 320, html).firstChild).height, height);
+  }
+
+  for (const width of [320, 768, 1440]) {
+    for (const html of ["<ul><li>A<ul><li>B</ul><li>C</ul>", "<pre><code>a\nb</code></pre>", "<hr>"]) {
+      const { firstChild, lastChild } = draw(usual, width, `<p>A</p>${html}<p>B</p>`);
+      expectMultiple(`At ${width} px, the room for ${html}`, gap(firstChild, lastChild), 4);
+    }
+  }
+}

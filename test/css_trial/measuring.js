@@ -1,0 +1,37 @@
+// Draws an article with nothing but the exported rules, and measures its boxes.
+const mistakes = [];
+let checked = 0;
+
+const frame = document.body.appendChild(document.createElement("iframe"));
+
+// Returns the element that holds the article.
+function draw(rules, width, html) {
+  const page = frame.contentDocument;
+  page.write(`<!doctype html><style>html { scrollbar-width: none } body { margin: 0 } ${rules}</style>`);
+  page.write(`<article class="article">${html}</article>`);
+  page.close();
+  resize(width);
+  return page.querySelector("article");
+}
+
+function resize(width) {
+  frame.style.width = `${width}px`;
+  frame.getBoundingClientRect();
+}
+
+const box = element => element.getBoundingClientRect();
+const gap = (upper, lower) => box(lower).top - box(upper).bottom;
+
+function check(isRight, complaint) {
+  checked += 1;
+  if (!isRight) mistakes.push(complaint);
+}
+
+// Chromium lays boxes out in 64ths of a pixel.
+function expectLength(what, found, expected) {
+  check(Math.abs(found - expected) <= 1 / 64, `${what} is ${found}, not ${expected}`);
+}
+
+function expectMultiple(what, found, unit) {
+  check(found % unit === 0, `${what} is ${found}, not a multiple of ${unit}`);
+}
