@@ -6,11 +6,12 @@ import /site/src/rules/pixels { Pixels }
 import /site/src/rules/rhythm
 import /site/src/rules/roles { Role, Steps }
 import /site/src/rules/stylesheet
+import /site/src/rules/typefaces { Typeface }
 
 data Sample is Json { width: Int, column: Int, styles: List<List<Pixels>> }
-data Case is Json { rules: Text, samples: List<Sample> }
+data Case is Json { rules: Text, unit: Int?, minimum: Pixels, samples: List<Sample> }
 
-const designs = [
+const designs: List<Design> = [
   // examples.js uses these first two.
   Design {},
   Design { rhythm: Rhythm { has_grid: false, below_paragraph: 0.5 } },
@@ -31,6 +32,18 @@ const designs = [
   },
 ]
 
+// Whether a line grows depends on its font, and a line with no leading has the least room to spare.
+fn set_solid(face: Typeface) -> Design {
+  Design {
+    narrow: Screen { width: 200, base: 6, ratio: 1.1 },
+    wide: Screen { width: 2000, base: 40, ratio: 1.3 },
+    minimum: 6,
+    rhythm: Rhythm { body_leading: 1, heading_leading: 1, grid_unit: 2 + Int(face) },
+    heading_face: face,
+    body_face: face,
+  }
+}
+
 fn sample(chosen: Design, width: Width) -> Sample {
   var styles = List<List<Pixels>>()
   for role in Role.all {
@@ -42,8 +55,10 @@ fn sample(chosen: Design, width: Width) -> Sample {
 }
 
 fn main() {
-  cases = designs.map(chosen => Case {
+  cases = (designs + Typeface.all.map(set_solid)).map(chosen => Case {
     rules: stylesheet.write(chosen),
+    unit: if chosen.rhythm.has_grid { chosen.rhythm.grid_unit } else { none },
+    minimum: pixels.exactly(chosen.minimum),
     samples: List.filled_by(225, i => sample(chosen, 200 + 8 * i)),
   })
 

@@ -22,6 +22,12 @@ function resize(width) {
 const box = element => element.getBoundingClientRect();
 const gap = (upper, lower) => box(lower).top - box(upper).bottom;
 
+function textWidth(element) {
+  const style = getComputedStyle(element);
+  const edges = [style.borderLeftWidth, style.paddingLeft, style.paddingRight, style.borderRightWidth];
+  return edges.reduce((width, edge) => width - parseFloat(edge), box(element).width);
+}
+
 function check(isRight, complaint) {
   checked += 1;
   if (!isRight) mistakes.push(complaint);
