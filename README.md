@@ -32,7 +32,8 @@ These are proved too:
 The proofs are about calls that return. The rest is **only tested**:
 
 - That nothing panics, and that the sizes follow the ratio, on generated designs.
-- That the exported CSS gives the same lengths as the page. test/css_in_browser.sh has Chromium work them out, for four designs at 225 widths each.
+- That the exported CSS gives the same lengths as the page. test/css_in_browser.sh has Chromium work them out, for 14 designs at 225 widths each.
+- That the exported CSS alone draws an article with the preview's lines, spacing and text widths, on the grid and no smaller than the minimum. The same script measures 100 generated articles for each design.
 - What the preview, the ruler, the findings and the table show.
 - Reading an article, measuring its font, saving, Undo and links.
 
@@ -45,6 +46,10 @@ The proofs are about calls that return. The rest is **only tested**:
 - The ruler and the findings cover the chosen range. You can preview beyond it, where the sizes stay level.
 - In text that has no Markdown headings, a short line with no closing punctuation is taken for a heading. Emphasis and links become plain words, and a picture becomes a placeholder.
 - The CSS gives sizes in rem, so they follow a reader's own text size. The page assumes the usual 16 px, and that nothing round the article takes up any width. The grid needs CSS's `round()`.
+- The CSS gives headings, paragraphs, lists, quotations and captioned figures the preview's spacing and text widths, with the grid on or off. Only the space above the first block may differ. A quotation gets the preview's bar and italics too, so that its lines break in the same places.
+- Nested lists, blocks of code and horizontal rules keep the grid, with a paragraph's space below them. A block of code has the body's size, and its long lines wrap.
+- Inline code, small print, bold, italics, subscripts and superscripts don't make a line taller. For that, your page has to begin with `<!doctype html>`, and if you display one of them as a block, give it a line height.
+- **The heights of your pictures and tables are up to you.** The CSS doesn't snap them, so the text after one is on the grid only if its height is a whole number of units.
 
 ## The code
 

@@ -33,7 +33,13 @@ function tryExamples() {
   }
 
   for (const width of [320, 768, 1440]) {
-    for (const html of ["<ul><li>A<ul><li>B</ul><li>C</ul>", "<pre><code>a\nb</code></pre>", "<hr>"]) {
+    for (const html of [
+      "<ul><li>A<ul><li>B</ul><li>C</ul>",
+      "<dl><dt>A<dd>B</dl>",
+      "<pre><code>a\nb</code></pre>",
+      "<hr>",
+      "<p><canvas width=40 height=40></canvas></p>",
+    ]) {
       const { firstChild, lastChild } = draw(usual, width, `<p>A</p>${html}<p>B</p>`);
       expectMultiple(`At ${width} px, the room for ${html}`, gap(firstChild, lastChild), 4);
     }

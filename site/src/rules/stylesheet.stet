@@ -9,7 +9,9 @@ import ./roles { Role }
 import ./scale
 
 const headings = "h1, h2, h3, h4, h5, h6"
-const blocks = ".article :where({headings}, p, li, blockquote, figcaption)"
+const blocks = ".article :where({headings}, p, ul, ol, li, dl, blockquote, figure, figcaption, pre, hr)"
+const pictures = "img, svg, video, canvas, iframe"
+const code = "code, kbd, samp, tt"
 
 pub fn write(chosen: Design) -> Text {
   var rules: List<Text> = [
@@ -18,6 +20,8 @@ pub fn write(chosen: Design) -> Text {
   ]
   for role in Role.all { rules.push(role_rule(chosen, role)) }
   rules.append(shared_rules(chosen))
+  rules.append(block_rules(chosen.rhythm))
+  rules.append(inline_rules(chosen))
   rules.join("\n\n") + "\n"
 }
 
@@ -59,10 +63,9 @@ fn selector_of(role: Role) -> Text {
 }
 
 fn shared_rules(chosen: Design) -> List<Text> {
-  minimum = "{trimmed(chosen.minimum)}px"
   [
     rule(".article,\n{blocks}", [
-      "font-size: max({minimum}, var(--size));",
+      "font-size: max({trimmed(chosen.minimum)}px, var(--size));",
       "line-height: {line_height(chosen.rhythm)};",
     ]),
     rule(blocks, [
@@ -73,9 +76,63 @@ fn shared_rules(chosen: Design) -> List<Text> {
       "font-family: {chosen.heading_face.stack};",
       "font-weight: 700;",
     ]),
-    // A browser's own rules would take these under the minimum, and off the grid.
-    rule(".article :where(small, sub, sup)", ["font-size: max({minimum}, 0.8em);"]),
-    rule(".article :where(sub, sup)", ["line-height: 0;"]),
+  ]
+}
+
+// These take the place of a browser's own. The indents are the preview's, from article_page.css.
+fn block_rules(spacing: Rhythm) -> List<Text> {
+  [
+    rule(".article :where(ul, ol)", ["padding-inline-start: 1.6em;"]),
+    rule(".article :where(li > ul, li > ol)", ["margin-top: {snapped(spacing, "var(--below)")};"]),
+    rule(".article :where(li:has(> *))::marker", [
+      "/* A marker would push down a first line that's in another font. */",
+      "line-height: 0;",
+    ]),
+    rule(".article :where(blockquote)", [
+      "margin-inline: 0;",
+      "padding-inline-start: 1em;",
+      "border-inline-start: 3px solid rgb(128 128 128 / 0.3);",
+      "font-style: italic;",
+    ]),
+    rule(".article :where(figure)", ["margin-inline: 0;"]),
+    rule(".article :where(figure:has(> figcaption:last-child))", [
+      "/* The space below it is its caption's. */",
+      "margin-bottom: 0;",
+    ]),
+    rule(".article :where(figure :is({pictures}):not(figcaption *, p *))", ["display: block;"]),
+    rule(".article :where({pictures})", [
+      "/* On the baseline, a picture would have a sliver of its line under it. */",
+      "vertical-align: top;",
+    ]),
+    rule(".article :where(pre)", ["white-space: pre-wrap;"]),
+    rule(".article :where(hr)", [
+      "box-sizing: border-box;",
+      "height: {if spacing.has_grid { spacing.grid_unit } else { 2 }}px;",
+      "border: 0;",
+      "border-top: 1px solid;",
+    ]),
+  ]
+}
+
+// A browser's own rules would take these under the minimum, and make their lines taller.
+fn inline_rules(chosen: Design) -> List<Text> {
+  [
+    rule(".article :where(small, sub, sup)", [
+      "font-size: max({trimmed(chosen.minimum)}px, 0.8em);",
+    ]),
+    rule(".article :where(small, sub, sup, {code})", [
+      "/* The block alone sets a line's height. This needs <!doctype html>. */",
+      "line-height: 0;",
+    ]),
+    rule(".article :where(b, strong, i, em, cite, dfn, var)", [
+      "/* In some fonts, the bold or the italic sits a little higher in its line. */",
+      "line-height: calc(1lh - 0.1em - 2px);",
+    ]),
+    rule(".article :where(sub, sup)", ["position: relative;", "vertical-align: baseline;"]),
+    rule(".article :where(sub)", ["top: 0.3em;"]),
+    rule(".article :where(sup)", ["top: -0.5em;"]),
+    // Highlighters often make this a block, which needs a line height of its own.
+    rule(".article :where(pre > code)", ["font: inherit;"]),
   ]
 }
 

@@ -7,6 +7,7 @@ p { margin: 0; max-width: none; font: inherit; letter-spacing: normal; text-wrap
 p[role="heading"] { font-weight: 700 }
 [data-role="caption"] p { color: var(--muted-foreground) }
 
+/* The exported rules, in stylesheet.stet, have these same indents. */
 .item { position: relative; padding-inline-start: 1.6em }
 .item span { position: absolute; inset-inline-start: 0; color: var(--muted-foreground) }
 
