@@ -73,3 +73,18 @@ test "the page still works when nothing can be saved" {
   tab.type("H1 step", "-1")
   expect set_as(tab, "h1") == ["Tides"] and tab.value("H2 step") == "-1"
 }
+
+test "a block of code in Markdown is body text, without its fences or their label" {
+  tab = open_with(plain)
+  tab.paste(css("h1"), "# Setup\n\n```sh\n# install it\nnpm i\n```\n\nDone.")
+  expect set_as(tab, "h1") == ["Setup"]
+  expect set_as(tab, "body") == ["# install it npm i", "Done."]
+}
+
+test "a block of code from a web page is body text, even if the page has no heading" {
+  tab = open_with(plain)
+  tab.paste(css("h1"), "Setup\n# install it", html: "<h1>Setup</h1><pre># install it</pre>")
+  expect set_as(tab, "h1") == ["Setup"] and set_as(tab, "body") == ["# install it"]
+  tab.paste(css("h1"), "# run it", html: "<pre># run it</pre>")
+  expect set_as(tab, "h1").is_empty() and set_as(tab, "body") == ["# run it"]
+}
