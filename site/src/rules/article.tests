@@ -1,3 +1,5 @@
+import ./examples { Token, code_of }
+
 fn outline(source: Str) -> List<Text> {
   parse(source).map(block => "{block.role().label}: {block.text}")
 }
@@ -32,3 +34,25 @@ test "plain text that was wrapped is joined again" {
 }
 
 test "any text can be read" (source: Text) { expect parse(source).size <= source.lines().size }
+
+test "whatever is fenced is one block of body text, as typed" (tokens: List<Token>) {
+  code = "{code_of(tokens)};"
+  for fence in ["`", "~"].map(mark => mark.repeat(code.size + 2)) {
+    for (holder, margin) in [("Do.", ""), ("- Do.", "  "), ("10. Do.", "    "), ("> Do.", "> ")] {
+      open = "# Setup\n{holder}" + "\n{fence}sh\n{code}".replace("\n", "\n{margin}")
+      expected: List<Text> = ["H1: Setup", "Body: Do.", "Body: {code}"]
+      expect outline(open) == expected
+      expect outline("{open}\n{margin}{fence}\nDone.") == expected + ["Body: Done."]
+    }
+  }
+}
+
+test "whatever is indented as code is one block of body text, as typed" (tokens: List<Token>) {
+  code = "# a{code_of(tokens)};"
+  for (holder, margin) in [
+    ("Do.", "    "), ("Do.", "\t"), ("- Do.", "      "), ("> Do.", ">     "),
+  ] {
+    source = "# Setup\n{holder}\n" + "\n{code}".replace("\n", "\n{margin}") + "\n\nDone."
+    expect outline(source) == ["H1: Setup", "Body: Do.", "Body: {code}", "Body: Done."]
+  }
+}
