@@ -1,9 +1,11 @@
 // Reads a pasted article, which may be Markdown or plain text, into blocks.
+import ./code_blocks
 import ./plain_words { plain_words }
 import ./roles { Role }
 
-// A figure is a picture with a caption. An item's marker is its bullet or its number.
-pub type Kind = heading(Role) | paragraph | item(marker: Text) | quote | figure
+// A figure is a picture with a caption. An item's marker is its bullet or its number. Only code has
+// line breaks in its text.
+pub type Kind = heading(Role) | paragraph | item(marker: Text) | quote | figure | code
 pub data Block { kind: Kind, text: Text }
 
 // In plain text, a longer line isn't taken for a heading.
@@ -18,25 +20,48 @@ pub fn Block.role(self) -> Role {
 }
 
 pub fn parse(source: Str) -> List<Block> {
-  lines = source.lines().map(line => line.trim())
-  is_markdown = lines.any(line => marked_block(line)?.kind is some(:heading(_)))
+  lines = source.lines()
+  parts = code_blocks.split(lines, indents_mean_code(lines))
+  is_markdown = parts.any(part => part is :line(line) and is_heading(line))
   var blocks = List<Block>()
-  for i, line in lines {
-    if is_break(line) { continue }
-    block = marked_block(line) else Block { kind: :paragraph, text: line }
-    is_wrapped =
-      i > 0 and not is_break(lines[i - 1]) and (is_markdown or looks_wrapped(lines[i - 1], line))
-    if is_wrapped and blocks.last() is some(last) and can_run_on(last.kind, block.kind) {
-      blocks[blocks.size - 1].text += " {block.text}"
-    } else {
-      blocks.push(block)
+  for i, part in parts {
+    match part {
+      :code(_, text) => if not text.is_blank() { blocks.push(Block { kind: :code, text }) }
+      :line(line) => {
+        is_wrapped = parts.get(i - 1) is some(:line(earlier))
+          and not is_break(earlier)
+          and not is_break(line)
+          and (is_markdown or looks_wrapped(earlier, line))
+        add_line(edit blocks, line, is_wrapped)
+      }
     }
   }
 
-  for edit block in blocks { block.text = plain_words(block.text) }
+  for edit block in blocks {
+    if block.kind is not :code { block.text = plain_words(block.text) }
+  }
+
   if not is_markdown { guess_headings(edit blocks) }
   blocks
 }
+
+fn add_line(edit blocks: List<Block>, line: Str, is_wrapped: Bool) {
+  if is_break(line) { return }
+  block = marked_block(line) else Block { kind: :paragraph, text: line }
+  if is_wrapped and blocks.last() is some(last) and can_run_on(last.kind, block.kind) {
+    blocks[blocks.size - 1].text += " {block.text}"
+  } else {
+    blocks.push(block)
+  }
+}
+
+// Plain text indents its paragraphs and lists, and a whole article may have been indented.
+fn indents_mean_code(lines: [Str]) -> Bool {
+  lines.any(line => is_heading(line.trim()))
+    and not lines.all(line => line.is_blank() or code_blocks.is_indented(line))
+}
+
+fn is_heading(line: Str) -> Bool { marked_block(line)?.kind is some(:heading(_)) }
 
 // Says what an article was read as, such as "7 words: 1 × H1, 2 × Body".
 pub fn contents(blocks: [Block]) -> Text {
@@ -51,7 +76,13 @@ pub fn contents(blocks: [Block]) -> Text {
 
 // Enough of the body text to find the width of its average character.
 pub fn sample_of_prose(blocks: [Block]) -> Text {
-  prose = blocks.filter(block => block.role() == :body).map(block => block.text).join(" ")
+  prose = blocks
+    .filter(block => block.role() == :body)
+    .map(block => {
+      // The indents in code would make the average too narrow.
+      if block.kind is :code { block.text.words().list().join(" ") } else { block.text }
+    })
+    .join(" ")
   if prose.is_blank() {
     return "An article with no paragraphs is measured by this sentence instead."
   }
@@ -59,7 +90,7 @@ pub fn sample_of_prose(blocks: [Block]) -> Text {
   prose.first_bytes(8000)
 }
 
-// A line with nothing to show: a blank one, a rule, a code fence or a gap in a quotation.
+// A line with nothing to show: a blank one, a rule or a gap in a quotation.
 fn is_break(line: Str) -> Bool {
   line.bytes.all(c => c is '-' | '*' | '_' | '=' | '`' | '>' | ' ')
 }

@@ -56,3 +56,31 @@ test "whatever is indented as code is one block of body text, as typed" (tokens:
     expect outline(source) == ["H1: Setup", "Body: Do.", "Body: {code}", "Body: Done."]
   }
 }
+
+test "only a bare fence of the same marks, and at least as many, closes a block" {
+  code = "```\n~~~~\n````sh\n    ````"
+  expect parse("````md\r\n{code}\r\n `````\r\n- a")
+    == [Block { kind: :code, text: code }, Block { kind: :item("•"), text: "a" }]
+}
+
+test "an empty block shows nothing, and an ornament opens none" {
+  expect outline("# A\n```sh\n\n```\n~~~ b ~~~\n## C\n```") == ["H1: A", "Body: ~~~ b ~~~", "H2: C"]
+}
+
+test "a comment in code doesn't stop plain text's headings from being guessed" {
+  expect outline("Setup\n- ```\n  # install it\n  ```\nNext\n\n    # run it")
+    == ["H1: Setup", "Body: # install it", "H2: Next", "Body: # run it"]
+}
+
+test "an indent isn't code in a list, a paragraph, plain text or a wholly indented article" {
+  for source in [
+    "# A\n1. b\n\n    - c\n\n\t\t- d\n\n    e",
+    "# A\nb\n    c",
+    "    Tides\n\n\tThey rise.\n\nThey fall.",
+    "    # A\n\n    b",
+  ] {
+    expect parse(source).all(block => block.kind is not :code)
+  }
+}
+
+expect sample_of_prose(parse("A b.\n```\n    c\n\td")) == "A b. c d"

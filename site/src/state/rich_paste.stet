@@ -1,13 +1,14 @@
 // An article that's copied from a web page or a word processor comes with HTML, which says what
 // its headings and captions are. This writes that as Markdown, so that it can be edited.
 import browser
+import ../rules/code_blocks
 
-// Returns none if the HTML has no headings, since its plain text then does as well.
+// Returns none if the HTML has no headings or code, since its plain text then does as well.
 pub fn as_markdown(html: Str) -> Text? {
   if html.is_blank() { return none }
   var writer = Writer {}
   writer.add_block("", parse_html(html))
-  if writer.has_heading { writer.blocks.join("\n\n") } else { none }
+  if writer.needs_marks { writer.blocks.join("\n\n") } else { none }
 }
 
 // `mark` and `words` are those of the block that's being gathered.
@@ -15,7 +16,7 @@ type Writer {
   blocks: List<Text> = [],
   mark: Text = "",
   words: Text = "",
-  has_heading: Bool = false,
+  needs_marks: Bool = false,
 }
 
 table mark_for(tag: Str) -> Str? {
@@ -47,10 +48,11 @@ fn Writer.add(edit self, node: ParsedNode) {
 }
 
 fn Writer.add_element(edit self, tag: Str, children: [ParsedNode]) {
+  if is_unseen(tag) { return }
   if mark_for(tag) is some(mark) { return @add_block(mark, children) }
   match tag {
-    "script" | "style" | "title" | "svg" => {}
-    "p" | "div" | "tr" | "pre" | "dt" | "dd" => @add_block(copy @mark, children)
+    "p" | "div" | "tr" | "dt" | "dd" => @add_block(copy @mark, children)
+    "pre" => @add_code_block(children)
     else => {
       if tag is "br" | "td" | "th" { @words.add(" ") }
       for child in children { @add(child) }
@@ -58,10 +60,42 @@ fn Writer.add_element(edit self, tag: Str, children: [ParsedNode]) {
   }
 }
 
+fn Writer.add_code_block(edit self, nodes: [ParsedNode]) {
+  @end_block()
+  var pieces = List<Text>()
+  add_as_typed(edit pieces, nodes)
+  code = pieces.join("")
+  if code.is_blank() { return }
+  @blocks.push(code_blocks.fenced(code.trim_suffix("\n")))
+  @needs_marks = true
+}
+
+// A highlighter may end its lines with <br>, or put each in an element of its own.
+fn add_as_typed(edit pieces: List<Text>, nodes: [ParsedNode]) {
+  for node in nodes {
+    match node {
+      :text(text) => pieces.push(text)
+      :element(element) => if not is_unseen(element.tag) {
+        is_line = element.tag is "div" | "p" | "li" | "tr"
+        if is_line { end_line(edit pieces) }
+        if element.tag == "br" { pieces.push("\n") }
+        add_as_typed(edit pieces, element.children)
+        if is_line { end_line(edit pieces) }
+      }
+    }
+  }
+}
+
+fn end_line(edit pieces: List<Text>) {
+  if pieces.last() is some(last) and not last.ends_with("\n") { pieces.push("\n") }
+}
+
+fn is_unseen(tag: Str) -> Bool { tag is "script" | "style" | "title" | "svg" }
+
 fn Writer.end_block(edit self) {
   line = @words.replace("\u{a0}", " ").words().list().join(" ")
   @words.clear()
   if line.is_empty() { return }
   @blocks.push("{@mark}{line}")
-  if @mark.starts_with("#") { @has_heading = true }
+  if @mark.starts_with("#") { @needs_marks = true }
 }

@@ -1,5 +1,6 @@
 // Where the article is pasted and edited.
 import ../rules/article
+import ../rules/code_blocks
 import ../state/manuscript
 import ../state/rich_paste
 
@@ -41,6 +42,7 @@ fn clear() {
 fn paste_as_markdown(event: TextEvent) {
   markdown = rich_paste.as_markdown(event.html) else return
   (start, end) = event.selection else return
+  if code_blocks.ends_inside_a_fence(manuscript.source[..start]) { return }
   event.prevent_default()
 
   // A heading only counts on a line of its own.

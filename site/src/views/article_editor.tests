@@ -88,3 +88,25 @@ test "a block of code from a web page is body text, even if the page has no head
   tab.paste(css("h1"), "# run it", html: "<pre># run it</pre>")
   expect set_as(tab, "h1").is_empty() and set_as(tab, "body") == ["# run it"]
 }
+
+test "highlighted code keeps its lines and indents, and the preview draws them" {
+  tab = open_with(plain)
+  tab.type("Ruler", "400")
+  tab.paste(
+    css("h1"),
+    "",
+    html: "<pre>a<br>  <b>b</b><div>c</div><div>d\n</div><style>e</style></pre>",
+  )
+  expect tab.bounding_box(css(".block")).height == 4.0 * 24.0
+  tab.click("Article")
+  expect tab.value("Your article") == "```\na\n  b\nc\nd\n```"
+}
+
+test "code that's pasted inside a fence gets no fence of its own" {
+  tab = open_with(plain)
+  tab.paste(css("h1"), "```\n")
+  tab.click("Article")
+  tab.press_in("Your article", "ctrl+end")
+  tab.paste("Your article", "# a", html: "<pre># a</pre>")
+  expect tab.value("Your article") == "```\n# a"
+}

@@ -17,6 +17,8 @@ p[role="heading"] { font-weight: 700 }
   font-style: italic;
 }
 
+.code { white-space: pre-wrap }
+
 /* A tag hangs beside the sheet, and stays the same size when the sheet is scaled down. */
 .tag {
   position: absolute;

@@ -59,6 +59,7 @@ view Words(block: Block) {
     :paragraph | :figure => <p dir="auto">{block.text}</p>
     :item(marker) => <p class="item" dir="auto"><span>{marker}</span>{block.text}</p>
     :quote => <p class="quote" dir="auto">{block.text}</p>
+    :code => <p class="code" dir="auto">{block.text}</p>
   }
 }
 
