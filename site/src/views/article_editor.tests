@@ -110,3 +110,9 @@ test "code that's pasted inside a fence gets no fence of its own" {
   tab.paste("Your article", "# a", html: "<pre># a</pre>")
   expect tab.value("Your article") == "```\n# a"
 }
+
+test "inline code from a web page isn't taken for a mark" {
+  tab = open_with(plain)
+  tab.paste(css("h1"), "# a is a comment.", html: "<p><code># a</code> is a comment.</p>")
+  expect set_as(tab, "body") == ["# a is a comment."]
+}
