@@ -1,5 +1,6 @@
 // Reads a pasted article, which may be Markdown or plain text, into blocks.
 import ./code_blocks
+import ./inline_code
 import ./plain_words { plain_words }
 import ./roles { Role }
 
@@ -37,11 +38,15 @@ pub fn parse(source: Str) -> List<Block> {
     }
   }
 
-  for edit block in blocks {
-    if block.kind is not :code { block.text = plain_words(block.text) }
+  for i, edit block in blocks {
+    if block.kind is :code { continue }
+    may_be_heading = not is_markdown and not inline_code.is_all_code(block.text)
+    block.text = plain_words(block.text)
+    if may_be_heading and looks_like_a_heading(block) {
+      block.kind = :heading(if i == 0 { :h1 } else { :h2 })
+    }
   }
 
-  if not is_markdown { guess_headings(edit blocks) }
   blocks
 }
 
@@ -62,6 +67,9 @@ fn indents_mean_code(lines: [Str]) -> Bool {
 }
 
 fn is_heading(line: Str) -> Bool { marked_block(line)?.kind is some(:heading(_)) }
+
+// Whether this is just some words, which could go in the middle of a line.
+pub fn is_phrase(source: Str) -> Bool { not source.has('\n') and marked_block(source) is none }
 
 // Says what an article was read as, such as "7 words: 1 × H1, 2 × Body".
 pub fn contents(blocks: [Block]) -> Text {
@@ -93,6 +101,7 @@ pub fn sample_of_prose(blocks: [Block]) -> Text {
 // A line with nothing to show: a blank one, a rule or a gap in a quotation.
 fn is_break(line: Str) -> Bool {
   line.bytes.all(c => c is '-' | '*' | '_' | '=' | '`' | '>' | ' ')
+    and inline_code.set_apart(line).codes.is_empty()
 }
 
 table can_run_on(earlier: Kind, later: Kind) -> Bool {
@@ -136,12 +145,8 @@ fn ends_a_phrase(text: Str) -> Bool {
   [".", ",", ":", ";", "!", "…", "。", "\"", "”", "’", ")"].any(mark => text.ends_with(mark))
 }
 
-fn guess_headings(edit blocks: List<Block>) {
-  for i, edit block in blocks {
-    if block.kind is :paragraph
-        and block.text.char_count() <= longest_heading
-        and not ends_a_phrase(block.text) {
-      block.kind = :heading(if i == 0 { :h1 } else { :h2 })
-    }
-  }
+fn looks_like_a_heading(block: Block) -> Bool {
+  block.kind is :paragraph
+    and block.text.char_count() <= longest_heading
+    and not ends_a_phrase(block.text)
 }

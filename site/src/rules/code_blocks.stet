@@ -48,6 +48,8 @@ pub fn fenced(code: Str) -> Text {
   "{marks}\n{code}\n{marks}"
 }
 
+pub fn opens_a_fence(line: Str) -> Bool { opening_fence(line) is not none }
+
 pub fn ends_inside_a_fence(source: Str) -> Bool {
   continued = "{source}\nmore"
   split(continued.lines(), false).last() is some(:code(_, _))

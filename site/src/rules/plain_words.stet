@@ -1,12 +1,27 @@
+import ./inline_code { stand_in }
+
 // Takes Markdown's links and emphasis out of a line, and leaves the words that a reader would see.
-pub fn plain_words(line: Str) -> Text { without_emphasis(without_links(line)) }
+// Inline code loses only its backticks.
+pub fn plain_words(line: Str) -> Text {
+  apart = inline_code.set_apart(line)
+  prose = without_emphasis(without_links(apart.prose))
+  var words = ""
+  for i, piece in prose.split(stand_in).list() {
+    if i > 0 { words.add(apart.codes[i - 1]) }
+    words.add(piece)
+  }
+
+  words
+}
 
 fn without_links(line: Str) -> Text {
   var words = ""
   for i, piece in line.split('[').list() {
     if i == 0 {
       words.add(piece)
-    } else if piece.cut_text("](") is (label, some(link)) and link.cut(')') is (_, some(after)) {
+    } else if piece.cut_text("](") is (label, some(link))
+        and link.cut(')') is (address, some(after))
+        and not address.has(stand_in) {
       words.add("{label}{after}")
     } else {
       words.add("[{piece}")
@@ -43,4 +58,5 @@ fn is_in_word(byte: u8) -> Bool { byte is 'a'..='z' | 'A'..='Z' | '0'..='9' }
 
 expect plain_words("A **bold.** move, *café*, `code`") == "A bold. move, café, code"
 expect plain_words("See [1] and [the map](/a_b).") == "See [1] and the map."
+expect plain_words("**`a_`**, [`[b](c)`](d), [e](`f`) and `` `g ``") == "a_, [b](c), [e](f) and `g"
 expect plain_words("2 * 3 in snake_case") == "2 * 3 in snake_case"

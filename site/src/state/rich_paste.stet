@@ -2,6 +2,7 @@
 // its headings and captions are. This writes that as Markdown, so that it can be edited.
 import browser
 import ../rules/code_blocks
+import ../rules/inline_code
 
 // Returns none if the HTML has no headings or code, since its plain text then does as well.
 pub fn as_markdown(html: Str) -> Text? {
@@ -11,11 +12,14 @@ pub fn as_markdown(html: Str) -> Text? {
   if writer.needs_marks { writer.blocks.join("\n\n") } else { none }
 }
 
-// `mark` and `words` are those of the block that's being gathered.
+// `mark` and `words` are those of the block that's being gathered. Inline code waits in `code` for
+// the next words, since the backticks of two pieces in a row would run together.
 type Writer {
   blocks: List<Text> = [],
   mark: Text = "",
   words: Text = "",
+  code: Text = "",
+  is_in_code: Bool = false,
   needs_marks: Bool = false,
 }
 
@@ -42,7 +46,7 @@ fn Writer.add_block(edit self, mark: Str, nodes: [ParsedNode]) {
 
 fn Writer.add(edit self, node: ParsedNode) {
   match node {
-    :text(text) => @words.add(text)
+    :text(text) => @add_text(text.replace("\u{a0}", " "))
     :element(element) => @add_element(element.tag, element.children)
   }
 }
@@ -53,11 +57,35 @@ fn Writer.add_element(edit self, tag: Str, children: [ParsedNode]) {
   match tag {
     "p" | "div" | "tr" | "dt" | "dd" => @add_block(copy @mark, children)
     "pre" => @add_code_block(children)
+    "code" | "kbd" | "samp" | "tt" => @add_inline_code(children)
     else => {
-      if tag is "br" | "td" | "th" { @words.add(" ") }
+      if tag is "br" | "td" | "th" { @add_text(" ") }
       for child in children { @add(child) }
     }
   }
+}
+
+fn Writer.add_text(edit self, text: Str) {
+  if @is_in_code { return @code.add(text) }
+
+  // A backtick among the words is written as code, so that it can't begin any.
+  for i, piece in text.split('`').list() {
+    if i > 0 { @code.add("`") }
+    if not piece.is_empty() { @end_inline_code() }
+    @words.add(piece)
+  }
+}
+
+fn Writer.add_inline_code(edit self, nodes: [ParsedNode]) {
+  was_in_code = replace(edit @is_in_code, true)
+  for node in nodes { @add(node) }
+  @is_in_code = was_in_code
+  @needs_marks = true
+}
+
+fn Writer.end_inline_code(edit self) {
+  @words.add(inline_code.marked(@code))
+  @code.clear()
 }
 
 fn Writer.add_code_block(edit self, nodes: [ParsedNode]) {
@@ -93,9 +121,15 @@ fn end_line(edit pieces: List<Text>) {
 fn is_unseen(tag: Str) -> Bool { tag is "script" | "style" | "title" | "svg" }
 
 fn Writer.end_block(edit self) {
-  line = @words.replace("\u{a0}", " ").words().list().join(" ")
+  @end_inline_code()
+  line = @words.words().list().join(" ")
   @words.clear()
   if line.is_empty() { return }
-  @blocks.push("{@mark}{line}")
+  block = "{@mark}{line}"
+
+  // A row of tildes would turn the rest of the article into code.
+  @blocks.push(
+    if code_blocks.opens_a_fence(block) { block.replace_first("~", "`~`") } else { block }
+  )
   if @mark.starts_with("#") { @needs_marks = true }
 }

@@ -37,3 +37,6 @@ test "no words of a web page open a fence, or reach into the code after them" (
   [first, second] = outline([paragraph, element("h2", [:text("Next")])]) else panic("not 2 blocks")
   expect first.ends_with("*a*") and second == "H2: Next"
 }
+
+expect outline([element("li", [:text("~~~")]), element("h2", [:text("Next")])])
+  == ["Body: ~~~", "H2: Next"]

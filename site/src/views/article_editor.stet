@@ -44,6 +44,13 @@ fn paste_as_markdown(event: TextEvent) {
   (start, end) = event.selection else return
   if code_blocks.ends_inside_a_fence(manuscript.source[..start]) { return }
   event.prevent_default()
+  if article.is_phrase(markdown) {
+    // The plain text still has any spaces that were copied round it.
+    phrase = event.text.replace_first(event.text.trim(), markdown).replace("\r\n", "\n")
+    up_to_caret = "{manuscript.source[..start]}{phrase}"
+    manuscript.revise("{up_to_caret}{manuscript.source[end..]}")
+    return Window.place_caret("source", up_to_caret)
+  }
 
   // A heading only counts on a line of its own.
   before = "{manuscript.source[..start].trim()}\n\n{markdown}"

@@ -116,3 +116,12 @@ test "inline code from a web page isn't taken for a mark" {
   tab.paste(css("h1"), "# a is a comment.", html: "<p><code># a</code> is a comment.</p>")
   expect set_as(tab, "body") == ["# a is a comment."]
 }
+
+test "a phrase with inline code doesn't break the line that it's pasted into" {
+  tab = open_with(plain)
+  tab.paste(css("h1"), "Now")
+  tab.click("Article")
+  tab.press_in("Your article", "ctrl+end")
+  tab.paste("Your article", " call _a", html: " call <code>_a</code>")
+  expect tab.value("Your article") == "Now call `_a`"
+}
