@@ -125,3 +125,13 @@ test "a phrase with inline code doesn't break the line that it's pasted into" {
   tab.paste("Your article", " call _a", html: " call <code>_a</code>")
   expect tab.value("Your article") == "Now call `_a`"
 }
+
+test "a numbered list from a web page keeps its numbers, even if the page has no heading" {
+  tab = open_with(plain)
+  list = `<ol start="3"><li>Open it.</li><li>Run it.</li></ol>`
+  tab.paste(css("h1"), "Setup", html: "<h1>Setup</h1>{list}<pre># install it</pre>")
+  expect set_as(tab, "h1") == ["Setup"] and tab.texts(css(".item span")) == ["3.", "4."]
+  expect set_as(tab, "body")[2..] == ["# install it"]
+  tab.paste(css("h1"), "Mud", html: "<ol><li>Mud</ol>")
+  expect tab.texts(css(".item span")) == ["1."]
+}
