@@ -1,8 +1,12 @@
 import ../rules/article { Block }
 import ../rules/examples { Token, code_of }
 
-fn element(tag: Str, children: List<ParsedNode>) -> ParsedNode {
-  :element(ParsedElement { tag, attributes: Map(), children })
+fn element(
+  tag: Str,
+  children: List<ParsedNode>,
+  attributes: List<(Text, Text)> = [],
+) -> ParsedNode {
+  :element(ParsedElement { tag, attributes: Map.of(attributes, pair => pair), children })
 }
 
 fn pasted(nodes: [ParsedNode]) -> List<Block> {
@@ -40,3 +44,49 @@ test "no words of a web page open a fence, or reach into the code after them" (
 
 expect outline([element("li", [:text("~~~")]), element("h2", [:text("Next")])])
   == ["Body: ~~~", "H2: Next"]
+
+type Holding = nothing | words | two_paragraphs | bullets | numbers | code
+data Item { holding: Holding, value: i32? }
+
+fn item(marker: Str, text: Str) -> Block { Block { kind: :item(marker), text } }
+
+// An item's contents, and the blocks that should show for them.
+fn sample(holding: Holding, marker: Str) -> (List<ParsedNode>, List<Block>) {
+  (a, b) = (ParsedNode.text("A."), ParsedNode.text("B."))
+  first = item(marker, "A.")
+  match holding {
+    :nothing => ([], [])
+    :words => ([a], [first])
+    :two_paragraphs =>
+      ([element("p", [a]), element("p", [b])], [first, Block { kind: :paragraph, text: "B." }])
+    :bullets => ([a, element("ul", [element("li", [b])])], [first, item("•", "B.")])
+    :numbers => ([a, element("ol", [element("li", [b])])], [first, item("1.", "B.")])
+    :code =>
+      ([element("pre", [:text(" # a")])], [item(marker, ""), Block { kind: :code, text: " # a" }])
+  }
+}
+
+fn attribute(name: Str, number: i32?) -> List<(Text, Text)> {
+  if number is some(given) { [(name, "{given}")] } else { [] }
+}
+
+test "each item has the number that a browser gives it" (
+  start: i32?,
+  is_reversed: Bool,
+  items: List<Item>,
+) {
+  var number = Int(start else if is_reversed { i32(items.size) } else { 1 })
+  var nodes = List<ParsedNode>(), expected = List<Block>()
+  for each_item in items {
+    if each_item.value is some(value) { number = value }
+    (contents, blocks) = sample(each_item.holding, "{number}.")
+    nodes += [:text("\n"), element("li", contents, attribute("value", each_item.value))]
+    expected += blocks
+    number += if is_reversed { -1 } else { 1 }
+  }
+
+  var attributes = attribute("start", start)
+  if is_reversed { attributes.push(("reversed", "")) }
+  expect pasted([element("ol", nodes, attributes), :text("End.")])
+    == expected + [Block { kind: :paragraph, text: "End." }]
+}
