@@ -12,6 +12,9 @@ pub data Block { kind: Kind, text: Text }
 // In plain text, a longer line isn't taken for a heading.
 const longest_heading = 80
 
+// A larger number is likelier to be a year that ends a sentence, unless a tab follows it.
+const largest_item_number = 999
+
 pub fn Block.role(self) -> Role {
   match @kind {
     :heading(role) => role
@@ -27,7 +30,7 @@ pub fn parse(source: Str) -> List<Block> {
   var blocks = List<Block>()
   for i, part in parts {
     match part {
-      :code(_, text) => if not text.is_blank() { blocks.push(Block { kind: :code, text }) }
+      :code(lead, text) => add_code(edit blocks, lead, text)
       :line(line) => {
         is_wrapped = parts.get(i - 1) is some(:line(earlier))
           and not is_break(earlier)
@@ -50,6 +53,17 @@ pub fn parse(source: Str) -> List<Block> {
   blocks
 }
 
+fn add_code(edit blocks: List<Block>, lead: Str, text: Str) {
+  // An item that begins with code keeps its number, on a line of its own.
+  if marked_block(lead.trim_start()) is some(item)
+      and item.kind is :item(marker)
+      and marker != "•" {
+    blocks.push(item)
+  }
+
+  if not text.is_blank() { blocks.push(Block { kind: :code, text }) }
+}
+
 fn add_line(edit blocks: List<Block>, line: Str, is_wrapped: Bool) {
   if is_break(line) { return }
   block = marked_block(line) else Block { kind: :paragraph, text: line }
@@ -67,6 +81,11 @@ fn indents_mean_code(lines: [Str]) -> Bool {
 }
 
 fn is_heading(line: Str) -> Bool { marked_block(line)?.kind is some(:heading(_)) }
+
+// What a line begins with to be read as the item with this number.
+pub fn mark_of_item(number: Int) -> Text {
+  if 0 <= number <= largest_item_number { "{number}. " } else { "{number}.\t" }
+}
 
 // Whether this is just some words, which could go in the middle of a line.
 pub fn is_phrase(source: Str) -> Bool { not source.has('\n') and marked_block(source) is none }
@@ -117,6 +136,10 @@ fn marked_block(line: Str) -> Block? {
     return Block { kind: :figure, text: caption }
   }
 
+  if line.cut_text(".\t") is (number, some(text)) and number.to_int() is not none {
+    return Block { kind: :item("{number}."), text: text.trim() }
+  }
+
   (mark, rest) = line.cut(' ')
   Block { kind: try kind_marked_by(mark), text: (try rest).trim() }
 }
@@ -130,9 +153,8 @@ fn kind_marked_by(mark: Str) -> Kind? {
   if mark == ">" { return :quote }
   if mark == "Caption:" { return :figure }
 
-  // A longer number is likelier to be a year that ends a sentence.
   number = try (try mark.strip_suffix(".")).parse_digits(10)
-  if number < 1000 { :item(mark) } else { none }
+  if number <= largest_item_number { :item(mark) } else { none }
 }
 
 // Plain text has either a line for each paragraph, or lines that were broken at some 70 columns.

@@ -42,10 +42,10 @@ pub fn split(lines: [Str], reads_indents: Bool) -> List<Part> {
 }
 
 // Writes code between fences that nothing in it can close.
-pub fn fenced(code: Str) -> Text {
+pub fn fenced(code: Str, lead: Str) -> Text {
   var marks = "```"
   while code.contains(marks) { marks.add("`") }
-  "{marks}\n{code}\n{marks}"
+  "{lead}{marks}\n{code}\n{marks}".replace("\n", "\n{margin_under(lead)}")
 }
 
 pub fn opens_a_fence(line: Str) -> Bool { opening_fence(line) is not none }

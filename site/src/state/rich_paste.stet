@@ -1,10 +1,12 @@
 // An article that's copied from a web page or a word processor comes with HTML, which says what
 // its headings and captions are. This writes that as Markdown, so that it can be edited.
 import browser
+import ../rules/article
 import ../rules/code_blocks
 import ../rules/inline_code
 
-// Returns none if the HTML has no headings or code, since its plain text then does as well.
+// Returns none if the HTML has no headings, code or numbered items, since its plain text then does
+// as well.
 pub fn as_markdown(html: Str) -> Text? {
   if html.is_blank() { return none }
   var writer = Writer {}
@@ -18,10 +20,15 @@ type Writer {
   blocks: List<Text> = [],
   mark: Text = "",
   words: Text = "",
+  // An item's number waits here for the first block in it.
+  number: Text = "",
+  numbering: Numbering? = none,
   code: Text = "",
   is_in_code: Bool = false,
   needs_marks: Bool = false,
 }
+
+type Numbering { next: Int, step: Int }
 
 table mark_for(tag: Str) -> Str? {
   "h1"                      => "# "
@@ -47,15 +54,23 @@ fn Writer.add_block(edit self, mark: Str, nodes: [ParsedNode]) {
 fn Writer.add(edit self, node: ParsedNode) {
   match node {
     :text(text) => @add_text(text.replace("\u{a0}", " "))
-    :element(element) => @add_element(element.tag, element.children)
+    :element(element) => @add_element(element)
   }
 }
 
-fn Writer.add_element(edit self, tag: Str, children: [ParsedNode]) {
+fn Writer.add_element(edit self, element: ParsedElement) {
+  ParsedElement { tag, children, .. } = element
   if is_unseen(tag) { return }
+  if tag == "li" and edit @numbering is some(numbering) {
+    number = number_in(element, "value") else numbering.next
+    numbering.next = number + numbering.step
+    return @add_numbered_item(number, children)
+  }
+
   if mark_for(tag) is some(mark) { return @add_block(mark, children) }
   match tag {
     "p" | "div" | "tr" | "dt" | "dd" => @add_block(copy @mark, children)
+    "ol" | "ul" | "menu" => @add_list(element)
     "pre" => @add_code_block(children)
     "code" | "kbd" | "samp" | "tt" => @add_inline_code(children)
     else => {
@@ -63,6 +78,37 @@ fn Writer.add_element(edit self, tag: Str, children: [ParsedNode]) {
       for child in children { @add(child) }
     }
   }
+}
+
+fn Writer.add_list(edit self, list: ParsedElement) {
+  outer_numbering = replace(edit @numbering, numbering_of(list))
+  for child in list.children { @add(child) }
+  @numbering = outer_numbering
+}
+
+fn numbering_of(list: ParsedElement) -> Numbering? {
+  if list.tag != "ol" { return none }
+  start = number_in(list, "start")
+  if not list.attributes.has("reversed") { return Numbering { next: start else 1, step: 1 } }
+  count = list.children.count(node => node is :element(child) and child.tag == "li")
+  Numbering { next: start else count, step: -1 }
+}
+
+// Like a browser, this ignores a number that doesn't fit in 32 bits.
+fn number_in(element: ParsedElement, attribute: Str) -> Int? {
+  number = try (try element.attributes.get(attribute)).trim().to_int()
+  Int(try i32.of(number))
+}
+
+fn Writer.add_numbered_item(edit self, number: Int, nodes: [ParsedNode]) {
+  @end_block()
+  mark = article.mark_of_item(number)
+  @number.add(mark)
+  @add_block("", nodes)
+
+  // An empty item's number isn't passed on.
+  @number = @number.trim_suffix(mark)
+  @needs_marks = true
 }
 
 fn Writer.add_text(edit self, text: Str) {
@@ -94,7 +140,7 @@ fn Writer.add_code_block(edit self, nodes: [ParsedNode]) {
   add_as_typed(edit pieces, nodes)
   code = pieces.join("")
   if code.is_blank() { return }
-  @blocks.push(code_blocks.fenced(code.trim_suffix("\n")))
+  @blocks.push(code_blocks.fenced(code.trim_suffix("\n"), lead: replace(edit @number, "")))
   @needs_marks = true
 }
 
@@ -125,7 +171,8 @@ fn Writer.end_block(edit self) {
   line = @words.words().list().join(" ")
   @words.clear()
   if line.is_empty() { return }
-  block = "{@mark}{line}"
+  block = "{@mark}{@number}{line}"
+  @number.clear()
 
   // A row of tildes would turn the rest of the article into code.
   @blocks.push(

@@ -8,8 +8,16 @@ p[role="heading"] { font-weight: 700 }
 [data-role="caption"] p { color: var(--muted-foreground) }
 
 /* The exported rules, in stylesheet.stet, have these same indents. */
-.item { position: relative; padding-inline-start: 1.6em }
-.item span { position: absolute; inset-inline-start: 0; color: var(--muted-foreground) }
+.item { position: relative; min-height: 1lh; padding-inline-start: 1.6em }
+
+/* A number that's too long for the indent hangs outside it. */
+.item span {
+  position: absolute;
+  inset-inline-end: calc(100% - 1.35em);
+  min-width: 1.35em;
+  color: var(--muted-foreground);
+  white-space: nowrap;
+}
 
 .quote {
   padding-inline-start: 1em;
