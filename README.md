@@ -45,9 +45,9 @@ The proofs are about calls that return. The rest is **only tested**:
 - A line's length is how many of your article's average characters fit in the column, in the body font as this browser draws it. A device with other fonts gets other numbers.
 - The ruler and the findings cover the chosen range. You can preview beyond it, where the sizes stay level.
 - In text that has no Markdown headings, a short line with no closing punctuation is taken for a heading. Emphasis and links become plain words, and a picture becomes a placeholder.
-- A block of code shows as body text, with its characters, indents and line breaks as typed. It's a web page's `<pre>`, or what's between fences of backticks or tildes. Fences and their labels aren't shown, and an unclosed fence runs to the end. In text that has a line beginning `# `, a block that's indented by four spaces is code too, unless that only nests it in a list. Inline code keeps its characters as well.
+- A block of code shows as body text, with its characters, indents and line breaks as typed. It's a web page's `<pre>`, or what's between fences of backticks or tildes. Fences and their labels aren't shown, and an unclosed fence runs to the end. In text that has a line marked as a Markdown heading, a block that's indented by four spaces is code too, unless that only nests it in a list. Inline code keeps its characters as well.
 - A numbered list from a web page keeps its numbers, wherever it starts and even if it counts down. Letters and Roman numerals become plain numbers. In typed text, a number over 999 marks an item only if a tab follows its full stop, since it's likelier to be a year.
-- The CSS gives sizes in rem, so they follow a reader's own text size. The page assumes the usual 16 px, and that nothing round the article takes up any width. The grid needs CSS's `round()`.
+- The CSS gives sizes in rem, so they follow a reader's own text size. The page assumes the usual 16 px, and that nothing round the article takes up any width. The rules need CSS's `:has()` and `lh`, and the grid needs `round()`.
 - The CSS gives headings, paragraphs, lists, quotations and captioned figures the preview's spacing and text widths, with the grid on or off. Only the space above the first block may differ. A quotation gets the preview's bar and italics too, so that its lines break in the same places.
 - Nested lists, blocks of code and horizontal rules keep the grid, with a paragraph's space below them. A block of code has the body's size, and its long lines wrap.
 - Inline code, small print, bold, italics, subscripts and superscripts don't make a line taller. For that, your page has to begin with `<!doctype html>`, and if you display one of them as a block, give it a line height.

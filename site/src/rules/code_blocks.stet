@@ -1,4 +1,5 @@
-// Sets Markdown's blocks of code apart from its other lines, before anything looks for marks in them.
+// Sets Markdown's blocks of code apart from its other lines, before anything looks for marks in
+// them.
 
 // A block's `lead` is what came before its opening fence, such as "> " or "3. ".
 pub type Part = line(Str) | code(lead: Str, text: Text)
@@ -132,6 +133,9 @@ fn begins_an_item(mark: Str) -> Bool {
 // What the later lines of a block begin with, if its first begins with this lead.
 fn margin_under(lead: Str) -> Text {
   var margin = ""
-  for c in lead.chars { margin.push_char(if c is '>' | '\t' { c } else { ' ' }) }
+  for c in lead.chars {
+    margin.push_char(if c is '>' | '\t' { c } else { ' ' })
+  }
+
   margin
 }

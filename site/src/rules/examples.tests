@@ -11,22 +11,22 @@ pub const plain = Design {
 
 // Pieces of code that would mean something else in Markdown.
 pub table Token | typed: Str {
-  word | "npm"
-  space | " "
-  indent | "    "
-  tab | "\t"
-  new_line | "\n"
-  heading | "\n# a"
-  bullet | "\n- a"
-  number | "\n1. a"
-  quote | "\n> a"
-  caption | "\nCaption: a"
-  picture | "\n![a](b)"
-  rule | "\n---"
-  emphasis | "*_é_*"
-  backtick | "`"
-  fence | "\n```"
-  tildes | "\n~~~"
+  word          | "npm"
+  space         | " "
+  indent        | "    "
+  tab           | "\t"
+  new_line      | "\n"
+  heading       | "\n# a"
+  bullet        | "\n- a"
+  number        | "\n1. a"
+  quote         | "\n> a"
+  caption       | "\nCaption: a"
+  picture       | "\n![a](b)"
+  rule          | "\n---"
+  emphasis      | "*_é_*"
+  backtick      | "`"
+  fence         | "\n```"
+  tildes        | "\n~~~"
 }
 
 pub fn code_of(tokens: [Token]) -> Text { tokens.map(token => token.typed).join("") }

@@ -9,7 +9,10 @@ import ./roles { Role }
 import ./scale
 
 const headings = "h1, h2, h3, h4, h5, h6"
-const blocks = ".article :where({headings}, p, ul, ol, li, dl, blockquote, figure, figcaption, pre, hr)"
+
+const blocks =
+  ".article :where({headings}, p, ul, ol, li, dl, blockquote, figure, figcaption, pre, hr)"
+
 const pictures = "img, svg, video, canvas, iframe"
 const code = "code, kbd, samp, tt"
 
