@@ -1,4 +1,5 @@
-import ./design { Design, Limits, Screen }
+import ./design { Design, Limits, Rhythm, Screen }
+import ./roles { Steps }
 
 // A design whose sizes are easy to work out by hand. Its range's middle is 800 px.
 pub const plain = Design {
@@ -7,6 +8,44 @@ pub const plain = Design {
   minimum: 12,
   widest_column: 720,
   limits: Limits { longest_line: 90 },
+}
+
+// Every number is as large as it can be.
+pub const largest = Design {
+  narrow: Screen { width: 3839, base: 40, ratio: 2 },
+  wide: Screen { width: 3840, base: 40, ratio: 2 },
+  steps: Steps { h1: 8, h2: 8, h3: 8, h4: 8, h5: 8, h6: 8, body: 8, caption: 8 },
+  minimum: 40,
+  rhythm: Rhythm {
+    body_leading: 2.5,
+    heading_leading: 2.5,
+    above_heading: 4,
+    below_heading: 4,
+    below_paragraph: 4,
+    grid_unit: 16,
+  },
+  widest_column: 3840,
+  margin: 80,
+  limits: Limits { contrast: 50, headings: 6, longest_line: 160, shortest_line: 160 },
+}
+
+// Every number is as small as it can be.
+pub const smallest = Design {
+  narrow: Screen { width: 200, base: 6, ratio: 1 },
+  wide: Screen { width: 201, base: 6, ratio: 1 },
+  steps: Steps { h1: -3, h2: -3, h3: -3, h4: -3, h5: -3, h6: -3, body: -3, caption: -3 },
+  minimum: 6,
+  rhythm: Rhythm {
+    body_leading: 1,
+    heading_leading: 1,
+    above_heading: 0,
+    below_heading: 0,
+    below_paragraph: 0,
+    grid_unit: 2,
+  },
+  widest_column: 200,
+  margin: 0,
+  limits: Limits { contrast: 1, headings: 2, longest_line: 10, shortest_line: 10 },
 }
 
 // Pieces of code that would mean something else in Markdown.

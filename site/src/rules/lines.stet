@@ -3,8 +3,11 @@ import ./design { Design, Thousandths, Width }
 import ./pixels { Pixels }
 import ./scale
 
-// The average width of a character in the body's font, as a share of the font's size.
-pub type CharacterWidth = Thousandths where it > 0
+must not panic
+
+// The average width of a character in the body's font, as a share of the font's size. At the
+// upper limit, not even one would fit in the widest column at the smallest size.
+pub type CharacterWidth = Thousandths where 0 < it <= 1000
 
 // The width in pixels of the column that the text is set in.
 pub fn column_at(design: Design, width: Width) -> Int {

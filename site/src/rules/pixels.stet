@@ -4,17 +4,23 @@ import ./design { Hundredths }
 
 pub type Pixels = Decimal(6)
 
-pub fn whole(count: Int) -> Pixels { Pixels.units(count * 1_000_000) }
+// The largest base is 40 px, and the highest step doubles it eight times.
+pub type TextSize = Pixels where 0 <= it <= 10_240
 
-pub fn exactly(size: Hundredths) -> Pixels { Pixels.units(size.units * 10_000) }
+// The largest gap is four times its text's size, and snapping adds less than the largest grid unit.
+pub type Length = Pixels where 0 <= it <= 40_976
+
+pub inline fn whole(count: Int) -> Pixels { Pixels.units(count * 1_000_000) }
+
+pub inline fn exactly(size: Hundredths) -> Pixels { Pixels.units(size.units * 10_000) }
 
 // Rounds a length to the nearest hundredth of a pixel.
-pub fn rounded(length: Pixels) -> Hundredths { Hundredths.units((length.units + 5000) / 10_000) }
+pub fn rounded(length: Length) -> Hundredths { Hundredths.units((length.units + 5000) / 10_000) }
 
 pub fn to_float(length: Pixels) -> F64 { F64(length.units) / 1e6 }
 
 // A length as people are shown it, such as "17" or "27.38".
-pub fn text(length: Pixels) -> Text { trimmed(rounded(length)) }
+pub fn text(length: Length) -> Text { trimmed(rounded(length)) }
 
 // A number with no zeros at the end of its fraction.
 pub fn trimmed<D: Decimal>(number: D) -> Text {

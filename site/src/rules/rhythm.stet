@@ -1,15 +1,17 @@
 // Line heights and the space between blocks, and how they snap to the baseline grid.
-import ./design { Design, Gap, Hundredths, Leading, Rhythm, Width }
-import ./pixels { Pixels }
+import ./design { Design, Gap, Leading, Rhythm, Width }
+import ./pixels { Length, Pixels, TextSize }
 import ./roles { Role }
 import ./scale
+
+must not panic
 
 // Round numbers often give a length that's exactly between two grid lines, and a browser's floats
 // could then go either way. The style rules add this too, so that such a tie always goes up.
 pub const tie_break: Pixels = 0.001
 
 // How one role's text is set at one width.
-pub data Style { size: Pixels, line_height: Pixels, above: Pixels, below: Pixels }
+pub data Style { size: TextSize, line_height: Length, above: Length, below: Length }
 
 pub fn style_at(design: Design, role: Role, width: Width) -> Style {
   spec unit = design.rhythm.grid_unit * 1_000_000
@@ -45,8 +47,7 @@ pub fn gap_below(rhythm: Rhythm, role: Role) -> Gap {
   if role.is_heading() { rhythm.below_heading } else { rhythm.below_paragraph }
 }
 
-fn line_height(rhythm: Rhythm, size: Pixels, multiple: Leading) -> Pixels {
-  require size >= 0
+fn line_height(rhythm: Rhythm, size: TextSize, multiple: Leading) -> Length {
   claim result >= size
 
   wanted = times(size, multiple)
@@ -59,8 +60,7 @@ fn line_height(rhythm: Rhythm, size: Pixels, multiple: Leading) -> Pixels {
 pub fn half_unit(rhythm: Rhythm) -> Pixels { Pixels.units(rhythm.grid_unit * 500_000) }
 
 // The nearest whole number of grid units, or the length itself if the grid is off.
-fn snapped(rhythm: Rhythm, length: Pixels) -> Pixels {
-  require length >= 0
+fn snapped(rhythm: Rhythm, length: Length) -> Pixels {
   claim if rhythm.has_grid {
     result.units % (rhythm.grid_unit * 1_000_000) == 0
   } else {
@@ -75,6 +75,6 @@ fn snapped(rhythm: Rhythm, length: Pixels) -> Pixels {
   unit * (((length + tie_break).units + unit.units / 2) / unit.units)
 }
 
-fn times(size: Pixels, multiple: Hundredths) -> Pixels {
+fn times(size: TextSize, multiple: Gap) -> Length {
   Pixels.units(size.units * multiple.units / 100)
 }

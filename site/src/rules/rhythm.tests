@@ -1,4 +1,4 @@
-import ./examples { plain }
+import ./examples { largest, plain, smallest }
 
 test "without the grid, lengths are plain multiples of the size" {
   design = Design { ..plain, rhythm: Rhythm { has_grid: false } }
@@ -18,4 +18,10 @@ test "a line height that's between two grid lines goes up" {
 test "a coarse grid doesn't round a line down to less than its text" {
   design = Design { ..plain, rhythm: Rhythm { grid_unit: 16, body_leading: 1 } }
   expect style_at(design, :body, 600).line_height == 32
+}
+
+test "the largest and the smallest designs can be set" {
+  expect style_at(largest, :h1, 3840)
+    == Style { size: 10_240, line_height: 25_600, above: 40_960, below: 40_960 }
+  expect style_at(smallest, :h1, 200) == Style { size: 6, line_height: 8, above: 0, below: 0 }
 }

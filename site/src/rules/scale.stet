@@ -1,10 +1,12 @@
 // How large each kind of text is at each width.
 import ./design { Design, Screen, Width }
-import ./pixels { Pixels }
+import ./pixels { Pixels, TextSize }
 import ./roles { Role, Step }
 
+must not panic
+
 // The size of a role's text on a screen of this width.
-pub fn size_at(design: Design, role: Role, width: Width) -> Pixels {
+pub fn size_at(design: Design, role: Role, width: Width) -> TextSize {
   claim result >= pixels.exactly(design.minimum)
 
   max(fluid_size(design, role, width), pixels.exactly(design.minimum))
@@ -12,7 +14,7 @@ pub fn size_at(design: Design, role: Role, width: Width) -> Pixels {
 
 // The size that the scale asks for, before the minimum is applied. It follows a straight line from
 // the narrow screen to the wide one, and is level beyond them.
-pub fn fluid_size(design: Design, role: Role, width: Width) -> Pixels {
+pub fn fluid_size(design: Design, role: Role, width: Width) -> TextSize {
   claim if width <= design.narrow.width {
     result == step_size(design.narrow, design.steps.step(role))
   }
@@ -23,20 +25,20 @@ pub fn fluid_size(design: Design, role: Role, width: Width) -> Pixels {
   blend(design, width, step_size(design.narrow, step), step_size(design.wide, step))
 }
 
-fn blend(design: Design, width: Width, narrow: Pixels, wide: Pixels) -> Pixels {
+fn blend(design: Design, width: Width, narrow: TextSize, wide: TextSize) -> TextSize {
   span = design.wide.width - design.narrow.width
   covered = (width - design.narrow.width).clamp(0, span)
   Pixels.units((narrow.units * (span - covered) + wide.units * covered) / span)
 }
 
 // A step's size is rounded to a hundredth of a pixel, so that the style rules can give it exactly.
-pub fn step_size(screen: Screen, step: Step) -> Pixels {
+pub fn step_size(screen: Screen, step: Step) -> TextSize {
   pixels.exactly(pixels.rounded(unrounded_size(screen, step)))
 }
 
-fn unrounded_size(screen: Screen, step: Step) -> Pixels {
-  decreases step.abs()
-  claim result >= 0
+fn unrounded_size(screen: Screen, step: Step) -> TextSize {
+  decreases max(step, -step)
+  claim result.units <= 40_000_000 * Int(2).power(step)
 
   if step == 0 { return pixels.exactly(screen.base) }
   if step > 0 {
@@ -66,10 +68,10 @@ pub proof fn headings_keep_their_order(design: Design, higher: Role, lower: Role
 proof fn lines_never_cross(
   design: Design,
   width: Width,
-  low: (Pixels, Pixels),
-  high: (Pixels, Pixels),
+  low: (TextSize, TextSize),
+  high: (TextSize, TextSize),
 ) {
-  require 0 <= low.0 <= high.0 and 0 <= low.1 <= high.1
+  require low.0 <= high.0 and low.1 <= high.1
   claim blend(design, width, low.0, low.1) <= blend(design, width, high.0, high.1)
 }
 

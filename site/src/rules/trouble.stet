@@ -6,6 +6,8 @@ import ./roles { Role }
 import ./scale
 import ./spans { Span }
 
+must not panic
+
 pub table Trouble | title: Str            | lane: Str {
   collapse        | "Headings collapse"   | "Headings"
   long_lines      | "Lines run long"      | "Long lines"

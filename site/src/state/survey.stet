@@ -18,7 +18,8 @@ task measure_characters {
   restart on @face, @prose
 
   average = Fonts.width_of(@prose, @face.stack) / F64(@prose.char_count())
-  if Thousandths.from_float(average, :half_up) is some(share) and share > 0 { @character = share }
+  share = Thousandths.from_float(average, :half_up) else return
+  @character = CharacterWidth.of(share) else return
 }
 
 // Whether the previewed width has this trouble, even if it's outside the chosen range.
