@@ -1,5 +1,6 @@
 import test_tabs { css, open_blank_tab, open_tab }
-import ./views/driving { EvenFonts }
+import ./rules/examples { largest, smallest }
+import ./views/driving { EvenFonts, open_with }
 
 with test_tabs, Fonts = EvenFonts {}
 
@@ -30,6 +31,21 @@ test "a saved design that breaks a rule gives way to the default" {
   tab.store(:local, "design", `{"steps":{"h1":0}}`)
   tab.visit("/")
   expect tab.value("H1 step") == "5"
+}
+
+// The proofs are about the rules. This runs the views too, as JavaScript.
+test "the largest and the smallest designs show in every tab" {
+  (saved, size, line_height) = each((largest, "10240", "25600"), (smallest, "6", "8"))
+  tab = open_with(saved)
+  expect tab.texts(css(".tag"))[0] == "H1 {size}"
+  expect tab.texts(css(".measures"))[0] == "{size} / {line_height}"
+  expect tab.has_text(css(".finding.collapse"), "H1 is the same size as H2.")
+  expect tab.count(css("polyline[data-role]")) == 8
+  tab.click("Table")
+  tab.click("This width")
+  expect tab.texts(css("tbody td, tbody th"))[2..4] == [size, line_height]
+  tab.click("CSS")
+  expect tab.has_text(css(".handout"), "from {size}px to {size}px.")
 }
 
 test "random use never breaks the page" {

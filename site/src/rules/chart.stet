@@ -6,6 +6,8 @@ import ./scale
 import ./spans { Span }
 import ./trouble
 
+must not panic
+
 const segments = 40
 const most_ticks = 8
 
@@ -37,7 +39,7 @@ fn size(design: Design, role: Role, width: Width) -> F64 {
 
 pub fn Chart.range(self) -> Span { trouble.chosen_range(@design) }
 
-pub fn Chart.x(self, width: Int) -> F64 {
+pub fn Chart.x(self, width: Width) -> F64 {
   range = @range()
   (100.0 * F64(width - range.from) / F64(range.to - range.from)).clamp(0.0, 100.0)
 }
@@ -78,7 +80,7 @@ pub fn Chart.labels(self) -> List<Label> {
 }
 
 // The round widths that get a number on the ruler.
-pub fn Chart.ticks(self) -> List<Int> {
+pub fn Chart.ticks(self) -> List<Width> {
   range = @range()
   gap = [1, 5, 10, 20, 50, 100, 200].first_where(it => it * most_ticks >= range.to - range.from)
     else 500

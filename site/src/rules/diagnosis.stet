@@ -7,6 +7,8 @@ import ./scale
 import ./spans { Span }
 import ./trouble { Finding, Pair }
 
+must not panic
+
 pub data Diagnosis { worst: Width, detail: Text }
 
 pub type Tenths = Decimal(1)

@@ -2,6 +2,8 @@
 import ./design { Design, Limits, Rhythm, Screen }
 import ./roles { Steps }
 
+must not panic
+
 pub table Preset | label: Str {
   first_draft    | "First draft"
   long_read      | "Long read"

@@ -6,6 +6,8 @@ import ./pixels
 import ./roles { Steps }
 import ./trouble { Trouble }
 
+must not panic
+
 pub data Remedy { label: Text, mended: Design }
 
 pub fn remedy_for(kind: Trouble, chosen: Design, character: CharacterWidth) -> Remedy? {

@@ -2,6 +2,8 @@
 import ./design { Design, Hundredths, Thousandths }
 import ./pixels
 
+must not panic
+
 // A value has to be a multiple of `finest`, and a slider moves by `notch`.
 pub table Setting | label: Str | unit: Str | least: Thousandths | most: Thousandths
     | finest: Thousandths | notch: Thousandths {
@@ -52,8 +54,11 @@ pub fn Setting.value_in(self, chosen: Design) -> Thousandths {
   }
 }
 
-fn from_whole(number: Int) -> Thousandths { Thousandths.units(number * 1000) }
-fn from_hundredths(number: Hundredths) -> Thousandths { Thousandths.units(number.units * 10) }
+inline fn from_whole(number: Int) -> Thousandths { Thousandths.units(number * 1000) }
+
+inline fn from_hundredths(number: Hundredths) -> Thousandths {
+  Thousandths.units(number.units * 10)
+}
 
 // The design with this setting changed to what was typed.
 pub fn Setting.entered(self, chosen: Design, typed: Str) -> Design {
@@ -62,6 +67,22 @@ pub fn Setting.entered(self, chosen: Design, typed: Str) -> Design {
   if number.to_float() is none { fail Refusal.not_a_number }
   value = Thousandths.read(number)
     else fail if number.has('.') { Refusal.too_fine } else { Refusal.out_of_range }
+
+  @set_in(chosen, value)
+}
+
+fn Setting.set_in(self, chosen: Design, value: Thousandths) -> Design {
+  spec narrow = if self == :narrow_width { value.units } else { chosen.narrow.width * 1000 }
+  spec wide = if self == :wide_width { value.units } else { chosen.wide.width * 1000 }
+  claim succeeds
+    == (@least <= value <= @most and value.units % @finest.units == 0 and narrow < wide)
+
+  // The setting gets exactly that value, and no other setting changes.
+  claim if succeeds {
+    every other: Setting {
+      other.value_in(result) == if other == self { value } else { other.value_in(chosen) }
+    }
+  }
 
   if not (@least <= value <= @most) { fail Refusal.out_of_range }
   if value.units % @finest.units != 0 { fail Refusal.too_fine }
@@ -74,6 +95,10 @@ pub fn Setting.entered(self, chosen: Design, typed: Str) -> Design {
 }
 
 fn Setting.store(self, edit chosen: Design, value: Thousandths) {
+  require @least <= value <= @most
+  require if self == :narrow_width { value.units / 1000 < chosen.wide.width }
+  require if self == :wide_width { value.units / 1000 > chosen.narrow.width }
+
   whole = value.units / 1000
   hundredths = Hundredths.units(value.units / 10)
   match self {

@@ -1,9 +1,11 @@
 // The table of sizes, line heights and spacing, as it's shown, copied and downloaded.
 import fields
 import ./design { Design, Width }
-import ./pixels { Pixels }
+import ./pixels { Length }
 import ./rhythm
 import ./roles { Role }
+
+must not panic
 
 // Each length is given for every width that was asked for, as in "16 → 20".
 pub data Row { role: Text, step: Int, size: Text, line_height: Text, above: Text, below: Text }
@@ -24,7 +26,7 @@ pub fn rows(chosen: Design, widths: [Width]) -> List<Row> {
   })
 }
 
-fn series(lengths: [Pixels]) -> Text { lengths.map(pixels.text).join(" → ") }
+fn series(lengths: [Length]) -> Text { lengths.map(pixels.text).join(" → ") }
 
 pub fn caption(widths: [Width]) -> Text {
   "In pixels, on a screen of {widths.map(width => "{width}").join(" → ")} px."

@@ -8,6 +8,8 @@ import ./rhythm
 import ./roles { Role }
 import ./scale
 
+must not panic
+
 const headings = "h1, h2, h3, h4, h5, h6"
 
 const blocks =

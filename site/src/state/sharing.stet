@@ -33,6 +33,8 @@ task open_link {
 }
 
 fn decode(encoded: Str) -> Design? {
+  claim never panics
+
   json.try_decode<Design>(try (try codec.from_base64(encoded)).utf8())
 }
 

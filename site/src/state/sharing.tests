@@ -1,5 +1,5 @@
 import test_tabs { open_tab }
-import ../rules/examples { plain }
+import ../rules/examples { largest, plain, smallest }
 import ../views/driving { EvenFonts, enter, open_with }
 import ./fonts { Fonts }
 
@@ -37,4 +37,21 @@ test "a link that's cut short or breaks a rule is refused" {
   tab.visit(link_to(text))
   expect tab.is_visible("That link is damaged, so your design hasn’t changed.")
   expect tab.stored(:local, "design") == json.encode(plain)
+}
+
+test "a link can hold the largest and the smallest designs, and nothing past them" {
+  for extreme in [largest, smallest] {
+    expect decode(codec.base64(json.encode(extreme))) == extreme
+  }
+
+  for text in [
+    `{"wide":{"width":3841,"base":40,"ratio":2}}`,
+    `{"wide":{"width":3840,"base":40.01,"ratio":2}}`,
+    `{"wide":{"width":3840,"base":40,"ratio":2.001}}`,
+    `{"steps":{"h1":9}}`,
+    `{"minimum":5.99}`,
+    `{"rhythm":{"grid_unit":1}}`,
+  ] {
+    expect decode(codec.base64(text)) is none
+  }
 }
