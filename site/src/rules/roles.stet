@@ -42,6 +42,8 @@ pub data Steps {
 pub Steps is Json
 
 pub fn Steps.step(self, role: Role) -> Step {
+  claim result == [@h1, @h2, @h3, @h4, @h5, @h6, @body, @caption][Int(role)]
+
   match role {
     :h1 => @h1
     :h2 => @h2

@@ -5,9 +5,14 @@ import ./roles { Role, Step }
 
 must not panic
 
+part proofs/scale
+
 // The size of a role's text on a screen of this width.
 pub fn size_at(design: Design, role: Role, width: Width) -> TextSize {
   claim result >= pixels.exactly(design.minimum)
+
+  // The minimum is all that takes a size off the scale.
+  claim result.units == max(fluid_size(design, role, width).units, design.minimum.units * 10_000)
 
   max(fluid_size(design, role, width), pixels.exactly(design.minimum))
 }
@@ -21,6 +26,18 @@ pub fn fluid_size(design: Design, role: Role, width: Width) -> TextSize {
 
   claim if width >= design.wide.width { result == step_size(design.wide, design.steps.step(role)) }
 
+  // Between the screens, it has made the same share of its growth as the width has, to within a
+  // millionth of a pixel.
+  spec first = step_size(design.narrow, design.steps.step(role)).units
+  spec last = step_size(design.wide, design.steps.step(role)).units
+  spec range = design.wide.width - design.narrow.width
+  claim if design.narrow.width <= width <= design.wide.width {
+    -range < (result.units - first) * range - (last - first) * (width - design.narrow.width) <= 0
+  }
+
+  // So it never overshoots the size at either end.
+  claim min(first, last) <= result.units <= max(first, last)
+
   step = design.steps.step(role)
   blend(design, width, step_size(design.narrow, step), step_size(design.wide, step))
 }
@@ -33,7 +50,25 @@ fn blend(design: Design, width: Width, narrow: TextSize, wide: TextSize) -> Text
 
 // A step's size is rounded to a hundredth of a pixel, so that the style rules can give it exactly.
 pub fn step_size(screen: Screen, step: Step) -> TextSize {
+  // It's the base times the ratio to the power of the step, to within 0.0053 px.
+  spec ideal = ideal_size(screen, step)
+  claim (result.units - 5300) * ideal.bottom < ideal.top < (result.units + 5300) * ideal.bottom
+  claim result.units % 10_000 == 0
+
+  proof little_is_dropped(screen, step)
   pixels.exactly(pixels.rounded(unrounded_size(screen, step)))
+}
+
+spec data Fraction { top: Int, bottom: Int }
+
+// A step's size with no rounding at all, in millionths of a pixel.
+spec fn ideal_size(screen: Screen, step: Int) -> Fraction {
+  (base, ratio) = (screen.base.units * 10_000, screen.ratio.units)
+  if step >= 0 {
+    return Fraction { top: base * ratio.power(step), bottom: Int(1000).power(step) }
+  }
+
+  Fraction { top: base * Int(1000).power(-step), bottom: ratio.power(-step) }
 }
 
 fn unrounded_size(screen: Screen, step: Step) -> TextSize {
@@ -62,23 +97,4 @@ pub proof fn headings_keep_their_order(design: Design, higher: Role, lower: Role
     (step_size(design.narrow, low), step_size(design.wide, low)),
     (step_size(design.narrow, high), step_size(design.wide, high)),
   )
-}
-
-// A line that's under another at both ends is under it all the way.
-proof fn lines_never_cross(
-  design: Design,
-  width: Width,
-  low: (TextSize, TextSize),
-  high: (TextSize, TextSize),
-) {
-  require low.0 <= high.0 and low.1 <= high.1
-  claim blend(design, width, low.0, low.1) <= blend(design, width, high.0, high.1)
-}
-
-proof fn steps_never_shrink(screen: Screen, low: Step, high: Step) {
-  require low <= high
-  decreases high - low
-  claim unrounded_size(screen, low) <= unrounded_size(screen, high)
-
-  if low < high { steps_never_shrink(screen, low, high - 1) }
 }
