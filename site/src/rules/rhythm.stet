@@ -25,6 +25,18 @@ pub fn style_at(design: Design, role: Role, width: Width) -> Style {
   // However coarse the grid is, it never squeezes a line to less than the size of its text.
   claim result.line_height >= result.size
 
+  // Each length comes from the setting that the designer chose for it.
+  spec chosen = design.rhythm
+  claim if role is :body | :caption {
+    follows_leading(chosen, result.line_height, result.size, chosen.body_leading)
+      and result.above == 0
+      and follows(chosen, result.below, result.size, chosen.below_paragraph)
+  } else {
+    follows_leading(chosen, result.line_height, result.size, chosen.heading_leading)
+      and follows(chosen, result.above, result.size, chosen.above_heading)
+      and follows(chosen, result.below, result.size, chosen.below_heading)
+  }
+
   rhythm = design.rhythm
   size = scale.size_at(design, role, width)
   Style {
@@ -33,6 +45,24 @@ pub fn style_at(design: Design, role: Role, width: Width) -> Style {
     above: snapped(rhythm, times(size, gap_above(rhythm, role))),
     below: snapped(rhythm, times(size, gap_below(rhythm, role))),
   }
+}
+
+// Whether a length is this multiple of a size. It's exact to a millionth of a pixel with the grid
+// off. With it on, it's within half a unit, and what's within 0.001 px of a tie has gone up.
+spec fn follows(rhythm: Rhythm, length: Pixels, size: Pixels, multiple: Gap) -> Bool {
+  excess = length.units - size.units * multiple.units / 100
+  half = rhythm.grid_unit * 500_000
+  if rhythm.has_grid { -half < excess - 1000 <= half } else { excess == 0 }
+}
+
+// On the grid, a line that would be no taller than its text goes up to the first unit that's
+// taller.
+spec fn follows_leading(rhythm: Rhythm, line: Pixels, size: Pixels, multiple: Leading) -> Bool {
+  if not rhythm.has_grid { return follows(rhythm, line, size, multiple) }
+  spare = line.units - size.units - 1000
+  is_raised =
+    spare <= rhythm.grid_unit * 1_000_000 and line.units * 100 > size.units * multiple.units
+  spare > 0 and (follows(rhythm, line, size, multiple) or is_raised)
 }
 
 pub fn leading(rhythm: Rhythm, role: Role) -> Leading {

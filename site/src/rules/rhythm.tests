@@ -20,6 +20,22 @@ test "a coarse grid doesn't round a line down to less than its text" {
   expect style_at(design, :body, 600).line_height == 32
 }
 
+test "each leading and gap goes to its own length" {
+  rhythm = Rhythm {
+    body_leading: 1.6,
+    heading_leading: 1.1,
+    above_heading: 2,
+    below_heading: 0.3,
+    below_paragraph: 0.7,
+    has_grid: false,
+  }
+
+  design = Design { ..plain, rhythm }
+  expect style_at(design, :h6, 400) == Style { size: 16, line_height: 17.6, above: 32, below: 4.8 }
+  expect style_at(design, :caption, 400)
+    == Style { size: 12.8, line_height: 20.48, above: 0, below: 8.96 }
+}
+
 test "the largest and the smallest designs can be set" {
   expect style_at(largest, :h1, 3840)
     == Style { size: 10_240, line_height: 25_600, above: 40_960, below: 40_960 }
