@@ -32,7 +32,40 @@ pub fn chosen_range(design: Design) -> Span {
   Span { from: design.narrow.width, to: design.wide.width }
 }
 
+// What each kind of trouble means to a reader. It shares only the sizes with the checks below.
+spec fn is_troubled(
+  kind: Trouble,
+  design: Design,
+  character: CharacterWidth,
+  width: Width,
+) -> Bool {
+  match kind {
+    :collapse => any level in 1..design.limits.headings {
+      are_too_close(design, Role.all[level - 1], Role.all[level], width)
+    }
+    :long_lines => lines.fits(design.limits.longest_line + 1, design, character, width)
+    :short_lines => not lines.fits(design.limits.shortest_line, design, character, width)
+    :held => any role: Role {
+      scale.size_at(design, role, width) != scale.fluid_size(design, role, width)
+    }
+  }
+}
+
+spec fn are_too_close(design: Design, higher: Role, lower: Role, width: Width) -> Bool {
+  smaller = scale.size_at(design, lower, width).units
+  (scale.size_at(design, higher, width).units - smaller) * 100 < smaller * design.limits.contrast
+}
+
 pub fn findings(design: Design, character: CharacterWidth) -> List<Finding> {
+  // The ruler's marks cover each width in the chosen range that has their trouble, and no other.
+  claim every kind: Trouble {
+    every width: Width {
+      result.any(finding => finding.trouble == kind and finding.span.has(width))
+        == (design.narrow.width <= width <= design.wide.width
+          and is_troubled(kind, design, character, width))
+    }
+  }
+
   Trouble.all.flat_map(trouble => {
     spans_with(trouble, design, character).map(span => Finding { trouble, span })
   })
@@ -50,6 +83,8 @@ pub fn spans_with(trouble: Trouble, design: Design, character: CharacterWidth) -
 }
 
 pub fn occurs(trouble: Trouble, design: Design, character: CharacterWidth, width: Width) -> Bool {
+  claim result == is_troubled(trouble, design, character, width)
+
   match trouble {
     :collapse => has_collapse(design, width)
     :long_lines => lines.length_at(design, character, width) > design.limits.longest_line
@@ -66,6 +101,8 @@ pub fn has_collapse(design: Design, width: Width) -> Bool {
 
 // Whether the higher heading is too close in size to the lower to be told from it.
 pub fn is_collapsed(design: Design, pair: Pair, width: Width) -> Bool {
+  claim result == are_too_close(design, pair.higher, pair.lower, width)
+
   // Two headings of the same size are always reported, however low the limit is set.
   claim if scale.size_at(design, pair.higher, width) == scale.size_at(design, pair.lower, width) {
     result
@@ -78,6 +115,11 @@ pub fn is_collapsed(design: Design, pair: Pair, width: Width) -> Bool {
 
 // Whether a heading is too close to the one above it or the one below.
 pub fn is_crowded(design: Design, role: Role, width: Width) -> Bool {
+  claim result == any level in 1..design.limits.headings {
+    level - 1 <= Int(role) <= level
+      and are_too_close(design, Role.all[level - 1], Role.all[level], width)
+  }
+
   compared_pairs(design)
     .any(pair => (pair.higher == role or pair.lower == role) and is_collapsed(design, pair, width))
 }
