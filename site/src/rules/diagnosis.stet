@@ -14,6 +14,20 @@ pub data Diagnosis { worst: Width, detail: Text }
 pub type Tenths = Decimal(1)
 
 pub fn diagnose(finding: Finding, design: Design, character: CharacterWidth) -> Diagnosis {
+  // "See it" goes to a width in the finding, and for lines, to where they're longest or shortest.
+  claim finding.span.has(result.worst)
+  claim every width: Width {
+    if finding.span.has(width) {
+      here = lines.length_at(design, character, width)
+      at_worst = lines.length_at(design, character, result.worst)
+      match finding.trouble {
+        :long_lines => here <= at_worst
+        :short_lines => here >= at_worst
+        :collapse | :held => true
+      }
+    }
+  }
+
   span = finding.span
   match finding.trouble {
     :collapse => closest_headings(design, span)
@@ -33,6 +47,9 @@ pub fn diagnose(finding: Finding, design: Design, character: CharacterWidth) -> 
 // limit is never shown as reaching it.
 pub fn gap_at(design: Design, pair: Pair, width: Width) -> Tenths {
   claim (result.units < design.limits.contrast * 10) == trouble.is_collapsed(design, pair, width)
+  spec smaller = scale.size_at(design, pair.lower, width).units
+  spec difference = scale.size_at(design, pair.higher, width).units - smaller
+  claim 0 <= difference * 1000 - result.units * smaller < smaller
 
   higher = scale.size_at(design, pair.higher, width)
   lower = scale.size_at(design, pair.lower, width)
@@ -70,9 +87,19 @@ fn smallest_text(design: Design, span: Span) -> Diagnosis {
 }
 
 // The first width with the lowest score.
-fn lowest_in(span: Span, score: fn(Width) -> Int) -> Width {
+fn lowest_in(span: Span, score: pure fn(Width) -> Int) -> Width {
+  claim span.has(result)
+  claim every width: Width {
+    if span.has(width) { score(result) <= score(width) }
+  }
+
   var lowest = (score(span.from), span.from)
   for width in span.from..=span.to {
+    invariant span.has(lowest.1) and lowest.0 == score(lowest.1)
+    invariant every earlier: Width {
+      if span.from <= earlier < width { lowest.0 <= score(earlier) }
+    }
+
     tried = score(width)
     if tried < lowest.0 { lowest = (tried, width) }
   }

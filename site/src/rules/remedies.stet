@@ -23,6 +23,15 @@ pub fn remedy_for(kind: Trouble, chosen: Design, character: CharacterWidth) -> R
     remedy.mended.limits == chosen.limits and remedy.mended.minimum == chosen.minimum
   }
 
+  // Nor does it move the range away from the trouble.
+  claim if result is some(remedy) {
+    remedy.mended.narrow.width == chosen.narrow.width
+      and remedy.mended.wide.width == chosen.wide.width
+  }
+
+  // The page waits for this search at every change.
+  claim terminates
+
   mended = try match kind {
     :collapse => with_open_headings(chosen)
     :long_lines => with_narrower_column(chosen, character)
