@@ -1,20 +1,33 @@
 // Prints the style rules of several designs as JSON, with the lengths that they ought to give.
 import json { Json }
+import random
 import /site/src/rules/design { Design, Rhythm, Screen, Width }
 import /site/src/rules/lines
 import /site/src/rules/pixels { Pixels }
+import /site/src/rules/presets { Preset }
 import /site/src/rules/rhythm
 import /site/src/rules/roles { Role, Steps }
 import /site/src/rules/stylesheet
 import /site/src/rules/typefaces { Typeface }
+import ./generated_designs
 
 data Sample is Json { width: Int, column: Int, styles: List<List<Pixels>> }
-data Case is Json { rules: Text, unit: Int?, minimum: Pixels, samples: List<Sample> }
+
+data Case is Json {
+  design: Design,
+  rules: Text,
+  unit: Int?,
+  minimum: Pixels,
+  samples: List<Sample>,
+  // How many articles to generate for it.
+  articles: Int,
+}
 
 const designs: List<Design> = [
-  // examples.js uses these first two.
+  // examples.js uses these first three.
   Design {},
   Design { rhythm: Rhythm { has_grid: false, below_paragraph: 0.5 } },
+  Design { steps: Steps { body: 4, h6: -3, caption: -3 } },
   Design { rhythm: Rhythm { has_grid: false, body_leading: 1.62 }, minimum: 19.5 },
   // Many of its lengths are exactly between two grid lines, and a float puts 40 × 1.15 just under.
   Design {
@@ -44,23 +57,60 @@ fn set_solid(face: Typeface) -> Design {
   }
 }
 
+// Chromium sets no text larger than 10,000 px, and works out the other lengths from that size.
+fn style_in_chromium(chosen: Design, role: Role, width: Width) -> rhythm.Style {
+  style = rhythm.style_at(chosen, role, width)
+  if style.size <= 10_000 { return style }
+
+  // Only step 8 gets so large. On these screens it goes from 9,984 px to 10,240, by 16 at a time.
+  narrow = Screen { width: 200, base: 39, ratio: 2 }
+  wide = Screen { width: 216, base: 40, ratio: 2 }
+  rhythm.style_at(Design { ..chosen, narrow, wide }, role, 201)
+}
+
 fn sample(chosen: Design, width: Width) -> Sample {
   var styles = List<List<Pixels>>()
   for role in Role.all {
-    style = rhythm.style_at(chosen, role, width)
+    style = style_in_chromium(chosen, role, width)
     styles.push([style.size, style.line_height, style.above, style.below])
   }
 
   Sample { width, column: lines.column_at(chosen, width), styles }
 }
 
-fn main() {
-  cases = (designs + Typeface.all.map(set_solid)).map(chosen => Case {
+// Evenly spaced widths over all that can be previewed, those round the range's ends, and some
+// within.
+fn widths_for(chosen: Design, spacing: Int, edit dice: random.Rng) -> List<Width> {
+  (narrow, wide) = (chosen.narrow.width, chosen.wide.width)
+  var widths: List<Int> = [narrow - 1, narrow, narrow + 1, wide - 1, wide, wide + 1]
+  for width in design.least_width..=design.greatest_width by spacing { widths.push(width) }
+  for _ in 0..10 { widths.push(narrow + dice.below(wide - narrow)) }
+  widths.filter_map(width => Width.of(width))
+}
+
+fn case_of(chosen: Design, widths: [Width], articles: Int) -> Case {
+  Case {
+    design: chosen,
     rules: stylesheet.write(chosen),
     unit: if chosen.rhythm.has_grid { chosen.rhythm.grid_unit } else { none },
     minimum: pixels.exactly(chosen.minimum),
-    samples: List.filled_by(225, i => sample(chosen, 200 + 8 * i)),
-  })
+    samples: widths.map(width => sample(chosen, width)),
+    articles,
+  }
+}
+
+fn main() {
+  // The seed is fixed, so that a failure repeats.
+  var dice = random.new(1), cases = List<Case>()
+  for chosen in designs + Typeface.all.map(set_solid) {
+    cases.push(case_of(chosen, widths_for(chosen, 8, edit dice), 100))
+  }
+
+  var others = Preset.all.map(preset => preset.design())
+  for _ in 0..300 { others.push(generated_designs.next(edit dice)) }
+  for chosen in others {
+    cases.push(case_of(chosen, widths_for(chosen, 728, edit dice), 2))
+  }
 
   Console.print(json.encode(cases))
 }

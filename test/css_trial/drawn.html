@@ -7,7 +7,5 @@
 <script>
   tryExamples();
   tryGeneratedArticles();
-
-  const verdict = `${mistakes.length} of ${checked} lengths differ`;
-  document.body.textContent = ["", verdict, ...mistakes.slice(0, 40), ""].join("\n");
+  report();
 </script>

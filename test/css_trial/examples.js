@@ -1,6 +1,6 @@
 // Small articles whose lengths were worked out by hand.
 function tryExamples() {
-  const [usual, gridless] = cases.map(({ rules }) => rules);
+  const [usual, gridless, largeBody] = cases.map(({ rules }) => rules);
 
   for (const [rules, line, space] of [[usual, 24, 16], [gridless, 25.5, 8.5]]) {
     for (const list of ["ul", "ol"]) {
@@ -12,6 +12,13 @@ function tryExamples() {
       });
       expectLength(`The width of the text in ${list}`, box(lines[1]).width, 252.8);
     }
+  }
+
+  // The body is 53.71 px here, and these are 13. The space below a paragraph is 52.
+  for (const first of ["<h6>B</h6>", "<figure><figcaption>B</figcaption></figure>"]) {
+    const article = draw(largeBody, 1440, `<p>A</p><ol><li>${first}</ol>`);
+    const [before, small] = article.querySelectorAll("p, h6, figcaption");
+    expectLength(`The gap to an item that begins with ${first}`, gap(before, small), 52);
   }
 
   const quoted = draw(usual, 320, "<blockquote><p>A</p></blockquote>").querySelector("p");

@@ -54,6 +54,7 @@ function checkArticle(where, article, { unit, minimum }, { column, styles }) {
     return { size, line, above, below };
   };
   const body = styleOf(article);
+  const blur = blurIn(article);
   const indentOf = element => ({ li: 1.6 * body.size, blockquote: body.size + 3 })[element.localName] ?? 0;
   const endsInCaption = element => element.matches("figure") && element.lastChild.matches("figcaption");
   const spaceBelow = element => (element.matches("img") || endsInCaption(element) ? 0 : styleOf(element).below);
@@ -69,7 +70,7 @@ function checkArticle(where, article, { unit, minimum }, { column, styles }) {
     if (!leaf.matches("hr, img")) {
       const { size, line } = styleOf(leaf);
       expectLength(`${name}'s size`, parseFloat(getComputedStyle(leaf).fontSize), size);
-      expectLength(`${name}'s line, in ${leaf.innerHTML},`, height / Math.round(height / line), line);
+      expectLength(`${name}'s line, in ${leaf.innerHTML},`, height / Math.round(height / line), line, blur);
 
       const width = textWidth(leaf);
       const room = withHolders(leaf).reduce((left, element) => left - indentOf(element), column);
@@ -81,7 +82,7 @@ function checkArticle(where, article, { unit, minimum }, { column, styles }) {
     const ending = withHolders(leaf).filter(element => !element.contains(next));
     const starting = withHolders(next).filter(element => !element.contains(leaf));
     const what = `${name}'s gap to ${nameOf(next)}`;
-    expectLength(what, gap(leaf, next), Math.max(...ending.map(spaceBelow), ...starting.map(spaceAbove)));
+    expectLength(what, gap(leaf, next), Math.max(...ending.map(spaceBelow), ...starting.map(spaceAbove)), blur);
     if (unit) expectMultiple(what, gap(leaf, next), unit);
   });
 
@@ -89,11 +90,19 @@ function checkArticle(where, article, { unit, minimum }, { column, styles }) {
     const size = parseFloat(getComputedStyle(element).fontSize);
     check(size >= minimum, `${where} ${element.localName} is ${size}, under the minimum`);
   }
+
+  // A marker has the body's size, unless that could push down a heading or a caption beside it.
+  const smallest = Math.min(...styles.map(([size]) => size));
+  for (const item of article.querySelectorAll("li")) {
+    const size = parseFloat(getComputedStyle(item, "::marker").fontSize);
+    const most = item.querySelector(roles.join()) ? 2 * smallest : Infinity;
+    expectLength(`${where} a marker's size`, size, Math.min(body.size, most));
+  }
 }
 
 function tryGeneratedArticles() {
   cases.forEach((design, number) => {
-    for (let round = 0; round < 100; round++) {
+    for (let round = 0; round < design.articles; round++) {
       const sample = oneOf(design.samples);
       const article = draw(design.rules, sample.width, several(12, () => block(design.unit ?? 4, 2)));
       checkArticle(`In design ${number} at ${sample.width} px,`, article, design, sample);

@@ -34,10 +34,22 @@ function check(isRight, complaint) {
 }
 
 // Chromium lays boxes out in 64ths of a pixel.
-function expectLength(what, found, expected) {
-  check(Math.abs(found - expected) <= 1 / 64, `${what} is ${found}, not ${expected}`);
+function expectLength(what, found, expected, blur = 0) {
+  check(Math.abs(found - expected) <= 1 / 64 + blur, `${what} is ${found}, not ${expected}`);
+}
+
+// A box's edges are read as floats of 24 bits, which can't hold 64ths beyond 262,144 px.
+function blurIn(article) {
+  const { bottom } = box(article);
+  return bottom > 2 ** 18 ? bottom * 2 ** -23 : 0;
 }
 
 function expectMultiple(what, found, unit) {
   check(found % unit === 0, `${what} is ${found}, not a multiple of ${unit}`);
+}
+
+// css_in_browser.sh looks for the verdict's line.
+function report() {
+  const verdict = `${mistakes.length} of ${checked} lengths differ`;
+  document.body.textContent = ["", verdict, ...mistakes.slice(0, 40), ""].join("\n");
 }

@@ -1,38 +1,46 @@
 <!doctype html>
 <body>
 <script src="cases.js"></script>
+<script src="measuring.js"></script>
 <script>
   // These are in the order of the roles, and of the lengths that cases.stet gives for each.
   const tags = ["h1", "h2", "h3", "h4", "h5", "h6", "p", "figcaption"];
-  const properties = ["fontSize", "lineHeight", "marginTop", "marginBottom"];
-  const mistakes = [];
-  let checked = 0;
+  const properties = ["font-size", "line-height", "margin-top", "margin-bottom"];
 
+  // Chromium's floats have 24 bits, so past 8,000 px two roundings can come to more than 0.002.
   function compare(what, found, expected) {
-    checked += 1;
-    // A computed style has six digits.
-    if (!(Math.abs(found - expected) < 0.002)) mistakes.push(`${what} is ${found}, not ${expected}`);
+    const slack = Math.max(0.002, expected * 2 ** -22);
+    check(Math.abs(found - expected) < slack, `${what} is ${found}, not ${expected}`);
   }
 
-  cases.forEach(({ rules, samples }, number) => {
-    const frame = document.body.appendChild(document.createElement("iframe"));
-    const page = frame.contentDocument;
-    const blocks = tags.map(tag => `<${tag}></${tag}>`).join("");
-    page.write(`<!doctype html><style>body { margin: 0 } ${rules}</style><div class="article">${blocks}</div>`);
-    page.close();
+  // getComputedStyle would round these to six digits.
+  function lengthsOf(element) {
+    const computed = element.computedStyleMap();
+    return properties.map(name => computed.get(name).value);
+  }
 
-    for (const { width, column, styles } of samples) {
-      frame.style = `width: ${width}px; height: 9000px`;
-      frame.getBoundingClientRect();
+  // The three rules, held to the browser's own numbers with no slack.
+  function checkRules(where, found, { unit, minimum }) {
+    found.forEach(([size, line], role) => {
+      check(size >= Math.fround(minimum), `${where} ${tags[role]} is ${size}, under the minimum`);
+      if (unit) expectMultiple(`${where} ${tags[role]}'s line`, line, unit);
+      if (role < 5) check(size >= found[role + 1][0], `${where} ${tags[role]} is smaller than the next`);
+    });
+  }
+
+  cases.forEach((design, number) => {
+    const article = draw(design.rules, 200, tags.map(tag => `<${tag}></${tag}>`).join(""));
+    for (const { width, column, styles } of design.samples) {
+      resize(width);
       const where = `In design ${number} at ${width} px,`;
-      compare(`${where} the column`, page.querySelector("p").clientWidth, column);
+      compare(`${where} the column`, article.querySelector("p").clientWidth, column);
+      const found = [...article.children].map(lengthsOf);
       tags.forEach((tag, role) => {
-        const computed = getComputedStyle(page.querySelector(tag));
-        properties.forEach((name, i) => compare(`${where} ${tag}'s ${name}`, parseFloat(computed[name]), styles[role][i]));
+        properties.forEach((name, i) => compare(`${where} ${tag}'s ${name}`, found[role][i], styles[role][i]));
       });
+      checkRules(where, found, design);
     }
   });
 
-  const verdict = `${mistakes.length} of ${checked} lengths differ`;
-  document.body.textContent = ["", verdict, ...mistakes.slice(0, 20), ""].join("\n");
+  report();
 </script>

@@ -5,7 +5,7 @@
 import ./design { Design, Rhythm }
 import ./pixels { Pixels, trimmed }
 import ./rhythm
-import ./roles { Role }
+import ./roles { Role, Step }
 import ./scale
 
 must not panic
@@ -25,7 +25,7 @@ pub fn write(chosen: Design) -> Text {
   ]
   for role in Role.all { rules.push(role_rule(chosen, role)) }
   rules.append(shared_rules(chosen))
-  rules.append(block_rules(chosen.rhythm))
+  rules.append(block_rules(chosen))
   rules.append(inline_rules(chosen))
   rules.join("\n\n") + "\n"
 }
@@ -48,14 +48,19 @@ fn column_rule(chosen: Design) -> Text {
 fn role_rule(chosen: Design, role: Role) -> Text {
   step = chosen.steps.step(role)
   (narrow, wide) = (scale.step_size(chosen.narrow, step), scale.step_size(chosen.wide, step))
-  sign = if wide < narrow { "-" } else { "+" }
   rule(selector_of(role), [
     "/* {role.label} is step {step}, from {trimmed(narrow)}px to {trimmed(wide)}px. */",
-    "--size: calc({in_rem(narrow)}rem {sign} {in_rem((wide - narrow).abs())} * var(--fluid));",
+    "--size: {size_of(chosen, step)};",
     "--leading: {trimmed(rhythm.leading(chosen.rhythm, role))}em;",
     "--above: {trimmed(rhythm.gap_above(chosen.rhythm, role))}em;",
     "--below: {trimmed(rhythm.gap_below(chosen.rhythm, role))}em;",
   ])
+}
+
+fn size_of(chosen: Design, step: Step) -> Text {
+  (narrow, wide) = (scale.step_size(chosen.narrow, step), scale.step_size(chosen.wide, step))
+  sign = if wide < narrow { "-" } else { "+" }
+  "calc({in_rem(narrow)}rem {sign} {in_rem((wide - narrow).abs())} * var(--fluid))"
 }
 
 // Paragraphs, lists and quotations inherit the body's values from the article.
@@ -85,13 +90,19 @@ fn shared_rules(chosen: Design) -> List<Text> {
 }
 
 // These take the place of a browser's own. The indents are the preview's, from article_page.css.
-fn block_rules(spacing: Rhythm) -> List<Text> {
+fn block_rules(chosen: Design) -> List<Text> {
+  spacing = chosen.rhythm
+  smallest = size_of(chosen, min(chosen.steps.h6, chosen.steps.caption))
   [
     rule(".article :where(ul, ol)", ["padding-inline-start: 1.6em;"]),
     rule(".article :where(li > ul, li > ol)", ["margin-top: {snapped(spacing, "var(--below)")};"]),
     rule(".article :where(li:has(> *))::marker", [
       "/* A marker would push down a first line that's in another font. */",
       "line-height: 0;",
+    ]),
+    rule(".article :where(li:has({headings}, figcaption))::marker", [
+      "/* So would one that's more than twice the size of that line's text. */",
+      "font-size: min(1em, 2 * max({trimmed(chosen.minimum)}px, {smallest}));",
     ]),
     rule(".article :where(blockquote)", [
       "margin-inline: 0;",
