@@ -1,23 +1,43 @@
 #!/bin/sh
 # Gives the exported style rules to a real browser, at many widths, and checks that it works out the
-# same sizes, line heights and spacing as the page shows (trial.html), and that it draws articles by
-# them (drawn.html).
+# same sizes, line heights and spacing as the page shows (trial.html), that it draws articles by
+# them (drawn.html), and that the built page's preview draws the same lines (preview.html).
 set -eu
 
 chrome=${CHROME_PATH:-$(command -v chromium || command -v google-chrome)}
+pages="trial drawn preview"
 work=$(mktemp -d)
-trap 'rm -rf "$work"' EXIT
+
+# The built page doesn't run from a file.
+timeout 600 python3 -m http.server "$PORT" --bind 127.0.0.1 --directory "$work" > /dev/null 2>&1 &
+server=$!
+trap 'rm -rf "$work"; kill "$server"' EXIT
 
 cases=$(stet run test/css_trial/cases.stet)
 printf 'const cases = %s;\n' "$cases" > "$work/cases.js"
-cp test/css_trial/*.html test/css_trial/*.js "$work"
+cp -R "$SITE"/. test/css_trial/*.html test/css_trial/*.js "$work"
 
-for page in trial drawn; do
-  # Chromium's sandbox can't start in most containers, and it only opens our own files.
-  timeout 120 "$chrome" --headless --no-sandbox --disable-background-networking \
-    --user-data-dir="$work/profile" --dump-dom "file://$work/$page.html" > "$work/report" 2> "$work/log" \
-    || { cat "$work/log"; exit 1; }
-
-  cat "$work/report"
-  grep -q '^0 of [1-9][0-9]* lengths differ$' "$work/report"
+for _ in $(seq 100); do
+  python3 -c "import socket; socket.create_connection(('127.0.0.1', $PORT))" 2> /dev/null && break
+  sleep 0.1
 done
+
+browsers=
+for page in $pages; do
+  # Chromium's sandbox can't start in most containers, and it only opens our own files.
+  timeout 300 "$chrome" --headless --no-sandbox --disable-background-networking \
+    --user-data-dir="$work/$page.profile" --virtual-time-budget=600000 \
+    --dump-dom "http://127.0.0.1:$PORT/$page.html" > "$work/$page.report" 2> "$work/$page.log" &
+  browsers="$browsers $!"
+done
+
+status=0
+for browser in $browsers; do wait "$browser" || status=1; done
+[ "$status" = 0 ] || cat "$work"/*.log
+
+for page in $pages; do
+  cat "$work/$page.report"
+  grep -q '^0 of [1-9][0-9]* lengths differ$' "$work/$page.report" || status=1
+done
+
+exit "$status"

@@ -21,6 +21,8 @@ data Case is Json {
   samples: List<Sample>,
   // How many articles to generate for it.
   articles: Int,
+  // The widths at which to compare it with the preview.
+  previewed: List<Width> = [],
 }
 
 const designs: List<Design> = [
@@ -103,7 +105,8 @@ fn main() {
   // The seed is fixed, so that a failure repeats.
   var dice = random.new(1), cases = List<Case>()
   for chosen in designs + Typeface.all.map(set_solid) {
-    cases.push(case_of(chosen, widths_for(chosen, 8, edit dice), 100))
+    tried = case_of(chosen, widths_for(chosen, 8, edit dice), 100)
+    cases.push(Case { ..tried, previewed: [200, 361, 768, 1440, 3840] })
   }
 
   var others = Preset.all.map(preset => preset.design())

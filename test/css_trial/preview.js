@@ -1,0 +1,81 @@
+// Sets one article in the built page's preview and by the exported rules, and compares where each
+// line of text is drawn. It knows no lengths of its own, so it notices a change to either side.
+const app = document.querySelector("#app").contentWindow;
+const inApp = selector => [...app.document.querySelectorAll(selector)];
+
+const prose = "Text that looks right on a laptop often fails on a phone, so try it at every width. ".repeat(3).trim();
+const title = "A heading that is long enough to wrap";
+
+// Each block, as Markdown and as HTML.
+const blocks = [
+  ...[1, 2, 3, 4, 5, 6].map(level => [`${"#".repeat(level)} ${title}`, `<h${level}>${title}</h${level}>`]),
+  [prose, `<p>${prose}</p>`],
+  [`- ${prose}\n- ${title}`, `<ul><li>${prose}</li><li>${title}</li></ul>`],
+  [`> ${prose}`, `<blockquote><p>${prose}</p></blockquote>`],
+  [`999. ${prose}`, `<ol start="999"><li>${prose}</li></ol>`],
+  ["unbroken".repeat(12), `<p>${"unbroken".repeat(12)}</p>`],
+  [`Caption: ${prose}`, `<figure><div></div><figcaption>${prose}</figcaption></figure>`],
+  [`## ${title}`, `<h2>${title}</h2>`],
+];
+
+async function until(isDone, what) {
+  for (let tries = 0; !isDone(); tries++) {
+    if (tries === 1000) throw new Error(`The page never showed ${what}`);
+    await new Promise(resume => setTimeout(resume, 10));
+  }
+}
+
+// The page follows what another tab saves.
+function save(key, value) {
+  const newValue = JSON.stringify(value);
+  app.localStorage.setItem(key, newValue);
+  app.dispatchEvent(new app.StorageEvent("storage", { key, newValue, storageArea: app.localStorage }));
+}
+
+async function showPreview(width) {
+  const [field] = inApp("[aria-label='Screen width in pixels']");
+  field.value = width;
+  for (const type of ["input", "change"]) field.dispatchEvent(new app.Event(type, { bubbles: true }));
+  await until(() => inApp("#zoom")[0].textContent === `${width} px, shown at 100%`, `${width} px`);
+}
+
+// Each block's lines, from the screen's left edge and the first block's top. An item's marker comes
+// before its words in the preview.
+function linesOf(elements, left) {
+  const { top } = box(elements[0]);
+  return elements.map(element => {
+    const words = element.ownerDocument.createRange();
+    words.selectNodeContents(element.lastChild);
+    return [...words.getClientRects()].map(line => ({ x: line.x - left, y: line.y - top, width: line.width }));
+  });
+}
+
+function compareWithPreview(where, rules, width) {
+  const article = draw(rules, width, blocks.map(([, html]) => html).join(""));
+  article.querySelector("figure div").style.height = inApp(".picture")[0].style.height;
+  const elements = [...article.querySelectorAll("h1, h2, h3, h4, h5, h6, p, li, figcaption")];
+  const previewed = linesOf(inApp(".block p"), box(inApp(".sheet")[0]).left);
+  check(previewed.length === elements.length, `${where} the preview has ${previewed.length} blocks`);
+
+  const blur = blurIn(article);
+  linesOf(elements, 0).forEach((lines, i) => {
+    const name = `${where} the preview's ${elements[i].parentElement.localName} > ${elements[i].localName}`;
+    check(previewed[i].length === lines.length, `${name} has ${previewed[i].length} lines, not ${lines.length}`);
+    lines.forEach((line, at) => {
+      for (const side in line) expectLength(`${name}, line ${at}'s ${side}`, previewed[i][at]?.[side], line[side], blur);
+    });
+  });
+}
+
+async function tryPreviews() {
+  await until(() => inApp(".sheet").length > 0, "its preview");
+  inApp("label").find(label => label.textContent === "Actual size").click();
+  save("article", blocks.map(([markdown]) => markdown).join("\n\n"));
+  for (const [number, { design, rules, previewed }] of cases.entries()) {
+    if (previewed.length > 0) save("design", design);
+    for (const width of previewed) {
+      await showPreview(width);
+      compareWithPreview(`In design ${number} at ${width} px,`, rules, width);
+    }
+  }
+}
