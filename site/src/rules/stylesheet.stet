@@ -3,6 +3,7 @@
 // The usual `clamp(a, b + c * 1vw, d)` needs a rounded slope for each size, and two rounded lines
 // can cross. Here every size is an exact multiple of one shared `--fluid`, so none can.
 import ./design { Design, Rhythm }
+import ./indents
 import ./pixels { Pixels, trimmed }
 import ./rhythm
 import ./roles { Role, Step }
@@ -89,12 +90,12 @@ fn shared_rules(chosen: Design) -> List<Text> {
   ]
 }
 
-// These take the place of a browser's own. The indents are the preview's, from article_page.css.
+// These take the place of a browser's own.
 fn block_rules(chosen: Design) -> List<Text> {
   spacing = chosen.rhythm
   smallest = size_of(chosen, min(chosen.steps.h6, chosen.steps.caption))
   [
-    rule(".article :where(ul, ol)", ["padding-inline-start: 1.6em;"]),
+    rule(".article :where(ul, ol)", ["padding-inline-start: {indents.item};"]),
     rule(".article :where(li > ul, li > ol)", ["margin-top: {snapped(spacing, "var(--below)")};"]),
     rule(".article :where(li:has(> *))::marker", [
       "/* A marker would push down a first line that's in another font. */",
@@ -106,8 +107,8 @@ fn block_rules(chosen: Design) -> List<Text> {
     ]),
     rule(".article :where(blockquote)", [
       "margin-inline: 0;",
-      "padding-inline-start: 1em;",
-      "border-inline-start: 3px solid rgb(128 128 128 / 0.3);",
+      "padding-inline-start: {indents.quote};",
+      "border-inline-start: {indents.quote_bar} solid rgb(128 128 128 / 0.3);",
       "font-style: italic;",
     ]),
     rule(".article :where(figure)", ["margin-inline: 0;"]),

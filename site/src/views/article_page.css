@@ -7,21 +7,21 @@ p { margin: 0; max-width: none; font: inherit; letter-spacing: normal; text-wrap
 p[role="heading"] { font-weight: 700 }
 [data-role="caption"] p { color: var(--muted-foreground) }
 
-/* The exported rules, in stylesheet.stet, have these same indents. */
-.item { position: relative; min-height: 1lh; padding-inline-start: 1.6em }
+/* The indents come from rules/indents.stet. */
+.item { position: relative; min-height: 1lh; padding-inline-start: var(--item-indent) }
 
 /* A number that's too long for the indent hangs outside it. */
 .item span {
   position: absolute;
-  inset-inline-end: calc(100% - 1.35em);
-  min-width: 1.35em;
+  inset-inline-end: calc(100% - var(--item-indent) + 0.25em);
+  min-width: calc(var(--item-indent) - 0.25em);
   color: var(--muted-foreground);
   white-space: nowrap;
 }
 
 .quote {
-  padding-inline-start: 1em;
-  border-inline-start: 3px solid var(--border);
+  padding-inline-start: var(--quote-indent);
+  border-inline-start: var(--quote-bar) solid var(--border);
   font-style: italic;
 }
 

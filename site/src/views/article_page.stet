@@ -1,5 +1,6 @@
 // The article, set as it would be on a screen of the previewed width.
 import ../rules/article { Block }
+import ../rules/indents
 import ../rules/lines
 import ../rules/pixels
 import ../rules/rhythm { Style }
@@ -21,6 +22,9 @@ pub view ArticlePage() {
   <article
     style.width="{lines.column_at(studio.current, viewport.width)}px"
     style.--line-limit="{pixels.to_float(@limit)}px"
+    style.--item-indent={indents.item}
+    style.--quote-indent={indents.quote}
+    style.--quote-bar={indents.quote_bar}
   >
     if manuscript.blocks.is_empty() {
       <div class="empty">"There’s no article yet. Paste one here, or under Article."</div>
