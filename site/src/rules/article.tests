@@ -35,6 +35,12 @@ test "plain text that was wrapped is joined again" {
 
 test "any text can be read" (source: Text) { expect parse(source).size <= source.lines().size }
 
+// Random text seldom has any of Markdown's marks.
+test "any jumble of marks can be read" (tokens: List<Token>) {
+  source = code_of(tokens)
+  expect parse(source).size <= source.lines().size
+}
+
 test "whatever is fenced is one block of body text, as typed" (tokens: List<Token>) {
   code = "{code_of(tokens)};"
   for fence in ["`", "~"].map(mark => mark.repeat(code.size + 2)) {
