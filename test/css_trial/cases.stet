@@ -37,6 +37,11 @@ const designs: List<Design> = [
     wide: Screen { width: 1200, base: 40, ratio: 1.5 },
     rhythm: Rhythm { body_leading: 1.3, heading_leading: 1.15, below_paragraph: 0.7 },
   },
+  // 23.33 × 0.3 is 6.999, so a tie-break of just 0.001 px would make a tie of its own.
+  Design {
+    wide: Screen { width: 1440, base: 23.33, ratio: 1.25 },
+    rhythm: Rhythm { below_paragraph: 0.3, grid_unit: 2 },
+  },
   // Its sizes shrink as the screen grows, on a coarse grid.
   Design {
     narrow: Screen { width: 333, base: 23.45, ratio: 1.414 },

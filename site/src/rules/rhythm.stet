@@ -8,7 +8,8 @@ must not panic
 
 // Round numbers often give a length that's exactly between two grid lines, and a browser's floats
 // could then go either way. The style rules add this too, so that such a tie always goes up.
-pub const tie_break: Pixels = 0.001
+// At the range's ends a length has four places, so with a fifth this makes no tie of its own there.
+pub const tie_break: Pixels = 0.00105
 
 // How one role's text is set at one width.
 pub data Style { size: TextSize, line_height: Length, above: Length, below: Length }
@@ -48,18 +49,18 @@ pub fn style_at(design: Design, role: Role, width: Width) -> Style {
 }
 
 // Whether a length is this multiple of a size. It's exact to a millionth of a pixel with the grid
-// off. With it on, it's within half a unit, and what's within 0.001 px of a tie has gone up.
+// off. With it on, it's within half a unit, and what's within 0.00105 px of a tie has gone up.
 spec fn follows(rhythm: Rhythm, length: Pixels, size: Pixels, multiple: Gap) -> Bool {
   excess = length.units - size.units * multiple.units / 100
   half = rhythm.grid_unit * 500_000
-  if rhythm.has_grid { -half < excess - 1000 <= half } else { excess == 0 }
+  if rhythm.has_grid { -half < excess - 1050 <= half } else { excess == 0 }
 }
 
 // On the grid, a line that would be no taller than its text goes up to the first unit that's
 // taller.
 spec fn follows_leading(rhythm: Rhythm, line: Pixels, size: Pixels, multiple: Leading) -> Bool {
   if not rhythm.has_grid { return follows(rhythm, line, size, multiple) }
-  spare = line.units - size.units - 1000
+  spare = line.units - size.units - 1050
   is_raised =
     spare <= rhythm.grid_unit * 1_000_000 and line.units * 100 > size.units * multiple.units
   spare > 0 and (follows(rhythm, line, size, multiple) or is_raised)

@@ -27,7 +27,7 @@ test "the rules have the design's exact sizes" {
       --below: 0.5em;
     """)
   expect rules.contains("h5, h6) \{\n  font-family: 'Helvetica Neue'")
-  expect rules.contains("line-height: round(max(var(--leading), 1em + 2px) + 0.001px, 4px);")
+  expect rules.contains("line-height: round(max(var(--leading), 1em + 2px) + 0.00105px, 4px);")
 }
 
 test "the rules follow the settings, even to a size that shrinks as the screen grows" {
