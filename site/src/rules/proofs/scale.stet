@@ -71,7 +71,4 @@ proof fn one_step_drops_little(
   )
 
   mul_monotonic(next * factor.bottom, units * factor.top, ideal.bottom)
-  mul_monotonic(units * ideal.bottom, ideal.top, factor.top)
-  mul_monotonic(ideal.top, (units + before) * ideal.bottom, factor.top)
-  mul_monotonic((units + before) * factor.top, (next + after) * factor.bottom, ideal.bottom)
 }
