@@ -11,7 +11,7 @@ Your design and your article stay in your browser. Copy link shares the design a
 
     stet run --watch                  # serves the page, and needs Node 22.15 or later
     stet prove --thorough
-    stet test --thorough --scripts    # needs Chromium
+    stet test --thorough --scripts    # needs Chromium and Python 3
     stet release                      # writes the site to site/dist
 
 ## The rules that it keeps
@@ -22,20 +22,29 @@ These are **proved** of the lengths that the page works out, for every design an
 - No text is smaller than the chosen minimum.
 - With the baseline grid on, every line height, and the space above and below each block, is a whole number of grid units.
 - A line height is never less than its text's size.
+- On each of the two screens, a step's size is the base times the ratio to the power of the step, to within 0.0053 px. Between them it follows a straight line, to within a millionth of a pixel, and beyond them it's level. Only the minimum takes a size off that line.
+- Each line height and space is its text's size times the leading or gap that you chose for it. On the grid it's the nearest unit to that, and a tie goes up, as does anything within 0.00105 px of one. A line that would then be no taller than its text gets the first unit that's taller.
+- A line's length is the most average characters that fit both between the margins and in the widest column. Measuring that character is only tested.
 
 These are proved too:
 
+- The findings cover every width in the chosen range that has their trouble, and no other. Lines are long where more characters fit than your longest line, and short where your shortest doesn't fit. Headings collapse where a compared one exceeds the next by less than your gap, so two of the same size always do. Text is held where the minimum changes any size.
+- "See it" names a width within its finding, and for lines, one where they're longest or shortest. That it's the worst one for headings and held text is only tested.
+- **No design can cause a panic** in working out its lengths, findings, remedies, chart, table or CSS. Nor can anything that's typed into a setting, or decoding any link. The limits are on a design's type, and a link or a saved design is checked against them each time it's read.
+- A setting takes just the numbers that are within its limits and its precision, and that keep the narrow screen narrower than the wide one. It changes no other numeric field. Reading the number from what you typed is only tested.
 - Moving a heading to another step takes along just those that it would have passed.
-- The search for a kind of trouble returns every width in the chosen range that fails the check for it, and no other. The checks themselves are only tested, apart from this: two compared headings of the same size always count as collapsed.
-- A remedy never changes your minimum, or what you count as trouble. That it clears its trouble across the whole range is checked on every call, and one that wouldn't isn't offered. Finding one is only tested, and it may bring on trouble of another kind, which the ruler then shows.
+- A remedy never changes your minimum, your range or what you count as trouble, and the search for one ends. That it clears its trouble across the whole range is checked on every call, and one that wouldn't isn't offered. Finding one is only tested, and it may bring on trouble of another kind, which the ruler then shows.
 
-The proofs are about calls that return. The rest is **only tested**:
+The proofs stop at the numbers. What's written or drawn from them is **only tested**, as is the rest:
 
-- That nothing panics, and that the sizes follow the ratio, on generated designs.
-- That the exported CSS gives the same lengths as the page. test/css_in_browser.sh has Chromium work them out, for 14 designs at 225 widths each.
-- That the exported CSS alone draws an article with the preview's lines, spacing and text widths, on the grid and no smaller than the minimum. The same script measures 100 generated articles for each design.
+- That the exported CSS gives the same lengths as the page, and keeps the first three rules. test/css_in_browser.sh has Chromium work them out from 200 to 3840 px: for 16 chosen designs at every 8 px, and for the presets and 300 generated designs at about 20 widths each, which include the ends of the range.
+- That the exported CSS alone draws an article with the table's lines and spacing, on the grid and no smaller than the minimum. The same script measures some 2,200 generated articles.
+- That the preview and the exported CSS put each line of a heading, paragraph, list, quotation and caption in the same place. The script compares them for the 16 designs, at five widths each. Nested lists and code aren't compared, since the preview shows them flat and in the body font.
 - What the preview, the ruler, the findings and the table show.
 - Reading an article, measuring its font, saving, Undo and links.
+- That the views and reading an article don't panic.
+
+A browser's lengths can differ from the table's in two known ways, neither of which breaks the first three rules. Chromium sets no text larger than 10,000 px, though the largest design asks for 10,240. And its floats have about seven digits, so a length that close to where snapping changes direction may go to the neighboring unit.
 
 ## What was decided
 
@@ -49,13 +58,14 @@ The proofs are about calls that return. The rest is **only tested**:
 - A numbered list from a web page keeps its numbers, wherever it starts and even if it counts down. Letters and Roman numerals become plain numbers. In typed text, a number over 999 marks an item only if a tab follows its full stop, since it's likelier to be a year.
 - The CSS gives sizes in rem, so they follow a reader's own text size. The page assumes the usual 16 px, and that nothing round the article takes up any width. The rules need CSS's `:has()` and `lh`, and the grid needs `round()`.
 - The CSS gives headings, paragraphs, lists, quotations and captioned figures the preview's spacing and text widths, with the grid on or off. Only the space above the first block may differ. A quotation gets the preview's bar and italics too, so that its lines break in the same places.
+- If a list's item holds a heading or a caption, the CSS keeps its marker to twice the size of the smallest heading or caption. A larger one could push the item off the grid.
 - Nested lists, blocks of code and horizontal rules keep the grid, with a paragraph's space below them. A block of code has the body's size, and its long lines wrap.
 - Inline code, small print, bold, italics, subscripts and superscripts don't make a line taller. For that, your page has to begin with `<!doctype html>`, and if you display one of them as a block, give it a line height.
 - **The heights of your pictures and tables are up to you.** The CSS doesn't snap them, so the text after one is on the grid only if its height is a whole number of units.
 
 ## The code
 
-- site/src/rules has the types and the sums, with their claims. It has no vars or views.
+- site/src/rules has the types and the sums, with their claims. It has no vars or views. The lemmas are in its proofs folder.
 - site/src/state has what the page remembers, and what it asks of the browser.
 - site/src/views has the views, beside their styles and their page tests.
 
