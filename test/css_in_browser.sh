@@ -8,8 +8,8 @@ chrome=${CHROME_PATH:-$(command -v chromium || command -v google-chrome)}
 pages="trial drawn preview"
 work=$(mktemp -d)
 
-# The built page doesn't run from a file.
-timeout 600 python3 -m http.server "$PORT" --bind 127.0.0.1 --directory "$work" > /dev/null 2>&1 &
+# The built page doesn't run from a file. The server picks a free port, and prints it.
+timeout 600 python3 -u -m http.server 0 --bind 127.0.0.1 --directory "$work" > "$work/server.log" 2>&1 &
 server=$!
 trap 'rm -rf "$work"; kill "$server"' EXIT
 
@@ -18,16 +18,18 @@ printf 'const cases = %s;\n' "$cases" > "$work/cases.js"
 cp -R "$SITE"/. test/css_trial/*.html test/css_trial/*.js "$work"
 
 for _ in $(seq 100); do
-  python3 -c "import socket; socket.create_connection(('127.0.0.1', $PORT))" 2> /dev/null && break
+  port=$(sed -n 's/^Serving HTTP on .* port \([0-9]*\) .*/\1/p' "$work/server.log")
+  [ -z "$port" ] || break
   sleep 0.1
 done
+[ -n "$port" ] || { cat "$work/server.log"; exit 1; }
 
 browsers=
 for page in $pages; do
   # Chromium's sandbox can't start in most containers, and it only opens our own files.
   timeout 300 "$chrome" --headless --no-sandbox --disable-background-networking \
     --user-data-dir="$work/$page.profile" --virtual-time-budget=600000 \
-    --dump-dom "http://127.0.0.1:$PORT/$page.html" > "$work/$page.report" 2> "$work/$page.log" &
+    --dump-dom "http://127.0.0.1:$port/$page.html" > "$work/$page.report" 2> "$work/$page.log" &
   browsers="$browsers $!"
 done
 

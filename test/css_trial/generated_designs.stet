@@ -22,7 +22,12 @@ pub fn next(edit dice: random.Rng) -> Design {
 }
 
 fn with_any_value(setting: Setting, chosen: Design, edit dice: random.Rng) -> Design {
-  least = if setting == :wide_width { Setting.narrow_width.value_in(chosen) + 1 } else { setting.least }
+  least = if setting == :wide_width {
+    Setting.narrow_width.value_in(chosen) + 1
+  } else {
+    setting.least
+  }
+
   most = if setting == :narrow_width { setting.most - 1 } else { setting.most }
   value = least + setting.finest * up_to((most - least).units / setting.finest.units, edit dice)
   setting.entered(chosen, value.text()) catch _ { panic("the value is within its limits") }
