@@ -1,4 +1,4 @@
-import ./design { Limits, Screen }
+import ./design { Limits, Ratio, Screen }
 import ./examples { plain }
 
 fn found(design: Design) -> List<Text> {
@@ -18,6 +18,18 @@ test "headings collapse until the gap between them has opened" {
   }
 
   expect found(design) == ["collapse 400–755 px"]
+}
+
+test "headings don't collapse if the ratio is just the gap that was asked for" {
+  for (ratio, contrast) in [(Ratio(1.15), 15), (Ratio(1.5), 50)] {
+    design = Design {
+      narrow: Screen { width: 320, base: 16, ratio },
+      wide: Screen { width: 1440, base: 24, ratio },
+      limits: Limits { contrast },
+    }
+
+    expect spans_with(:collapse, design, 0.5).size == 0
+  }
 }
 
 test "two headings on one step collapse everywhere, if they're compared" {
