@@ -128,3 +128,11 @@ pub fn is_crowded(design: Design, role: Role, width: Width) -> Bool {
 pub fn is_held(design: Design, role: Role, width: Width) -> Bool {
   scale.fluid_size(design, role, width) < pixels.exactly(design.minimum)
 }
+
+// Ratios that give the gap that was asked for raise no false alarm, however the sizes are rounded.
+pub proof fn enough_ratio_never_collapses(design: Design, pair: Pair, width: Width) {
+  require min(design.narrow.ratio, design.wide.ratio).units >= 1000 + 10 * design.limits.contrast
+  require design.steps.step(pair.higher) > design.steps.step(pair.lower)
+  require not is_held(design, pair.lower, width)
+  claim not is_collapsed(design, pair, width)
+}
