@@ -44,16 +44,19 @@ pub fn diagnose(finding: Finding, design: Design, character: CharacterWidth) -> 
 }
 
 // How many percent larger the higher heading is. It's rounded down, so that a gap that's under the
-// limit is never shown as reaching it.
+// limit is never shown as reaching it. One that only rounding keeps from the limit does reach it.
 pub fn gap_at(design: Design, pair: Pair, width: Width) -> Tenths {
   claim (result.units < design.limits.contrast * 10) == trouble.is_collapsed(design, pair, width)
   spec smaller = scale.size_at(design, pair.lower, width).units
   spec difference = scale.size_at(design, pair.higher, width).units - smaller
-  claim 0 <= difference * 1000 - result.units * smaller < smaller
+  claim difference * 1000 < (result.units + 1) * smaller
+  claim result.units * smaller <= difference * 1000 or result.units == design.limits.contrast * 10
 
   higher = scale.size_at(design, pair.higher, width)
   lower = scale.size_at(design, pair.lower, width)
-  Tenths.units(higher.units * 1000 / lower.units - 1000)
+  tenths = higher.units * 1000 / lower.units - 1000
+  if trouble.is_collapsed(design, pair, width) { return Tenths.units(tenths) }
+  Tenths.units(max(tenths, design.limits.contrast * 10))
 }
 
 fn closest_headings(design: Design, span: Span) -> Diagnosis {

@@ -6,9 +6,9 @@ fn offer(kind: Trouble, chosen: Design) -> Text? { remedy_for(kind, chosen, 0.5)
 
 test "only the ratios that are too small are raised" {
   expect offer(:collapse, Design { ..plain, limits: Limits { contrast: 30 } })
-    == "Set the narrow ratio to 1.305"
+    == "Set the narrow ratio to 1.3"
   expect offer(:collapse, Design { limits: Limits { contrast: 30 } })
-    == "Set the narrow ratio to 1.305 and the wide ratio to 1.305"
+    == "Set the narrow ratio to 1.3 and the wide ratio to 1.3"
 }
 
 test "headings on one step are moved apart, if there's a step left" {

@@ -1,11 +1,15 @@
 // How large each kind of text is at each width.
-import ./design { Design, Screen, Width }
+import ./design { Design, Percent, Screen, Width }
 import ./pixels { Pixels, TextSize }
 import ./roles { Role, Step }
 
 must not panic
 
 part proofs/scale
+
+// Rounding can leave a size short of a smaller one times their ratio. For ratios up to 1.5, it's by
+// less than this. At the range's ends such a shortfall has four places, so the fifth avoids a tie.
+pub const rounding_loss: Pixels = 0.01255
 
 // The size of a role's text on a screen of this width.
 pub fn size_at(design: Design, role: Role, width: Width) -> TextSize {
@@ -96,5 +100,34 @@ pub proof fn headings_keep_their_order(design: Design, higher: Role, lower: Role
     width,
     (step_size(design.narrow, low), step_size(design.wide, low)),
     (step_size(design.narrow, high), step_size(design.wide, high)),
+  )
+}
+
+// If both ratios add this many percent, so does going up a step at any width, but for rounding.
+pub proof fn steps_keep_their_gap(
+  design: Design,
+  higher: Role,
+  lower: Role,
+  width: Width,
+  gap: Percent,
+) {
+  require min(design.narrow.ratio, design.wide.ratio).units >= 1000 + 10 * gap
+  require design.steps.step(higher) > design.steps.step(lower)
+  claim exceeds(
+    fluid_size(design, higher, width),
+    fluid_size(design, lower, width),
+    gap,
+    rounding_loss.units,
+  )
+
+  (high, low) = (design.steps.step(higher), design.steps.step(lower))
+  screen_keeps_its_gap(design.narrow, low, high, gap)
+  screen_keeps_its_gap(design.wide, low, high, gap)
+  lines_keep_their_gap(
+    design,
+    width,
+    (step_size(design.narrow, low), step_size(design.wide, low)),
+    (step_size(design.narrow, high), step_size(design.wide, high)),
+    gap,
   )
 }

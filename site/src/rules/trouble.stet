@@ -53,7 +53,10 @@ spec fn is_troubled(
 
 spec fn are_too_close(design: Design, higher: Role, lower: Role, width: Width) -> Bool {
   smaller = scale.size_at(design, lower, width).units
-  (scale.size_at(design, higher, width).units - smaller) * 100 < smaller * design.limits.contrast
+  gap = scale.size_at(design, higher, width).units - smaller
+
+  // A shortfall of up to 0.01255 px is put down to rounding.
+  (gap + 12_550) * 100 < smaller * design.limits.contrast
 }
 
 pub fn findings(design: Design, character: CharacterWidth) -> List<Finding> {
@@ -110,7 +113,7 @@ pub fn is_collapsed(design: Design, pair: Pair, width: Width) -> Bool {
 
   higher = scale.size_at(design, pair.higher, width)
   lower = scale.size_at(design, pair.lower, width)
-  higher * 100 < lower * (100 + design.limits.contrast)
+  (higher + scale.rounding_loss) * 100 < lower * (100 + design.limits.contrast)
 }
 
 // Whether a heading is too close to the one above it or the one below.
@@ -135,4 +138,6 @@ pub proof fn enough_ratio_never_collapses(design: Design, pair: Pair, width: Wid
   require design.steps.step(pair.higher) > design.steps.step(pair.lower)
   require not is_held(design, pair.lower, width)
   claim not is_collapsed(design, pair, width)
+
+  scale.steps_keep_their_gap(design, pair.higher, pair.lower, width, design.limits.contrast)
 }

@@ -53,9 +53,8 @@ test "the preview marks the headings that collapse, and the part of each line th
 
 test "each remedy does what it says, and a double click applies only one" {
   tab = open_with(Design { ..plain, limits: Limits { contrast: 30, longest_line: 75 } })
-  tab.double_click("Set the narrow ratio to 1.305")
-  expect tab.value("Narrow ratio") == "1.305"
-    and tab.texts(css(".finding h3")) == ["Lines run long"]
+  tab.double_click("Set the narrow ratio to 1.3")
+  expect tab.value("Narrow ratio") == "1.3" and tab.texts(css(".finding h3")) == ["Lines run long"]
 
   // Lines first run long at 707 px, where 75 characters take 657.6.
   tab.click("Set the column to 650 px")

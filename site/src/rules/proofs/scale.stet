@@ -19,6 +19,56 @@ proof fn steps_never_shrink(screen: Screen, low: Step, high: Step) {
   if low < high { steps_never_shrink(screen, low, high - 1) }
 }
 
+// Whether one size is this many percent larger than another, or within `slack` units of that.
+spec fn exceeds(high: Pixels, low: Pixels, percent: Int, slack: Int) -> Bool {
+  (high.units + slack) * 100 >= low.units * (100 + percent)
+}
+
+// Rounding takes up to 5,000 units off the higher size. It adds as many to the lower, which counts
+// up to one and a half times.
+proof fn screen_keeps_its_gap(screen: Screen, low: Step, high: Step, gap: Percent) {
+  require low < high and screen.ratio.units >= 1000 + 10 * gap
+  claim exceeds(step_size(screen, high), step_size(screen, low), gap, 12_501)
+
+  steps_never_shrink(screen, low + 1, high)
+  prove exceeds(unrounded_size(screen, low + 1), unrounded_size(screen, low), gap, 1)
+}
+
+proof fn lines_keep_their_gap(
+  design: Design,
+  width: Width,
+  low: (TextSize, TextSize),
+  high: (TextSize, TextSize),
+  gap: Percent,
+) {
+  require exceeds(high.0, low.0, gap, 12_501) and exceeds(high.1, low.1, gap, 12_501)
+  claim exceeds(
+    blend(design, width, high.0, high.1),
+    blend(design, width, low.0, low.1),
+    gap,
+    12_502,
+  )
+
+  span = design.wide.width - design.narrow.width
+  covered = (width - design.narrow.width).clamp(0, span)
+  mul_monotonic(low.0.units * (100 + gap), (high.0.units + 12_501) * 100, span - covered)
+  mul_monotonic(low.1.units * (100 + gap), (high.1.units + 12_501) * 100, covered)
+  shares_keep_their_gap(
+    low.0.units * (span - covered) + low.1.units * covered,
+    high.0.units * (span - covered) + high.1.units * covered,
+    span,
+    gap,
+  )
+}
+
+proof fn shares_keep_their_gap(low: Int, high: Int, parts: Int, gap: Percent) {
+  require low >= 0 and high >= 0 and parts > 0
+  require (high + 12_501 * parts) * 100 >= low * (100 + gap)
+  claim (high / parts + 12_502) * 100 >= low / parts * (100 + gap)
+
+  mul_monotonic(low / parts * parts, low, 100 + gap)
+}
+
 // Each step drops less than a unit, and a step up may double what was dropped before it.
 spec fn most_dropped(step: Int) -> Int {
   if step > 0 { Int(2).power(step) - 1 } else { -step }
