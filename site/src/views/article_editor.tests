@@ -1,4 +1,4 @@
-import test_tabs { BrowserTab, css }
+import test_tabs { BrowserTab, css, wait }
 import ../rules/examples { plain }
 import ../state/fonts { Fonts }
 import ./driving { EvenFonts, open_with }
@@ -26,6 +26,18 @@ test "a paste anywhere replaces the article, which can be brought back even afte
   expect set_as(tab, "h1") == ["Tides"]
   tab.click("Bring it back")
   expect set_as(tab, "h1") == [sample_title]
+}
+
+test "an article outlasts two stray pastes, their notice and a reload" {
+  tab = open_with(plain)
+  tab.click("Article")
+  tab.type("Your article", "# Mine")
+  for stray in ["16", "1.25"] { tab.paste(css("h1"), stray) }
+  wait(1m)
+  tab.reload()
+  tab.click("Article")
+  for _ in 0..2 { tab.click("Earlier article") }
+  expect tab.value("Your article") == "# Mine"
 }
 
 test "a paste into a setting, or of nothing, leaves the article alone" {
