@@ -40,6 +40,45 @@ test "an article outlasts two stray pastes, their notice and a reload" {
   expect tab.value("Your article") == "# Mine"
 }
 
+type Move = paste | add_words | clear | use_sample | bring_back | earlier | reload
+
+test "whatever replaced an article, it can be had again" (moves: List<Move>) {
+  set_time_limit(120s)
+  tab = open_with(plain)
+  tab.click("Article")
+  var made = Set.of([tab.value("Your article")])
+  for i, move in moves {
+    before = tab.value("Your article")
+    match move {
+      :paste => tab.paste(css("h1"), "Pasted {i}")
+      :add_words => {
+        tab.paste("Your article", "Added {i}")
+        _ = made.swap_remove(before)
+      }
+      :clear => press_if_offered(tab, "Clear")
+      :use_sample => press_if_offered(tab, "Use the sample")
+      :bring_back => press_if_offered(tab, "Bring it back")
+      :earlier => press_if_offered(tab, "Earlier article")
+      :reload => tab.reload()
+    }
+
+    tab.click("Article")
+    made.add(tab.value("Your article"))
+  }
+
+  var found = Set<Text>()
+  for _ in 0..made.size {
+    found.add(tab.value("Your article"))
+    press_if_offered(tab, "Earlier article")
+  }
+
+  for text in made { expect text.is_empty() or found.has(text) }
+}
+
+fn press_if_offered(tab: BrowserTab, button: Str) {
+  if tab.count(button) == 1 and tab.is_enabled(button) { tab.click(button) }
+}
+
 test "a paste into a setting, or of nothing, leaves the article alone" {
   tab = open_with(plain)
   tab.paste("Minimum size", "1")
