@@ -7,6 +7,10 @@ pub const sample: Str = embed "sample.md"
 
 live saved = storage.slot<Text>("article", sample, on.outside_change: replace_with.stop())
 
+// The articles that were replaced, with the latest last. They're kept until the tab is closed.
+live set_aside = storage.slot<List<Text>>("earlier_articles", [], area: :session)
+
+pub live has_earlier = not @set_aside.value.is_empty()
 pub live source = @saved.value
 pub live blocks = article.parse(@source)
 
@@ -21,8 +25,22 @@ pub action replace_with(text: Text) {
   restart if running
 
   earlier = copy @source
-  @saved.set(text)
+  switch_to(text)
   if await toasts.show_with_button("The article was replaced.", "Bring it back") {
-    @saved.set(earlier)
+    switch_to(earlier)
   }
+}
+
+fn switch_to(text: Str) {
+  @set_aside.set((@set_aside.value + [@source]).filter(it => it != text and not it.is_empty()))
+  @saved.set(text)
+}
+
+// This article goes behind all the others, so it comes round again.
+pub fn show_earlier() {
+  var others = copy @set_aside.value
+  latest = others.pop() else return
+  if not @source.is_empty() { others.insert(0, @source) }
+  @set_aside.set(others)
+  revise(latest)
 }

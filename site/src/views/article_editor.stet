@@ -11,6 +11,14 @@ pub view ArticleEditor() {
         "Paste from a web page, a document or Markdown. Start a line with " <code>"#"</code> " to "
         <code>"######"</code> " for a heading, or with " <code>"Caption:"</code> " for a caption."
       </p>
+      <button
+        class="small"
+        data-tip="Go back through the articles that you’ve replaced"
+        disabled={not manuscript.has_earlier}
+        on.click={manuscript.show_earlier()}
+      >
+        "Earlier article"
+      </button>
       <button class="small" disabled={manuscript.source.is_empty()} on.click={clear()}>
         "Clear"
       </button>

@@ -1,3 +1,4 @@
+import random
 import test_tabs { BrowserTab, css, wait }
 import ../rules/examples { plain }
 import ../state/fonts { Fonts }
@@ -42,8 +43,11 @@ test "an article outlasts two stray pastes, their notice and a reload" {
 
 type Move = paste | add_words | clear | use_sample | bring_back | earlier | reload
 
-test "whatever replaced an article, it can be had again" (moves: List<Move>) {
+// This runs in Chromium, where one long run costs much less than many short ones.
+test "whatever replaced an article, it can be had again" {
   set_time_limit(120s)
+  var dice = random.new(1)
+  moves = List.filled_by(70, _ => Move.all[dice.below(Move.all.size)])
   tab = open_with(plain)
   tab.click("Article")
   var made = Set.of([tab.value("Your article")])
@@ -62,7 +66,7 @@ test "whatever replaced an article, it can be had again" (moves: List<Move>) {
       :reload => tab.reload()
     }
 
-    tab.click("Article")
+    if move is :paste | :reload { tab.click("Article") }
     made.add(tab.value("Your article"))
   }
 
