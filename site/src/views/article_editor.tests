@@ -190,3 +190,19 @@ test "a numbered list from a web page keeps its numbers, even if the page has no
   tab.paste(css("h1"), "Mud", html: "<ol><li>Mud</ol>")
   expect tab.texts(css(".item span")) == ["1."]
 }
+
+test "a paste from a web page over the whole article can be undone" {
+  tab = open_with(plain)
+  tab.click("Article")
+  tab.type("Your article", "# Mine")
+  for (html, markdown) in [("<h2>Next</h2>", "## Next\n\n"), ("<code>Next</code>", "`Next`")] {
+    tab.press("ctrl+a")
+    tab.paste("Your article", "Next", html: html)
+    expect tab.value("Your article") == markdown
+    tab.press("ctrl+z")
+    expect tab.value("Your article") == "# Mine"
+  }
+
+  tab.reload()
+  expect set_as(tab, "h1") == ["Mine"]
+}
