@@ -7,7 +7,7 @@ A web page for designing a type scale. It previews your article at any screen wi
 3. Drag the ruler, or press Sweep. Each mark on the ruler has a finding that says where it's worst. For collapsed headings and long lines, there's usually a button that mends it.
 4. Take away the Table, as Markdown or CSV, and the CSS.
 
-Your design and your article stay in your browser. Copy link shares the design alone. An article that you replace or clear is kept until you close the tab, and Earlier article brings it back.
+Your design and your article stay in your browser. Copy link shares the design alone. An article that you replace or clear is kept until you close the tab, and Earlier article brings it back. It also undoes a paste from a web page into the editor, which Ctrl+Z can't.
 
     stet run --watch                  # serves the page, and needs Node 22.15 or later
     stet prove --thorough

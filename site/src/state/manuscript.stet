@@ -21,12 +21,12 @@ pub fn revise(text: Str) {
 }
 
 // Replaces the whole article, and offers for a while to bring the earlier one back.
-pub action replace_with(text: Text) {
+pub action replace_with(text: Text, notice: Text = "The article was replaced.", button: Text = "Bring it back") {
   restart if running
 
   earlier = copy @source
   switch_to(text)
-  if await toasts.show_with_button("The article was replaced.", "Bring it back") {
+  if await toasts.show_with_button(notice, button) {
     switch_to(earlier)
   }
 }

@@ -55,14 +55,21 @@ fn paste_as_markdown(event: TextEvent) {
   if article.is_phrase(markdown) {
     // The plain text still has any spaces that were copied round it.
     phrase = event.text.replace_first(event.text.trim(), markdown).replace("\r\n", "\n")
-    up_to_caret = "{manuscript.source[..start]}{phrase}"
-    manuscript.revise("{up_to_caret}{manuscript.source[end..]}")
-    return Window.place_caret("source", up_to_caret)
+    return finish_paste("{manuscript.source[..start]}{phrase}", manuscript.source[end..])
   }
 
   // A heading only counts on a line of its own.
   before = "{manuscript.source[..start].trim()}\n\n{markdown}"
-  after = copy manuscript.source[end..].trim()
-  manuscript.revise("{before.trim()}\n\n{after}")
-  Window.place_caret("source", before.trim())
+  finish_paste(before.trim(), "\n\n{manuscript.source[end..].trim()}")
+}
+
+// The browser can't undo what code has put in a field. It could if this used `exec_command`, but
+// that takes many seconds for a long article.
+fn finish_paste(up_to_caret: Str, rest: Str) {
+  manuscript.replace_with(
+    "{up_to_caret}{rest}",
+    notice: "Pasted as Markdown.",
+    button: "Undo the paste",
+  )
+  Window.place_caret("source", up_to_caret)
 }

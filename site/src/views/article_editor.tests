@@ -41,7 +41,7 @@ test "an article outlasts two stray pastes, their notice and a reload" {
   expect tab.value("Your article") == "# Mine"
 }
 
-type Move = paste | add_words | clear | use_sample | bring_back | earlier | reload
+type Move = paste | paste_over | add_words | clear | use_sample | bring_back | earlier | reload
 
 // This runs in Chromium, where one long run costs much less than many short ones.
 test "whatever replaced an article, it can be had again" {
@@ -55,6 +55,10 @@ test "whatever replaced an article, it can be had again" {
     before = tab.value("Your article")
     match move {
       :paste => tab.paste(css("h1"), "Pasted {i}")
+      :paste_over => {
+        tab.press_in("Your article", "ctrl+a")
+        tab.paste("Your article", "Page {i}", html: "<h1>Page {i}</h1>")
+      }
       :add_words => {
         tab.paste("Your article", "Added {i}")
         _ = made.swap_remove(before)
@@ -196,10 +200,10 @@ test "a paste from a web page over the whole article can be undone" {
   tab.click("Article")
   tab.type("Your article", "# Mine")
   for (html, markdown) in [("<h2>Next</h2>", "## Next\n\n"), ("<code>Next</code>", "`Next`")] {
-    tab.press("ctrl+a")
+    tab.press_in("Your article", "ctrl+a")
     tab.paste("Your article", "Next", html: html)
     expect tab.value("Your article") == markdown
-    tab.press("ctrl+z")
+    tab.click("Undo the paste")
     expect tab.value("Your article") == "# Mine"
   }
 
