@@ -210,3 +210,12 @@ test "a paste from a web page over the whole article can be undone" {
   tab.reload()
   expect set_as(tab, "h1") == ["Mine"]
 }
+
+test "a carriage return in the article doesn't misplace a later paste" {
+  tab = open_with(plain)
+  tab.paste(css("h1"), "One\r\r\ncafé")
+  tab.click("Article")
+  tab.press_in("Your article", "ctrl+end")
+  tab.paste("Your article", "Next", html: "<h2>Next</h2>")
+  expect tab.value("Your article") == "One\n\ncafé\n\n## Next\n\n"
+}
