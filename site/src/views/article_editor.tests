@@ -1,3 +1,4 @@
+import json
 import random
 import test_tabs { BrowserTab, css, wait }
 import ../rules/examples { plain }
@@ -218,4 +219,23 @@ test "a carriage return in the article doesn't misplace a later paste" {
   tab.press_in("Your article", "ctrl+end")
   tab.paste("Your article", "Next", html: "<h2>Next</h2>")
   expect tab.value("Your article") == "One\n\ncafé\n\n## Next\n\n"
+}
+
+test "whatever ends its lines, and however it came, the article is what the editor shows" {
+  ending = each("\r\n", "\r", "\r\r\n")
+  source = "# One{ending}café"
+  tab = open_with(plain)
+  match each("saved", "text", "page") {
+    "saved" => tab.store(:local, "article", json.encode(source))
+    "text" => tab.paste(css("h1"), source)
+    else =>
+      tab.paste(css("h1"), "", html: "<h1>One</h1><pre>a{ending.replace("\r", "&#13;")}b</pre>café")
+  }
+
+  expect set_as(tab, "h1") == ["One"]
+  tab.click("Article")
+  shown = tab.value("Your article")
+  tab.press_in("Your article", "ctrl+end")
+  tab.paste("Your article", "c", html: "<code>c</code>")
+  expect tab.value("Your article") == "{shown}`c`"
 }
