@@ -11,8 +11,11 @@ live saved = storage.slot<Text>("article", sample, on.outside_change: replace_wi
 live set_aside = storage.slot<List<Text>>("earlier_articles", [], area: :session)
 
 pub live has_earlier = not @set_aside.value.is_empty()
-pub live source = @saved.value
+pub live source = with_plain_breaks(@saved.value)
 pub live blocks = article.parse(@source)
+
+// A textarea drops carriage returns, so its caret wouldn't match an article that kept them.
+pub fn with_plain_breaks(text: Str) -> Text { text.replace("\r\n", "\n").replace("\r", "\n") }
 
 pub fn revise(text: Str) {
   // Bringing back the earlier article would now lose this edit.

@@ -54,7 +54,7 @@ fn paste_as_markdown(event: TextEvent) {
   event.prevent_default()
   if article.is_phrase(markdown) {
     // The plain text still has any spaces that were copied round it.
-    phrase = event.text.replace_first(event.text.trim(), markdown).replace("\r\n", "\n")
+    phrase = manuscript.with_plain_breaks(event.text.replace_first(event.text.trim(), markdown))
     return finish_paste("{manuscript.source[..start]}{phrase}", manuscript.source[end..])
   }
 
