@@ -48,3 +48,14 @@ test "Undo can't erase what another tab has done" {
   expect tab.value("Narrow base") == "15" and tab.value("Wide base") == "21"
   expect tab.is_disabled("Undo")
 }
+
+test "a tab that slept through another's work doesn't write over it" {
+  tab = open_with(plain)
+  tab.hide()
+  tab.store(:local, "design", `{"minimum":20}`, is_heard: false)
+  tab.store(:local, "article", `"# Tides"`, is_heard: false)
+  tab.show()
+  enter(tab, "Side margins", "3")
+  tab.click("Article")
+  expect tab.value("Minimum size") == "20" and tab.value("Your article") == "# Tides"
+}
