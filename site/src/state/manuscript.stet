@@ -47,3 +47,11 @@ pub fn show_earlier() {
   @set_aside.set(others)
   revise(latest)
 }
+
+// A tab that's frozen, or kept for the Back button, doesn't hear what the others save.
+task catch_up {
+  loop {
+    await Window.wait_for(["visibilitychange", "pageshow"])
+    @saved.read_again()
+  }
+}

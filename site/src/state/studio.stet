@@ -50,3 +50,11 @@ fn forget_history() {
   @history.clear()
   @before_slide = none
 }
+
+// A tab that's frozen, or kept for the Back button, doesn't hear what the others save.
+task catch_up {
+  loop {
+    await Window.wait_for(["visibilitychange", "pageshow"])
+    @saved.read_again()
+  }
+}

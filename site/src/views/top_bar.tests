@@ -59,3 +59,15 @@ test "a tab that slept through another's work doesn't write over it" {
   tab.click("Article")
   expect tab.value("Minimum size") == "20" and tab.value("Your article") == "# Tides"
 }
+
+test "coming back to a tab keeps its Undo, and any work that couldn't be saved" {
+  tab = open_with(plain)
+  tab.set_storage_full(each(false, true))
+  enter(tab, "Side margins", "3")
+  tab.click("Article")
+  tab.type("Your article", "# Tides")
+  tab.hide()
+  tab.show()
+  expect tab.value("Side margins") == "3" and tab.value("Your article") == "# Tides"
+  expect tab.is_enabled("Undo")
+}
