@@ -239,3 +239,10 @@ test "whatever ends its lines, and however it came, the article is what the edit
   tab.paste("Your article", "c", html: "<code>c</code>")
   expect tab.value("Your article") == "{shown}`c`"
 }
+
+test "a web page's words aren't taken for Markdown" {
+  tab = open_with(plain)
+  tab.paste(css("h1"), "", html: "<h1>Stay</h1><p># of guests: 2</p><p>A 5* hotel, __new__</p>")
+  expect set_as(tab, "h1") == ["Stay"]
+  expect set_as(tab, "body") == ["# of guests: 2", "A 5* hotel, __new__"]
+}
