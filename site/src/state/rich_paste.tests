@@ -42,6 +42,22 @@ test "no words of a web page open a fence, or reach into the code after them" (
   expect first.ends_with("*a*") and second == "H2: Next"
 }
 
+test "a web page's words come through as they are, in the role that it gave them" (
+  tokens: List<Token>,
+) {
+  words = code_of(tokens).words().list().join(" ")
+  if words.is_empty() { return }
+  nodes = tokens.map(token => ParsedNode.text(token.typed))
+  for (tag, role) in [
+    ("p", "Body"), ("h3", "H3"), ("li", "Body"), ("blockquote", "Body"), ("figcaption", "Caption"),
+  ] {
+    // A word processor may type a list's marks, so such a paragraph is an item.
+    shown = if tag == "p" and words.cut(' ') is ("-" | "1.", some(rest)) { rest } else { words[..] }
+    expect outline([element("h1", [:text("Top")]), element(tag, nodes)])
+      == ["H1: Top", "{role}: {shown}"]
+  }
+}
+
 expect outline([element("li", [:text("~~~")]), element("h2", [:text("Next")])])
   == ["Body: ~~~", "H2: Next"]
 
