@@ -114,11 +114,14 @@ fn Writer.add_numbered_item(edit self, number: Int, nodes: [ParsedNode]) {
 fn Writer.add_text(edit self, text: Str) {
   if @is_in_code { return @code.add(text) }
 
-  // A backtick among the words is written as code, so that it can't begin any.
-  for i, piece in text.split('`').list() {
-    if i > 0 { @code.add("`") }
-    if not piece.is_empty() { @end_inline_code() }
-    @words.add(piece)
+  // What could be read as code, emphasis or a link is written as code, so that it stays as it is.
+  for c in text.chars {
+    if c is '`' | '*' | '_' or (c == '(' and @words.ends_with("]")) {
+      @code.push_char(c)
+    } else {
+      if not @code.is_empty() { @end_inline_code() }
+      @words.push_char(c)
+    }
   }
 }
 
@@ -171,12 +174,7 @@ fn Writer.end_block(edit self) {
   line = @words.words().list().join(" ")
   @words.clear()
   if line.is_empty() { return }
-  block = "{@mark}{@number}{line}"
+  @blocks.push(article.write_line("{@mark}{@number}", line))
   @number.clear()
-
-  // A row of tildes would turn the rest of the article into code.
-  @blocks.push(
-    if code_blocks.opens_a_fence(block) { block.replace_first("~", "`~`") } else { block }
-  )
   if @mark.starts_with("#") { @needs_marks = true }
 }
