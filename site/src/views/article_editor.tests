@@ -246,3 +246,9 @@ test "a web page's words aren't taken for Markdown" {
   expect set_as(tab, "h1") == ["Stay"]
   expect set_as(tab, "body") == ["# of guests: 2", "A 5* hotel, __new__"]
 }
+
+test "a web page's bullets and captions are kept, even if it has no heading" {
+  tab = open_with(plain)
+  tab.paste(css("h1"), "Milk\nEggs\nA stall", html: "<ul><li>Milk<li>Eggs</ul><figcaption>A stall")
+  expect tab.texts(css(".item span")) == ["•", "•"] and set_as(tab, "caption") == ["A stall"]
+}
