@@ -252,3 +252,15 @@ test "a web page's bullets and captions are kept, even if it has no heading" {
   tab.paste(css("h1"), "Milk\nEggs\nA stall", html: "<ul><li>Milk<li>Eggs</ul><figcaption>A stall")
   expect tab.texts(css(".item span")) == ["•", "•"] and set_as(tab, "caption") == ["A stall"]
 }
+
+test "each kind of block is read the same with a heading before it or without" {
+  tab = open_with(plain)
+  for opening in [
+    "<ul><li>", "<ol><li>", "<blockquote>", "<figcaption>", "<table><caption>", "<pre>", "<h6>",
+  ] {
+    tab.paste(css("h1"), "Top\nMilk", html: "<h1>Top</h1>{opening}Milk")
+    expected = tab.texts(css(".block"))
+    tab.paste(css("h1"), "Milk", html: "{opening}Milk")
+    expect tab.texts(css(".block")) == expected[1..]
+  }
+}
