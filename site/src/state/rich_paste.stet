@@ -5,8 +5,7 @@ import ../rules/article
 import ../rules/code_blocks
 import ../rules/inline_code
 
-// Returns none if the HTML has no headings, code or numbered items, since its plain text then does
-// as well.
+// Returns none if the HTML has only plain paragraphs, since its plain text then does as well.
 pub fn as_markdown(html: Str) -> Text? {
   if html.is_blank() { return none }
   var writer = Writer {}
@@ -176,5 +175,5 @@ fn Writer.end_block(edit self) {
   if line.is_empty() { return }
   @blocks.push(article.write_line("{@mark}{@number}", line))
   @number.clear()
-  if @mark.starts_with("#") { @needs_marks = true }
+  if not @mark.is_empty() { @needs_marks = true }
 }
