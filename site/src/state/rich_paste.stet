@@ -19,6 +19,7 @@ type Writer {
   blocks: List<Text> = [],
   mark: Text = "",
   words: Text = "",
+  last_character: Char = ' ',
   // An item's number waits here for the first block in it.
   number: Text = "",
   numbering: Numbering? = none,
@@ -115,12 +116,14 @@ fn Writer.add_text(edit self, text: Str) {
 
   // What could be read as code, emphasis or a link is written as code, so that it stays as it is.
   for c in text.chars {
-    if c is '`' | '*' | '_' or (c == '(' and @words.ends_with("]")) {
+    if c is '`' | '*' | '_' or (c == '(' and @last_character == ']') {
       @code.push_char(c)
     } else {
       if not @code.is_empty() { @end_inline_code() }
       @words.push_char(c)
     }
+
+    @last_character = c
   }
 }
 
