@@ -106,3 +106,8 @@ test "each item has the number that a browser gives it" (
   expect pasted([element("ol", nodes, attributes), :text("End.")])
     == expected + [Block { kind: :paragraph, text: "End." }]
 }
+
+test "a quotation's last word doesn't run into its author's name" {
+  expect outline([element("blockquote", [:text("Go"), element("footer", [:text("Ann")])])])
+    == ["Body: Go", "Body: Ann"]
+}
