@@ -264,3 +264,15 @@ test "each kind of block is read the same with a heading before it or without" {
     expect tab.texts(css(".block")) == expected[1..]
   }
 }
+
+test "words that a browser puts on separate lines are separate blocks, and no others are" {
+  blocks = "address article aside center dd details div dl dt fieldset figure footer form header"
+    + " hgroup legend main menu nav ol p search section summary ul"
+  inlines = "a abbr b cite del em font i ins label mark my-widget q s small span sub sup time u"
+  tab = open_with(plain)
+  for tag in "{blocks} {inlines}".words() {
+    tab.paste(css("h1"), "", html: "<h1>{tag}</h1>a<{tag}>b</{tag}>c<hr>d")
+    expected = if blocks.words().list().has(tag) { "a, b, c, d" } else { "abc, d" }
+    expect tab.texts(css(".block p")).join(", ") == "{tag}, {expected}"
+  }
+}
