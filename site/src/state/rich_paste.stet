@@ -43,6 +43,13 @@ table mark_for(tag: Str) -> Str? {
   else                      => none
 }
 
+// A browser gives these lines of their own, and they take the mark of whatever holds them.
+fn is_plain_block(tag: Str) -> Bool {
+  tag is "p" | "div" | "tr" | "dl" | "dt" | "dd" | "hr" | "figure" | "address" | "center"
+    or tag is "main" | "article" | "section" | "aside" | "nav" | "header" | "footer" | "hgroup"
+    or tag is "details" | "summary" | "form" | "fieldset" | "legend" | "search"
+}
+
 fn Writer.add_block(edit self, mark: Str, nodes: [ParsedNode]) {
   @end_block()
   outer_mark = replace(edit @mark, mark)
@@ -68,8 +75,8 @@ fn Writer.add_element(edit self, element: ParsedElement) {
   }
 
   if mark_for(tag) is some(mark) { return @add_block(mark, children) }
+  if is_plain_block(tag) { return @add_block(copy @mark, children) }
   match tag {
-    "p" | "div" | "tr" | "dt" | "dd" => @add_block(copy @mark, children)
     "ol" | "ul" | "menu" => @add_list(element)
     "pre" => @add_code_block(children)
     "code" | "kbd" | "samp" | "tt" => @add_inline_code(children)
@@ -82,7 +89,7 @@ fn Writer.add_element(edit self, element: ParsedElement) {
 
 fn Writer.add_list(edit self, list: ParsedElement) {
   outer_numbering = replace(edit @numbering, numbering_of(list))
-  for child in list.children { @add(child) }
+  @add_block(copy @mark, list.children)
   @numbering = outer_numbering
 }
 
