@@ -87,11 +87,12 @@ pub fn mark_of_item(number: Int) -> Text {
   if 0 <= number <= largest_item_number { "{number}. " } else { "{number}.\t" }
 }
 
-// Puts words after a block's marks. If they'd be read as a rule, a fence or another mark, their first
-// character is written as code. An item's mark is left, since word processors type theirs.
+// Puts words after a block's marks. If they'd be read as a rule, a fence or another mark, their
+// first character is written as code. An item's mark is left, since word processors type theirs.
 pub fn write_line(marks: Str, words: Str) -> Text {
   line = "{marks}{words}"
-  gains_a_mark = marks.is_empty() and marked_block(line) is some(block) and block.kind is not :item(_)
+  gains_a_mark =
+    marks.is_empty() and marked_block(line) is some(block) and block.kind is not :item(_)
   if not (gains_a_mark or is_break(line) or code_blocks.opens_a_fence(line)) { return line }
   first = words.first_chars(1)
   "{marks}{inline_code.marked(first)}{words[first.size..]}"

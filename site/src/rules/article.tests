@@ -28,6 +28,11 @@ test "in plain text, a short line with no full stop is a heading" {
     == ["H1: Tides", "Body: They rise.", "Body: They fall.", "H2: Why?", "Body: It's the moon."]
 }
 
+test "a document's bullets are items, though a tab follows them" {
+  expect outline("Shopping\n•\tMilk\n•\tBrown eggs")
+    == ["H1: Shopping", "Body: Milk", "Body: Brown eggs"]
+}
+
 test "plain text that was wrapped is joined again" {
   first = "The ferry leaves at nine in the morning, and by noon it has reached"
   expect outline("{first}\nMull, where it\nwaits.") == ["Body: {first} Mull, where it waits."]
