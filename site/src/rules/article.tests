@@ -33,6 +33,11 @@ test "a document's bullets are items, though a tab follows them" {
     == ["H1: Shopping", "Body: Milk", "Body: Brown eggs"]
 }
 
+test "any mark means the same before a tab as before a space" {
+  mark = each("#", "######", "-", "*", "+", "•", "7.", ">", "Caption:")
+  expect parse("Top.\n\n{mark}\tLow tide") == parse("Top.\n\n{mark} Low tide")
+}
+
 test "plain text that was wrapped is joined again" {
   first = "The ferry leaves at nine in the morning, and by noon it has reached"
   expect outline("{first}\nMull, where it\nwaits.") == ["Body: {first} Mull, where it waits."]
