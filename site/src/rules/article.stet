@@ -151,7 +151,7 @@ fn marked_block(line: Str) -> Block? {
     return Block { kind: :item("{number}."), text: text.trim() }
   }
 
-  (mark, rest) = line.cut(' ')
+  (mark, rest) = line.cut_in(code_blocks.spaces)
   Block { kind: try kind_marked_by(mark), text: (try rest).trim() }
 }
 

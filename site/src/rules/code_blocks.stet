@@ -6,7 +6,7 @@ pub type Part = line(Str) | code(lead: Str, text: Text)
 
 type Fence { lead: Str, margin: Text, marks: Str }
 
-const spaces = ascii_set(" \t")
+pub const spaces = ascii_set(" \t")
 const spaces_and_quotes = ascii_set(" \t>")
 const code_indent = 4
 
