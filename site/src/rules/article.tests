@@ -38,6 +38,17 @@ test "any mark means the same before a tab as before a space" {
   expect parse("Top.\n\n{mark}\tLow tide") == parse("Top.\n\n{mark} Low tide")
 }
 
+test "a short sentence isn't a heading in any language, though a question is" {
+  for line in [
+    "「おはよう」", "行こう！", "（笑）", "यह वाक्य है।", "یہ جملہ ہے۔", "« Oui. »", "„Ja.“",
+    "'Yes.'",
+  ] {
+    expect outline(line) == ["Body: {line}"]
+  }
+
+  for line in ["潮の話", "なぜ？", "لماذا؟"] { expect outline(line) == ["H1: {line}"] }
+}
+
 test "plain text that was wrapped is joined again" {
   first = "The ferry leaves at nine in the morning, and by noon it has reached"
   expect outline("{first}\nMull, where it\nwaits.") == ["Body: {first} Mull, where it waits."]
