@@ -1,4 +1,5 @@
 // Reads a pasted article, which may be Markdown or plain text, into blocks.
+import unicode
 import ./code_blocks
 import ./inline_code
 import ./plain_words { plain_words }
@@ -14,6 +15,11 @@ const longest_heading = 80
 
 // A larger number is likelier to be a year that ends a sentence, unless a tab follows it.
 const largest_item_number = 999
+
+// The first and last code points of each range of them.
+const closing_marks = ["Terminal_Punctuation", "Quotation_Mark"].flat_map(
+  name => unicode.property_ranges(name) else panic("Unicode has this property")
+)
 
 pub fn Block.role(self) -> Role {
   match @kind {
@@ -175,7 +181,13 @@ fn looks_wrapped(earlier: Str, line: Str) -> Bool {
 }
 
 fn ends_a_phrase(text: Str) -> Bool {
-  [".", ",", ":", ";", "!", "…", "。", "\"", "”", "’", ")"].any(mark => text.ends_with(mark))
+  var rest = text
+  match rest.next_back() else return false {
+    // A heading is often a question.
+    '?' | '？' | '؟' => false
+    '…' | ')' | '）' => true
+    last => closing_marks.chunks(2).any(range => range[0] <= Int(last) <= range[1])
+  }
 }
 
 fn looks_like_a_heading(block: Block) -> Bool {
