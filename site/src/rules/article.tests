@@ -18,6 +18,11 @@ test "Markdown's marks say what each block is" {
   ]
 }
 
+test "an underlined line is a heading" {
+  expect outline("Tides\n=====\n\nWhy\n---\nThe moon.\n\n### More")
+    == ["H1: Tides", "H2: Why", "Body: The moon.", "H3: More"]
+}
+
 test "a paragraph of Markdown runs on to the next blank line" {
   expect outline("# Title\nIt ended in\n1984. Then\n\n#hashtag")
     == ["H1: Title", "Body: It ended in 1984. Then", "Body: #hashtag"]
