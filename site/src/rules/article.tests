@@ -23,6 +23,21 @@ test "an underlined line is a heading" {
     == ["H1: Tides", "H2: Why", "Body: The moon.", "H3: More"]
 }
 
+test "underlining a heading is the same as marking it, whatever follows" (tokens: List<Token>) {
+  rest = "Words\n\n{code_of(tokens)}"
+  for (mark, underline) in [("#", "==="), ("##", "-----")] {
+    for before in ["", "Top\n\n", "### Top\n"] {
+      expect parse("{before}Tides\n{underline}\n### A\n{rest}")
+        == parse("{before}{mark} Tides\n### A\n{rest}")
+    }
+  }
+}
+
+test "a rule under an item, a longer paragraph or front matter makes no heading" {
+  above = each("- a", "a\nb", "a\n", "---\ntitle: a")
+  expect parse("{above}\n---\n### A").count(block => block.role().is_heading()) == 1
+}
+
 test "a paragraph of Markdown runs on to the next blank line" {
   expect outline("# Title\nIt ended in\n1984. Then\n\n#hashtag")
     == ["H1: Title", "Body: It ended in 1984. Then", "Body: #hashtag"]
