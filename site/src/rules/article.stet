@@ -1,6 +1,6 @@
 // Reads a pasted article, which may be Markdown or plain text, into blocks.
 import unicode
-import ./code_blocks
+import ./code_blocks { Part }
 import ./inline_code
 import ./plain_words { plain_words }
 import ./roles { Role }
@@ -38,6 +38,11 @@ pub fn parse(source: Str) -> List<Block> {
     match part {
       :code(lead, text) => add_code(edit blocks, lead, text)
       :line(line) => {
+        if is_markdown and underlined_heading(parts, i) is some(heading) {
+          blocks.push(heading)
+          continue
+        }
+
         is_wrapped = parts.get(i - 1) is some(:line(earlier))
           and not is_break(earlier)
           and not is_break(line)
@@ -57,6 +62,19 @@ pub fn parse(source: Str) -> List<Block> {
   }
 
   blocks
+}
+
+// A line that stands alone is an H1 if it has a row of = under it, and an H2 if it has one of -.
+fn underlined_heading(parts: [Part], at: Int) -> Block? {
+  [:line(text), :line(under), ..] = parts[at..] else return none
+  if is_break(text) or marked_block(text) is not none { return none }
+  if parts.get(at - 1) is some(:line(above)) and not (above.is_empty() or is_heading(above)) {
+    return none
+  }
+
+  mark = try under.get(0)
+  if mark is not '=' | '-' or under.bytes.any(c => c != mark) { return none }
+  Block { kind: :heading(if mark == '=' { :h1 } else { :h2 }), text }
 }
 
 fn add_code(edit blocks: List<Block>, lead: Str, text: Str) {
