@@ -38,6 +38,11 @@ test "a rule under an item, a longer paragraph or front matter makes no heading"
   expect parse("{above}\n---\n### A").count(block => block.role().is_heading()) == 1
 }
 
+test "links and pictures leave their words, and those round them" {
+  expect outline("# A\n\n![Map](map.png) It leaves at nine (or so)\n\nSee [Mull](/Mull_(island)).")
+    == ["H1: A", "Body: Map It leaves at nine (or so)", "Body: See Mull."]
+}
+
 test "a paragraph of Markdown runs on to the next blank line" {
   expect outline("# Title\nIt ended in\n1984. Then\n\n#hashtag")
     == ["H1: Title", "Body: It ended in 1984. Then", "Body: #hashtag"]
