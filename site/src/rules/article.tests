@@ -43,6 +43,25 @@ test "links and pictures leave their words, and those round them" {
     == ["H1: A", "Body: Map It leaves at nine (or so)", "Body: See Mull."]
 }
 
+table Inline | typed: Str             | shown: Str {
+  aside      | "(so)"                 | "(so)"
+  note       | "[1]"                  | "[1]"
+  link       | "[a](b)"               | "a"
+  bracketed  | "[a [1]](b_(c) \"d\")" | "a [1]"
+  picture    | "![é](b(1).png)"       | "é"
+  badge      | "[![a](b)](c)"         | "a"
+}
+
+test "any run of links, pictures and brackets shows just its words" (
+  first: Inline,
+  rest: List<Inline>,
+) {
+  pieces = [first] + rest
+  kind: Kind = if pieces == [:picture] { :figure } else { :paragraph }
+  expect parse("# A\n{pieces.map(it => it.typed).join(" ")}")[1..]
+    == [Block { kind, text: pieces.map(it => it.shown).join(" ") }]
+}
+
 test "a paragraph of Markdown runs on to the next blank line" {
   expect outline("# Title\nIt ended in\n1984. Then\n\n#hashtag")
     == ["H1: Title", "Body: It ended in 1984. Then", "Body: #hashtag"]
