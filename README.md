@@ -53,7 +53,7 @@ A browser's lengths can differ from the table's in two known ways, neither of wh
 - Headings collapse where one is less than 15% larger than the next, from H1 to H4. A line is long above 80 characters, and short below 30. All of these are settings.
 - A line's length is how many of your article's average characters fit in the column, in the body font as this browser draws it. A device with other fonts gets other numbers.
 - The ruler and the findings cover the chosen range. You can preview beyond it, where the sizes stay level.
-- In text that has no Markdown headings, a short line with no closing punctuation, or with a question mark, is taken for a heading. Emphasis and links become plain words, and a picture becomes a placeholder.
+- In text that has no Markdown headings, a short line with no closing punctuation, or with a question mark, is taken for a heading. Emphasis and links become plain words. A caption, or a Markdown picture on a line of its own, gets a placeholder. A web page's other pictures are left out.
 - A block of code shows as body text, with its characters, indents and line breaks as typed. It's a web page's `<pre>`, or what's between fences of backticks or tildes. Fences and their labels aren't shown, and an unclosed fence runs to the end. In text that has a line marked as a Markdown heading, a block that's indented by four spaces is code too, unless that only nests it in a list. Inline code keeps its characters as well.
 - A numbered list from a web page keeps its numbers, wherever it starts and even if it counts down. Letters and Roman numerals become plain numbers. In typed text, a number over 999 marks an item only if a tab follows its full stop, since it's likelier to be a year.
 - The CSS gives sizes in rem, so they follow a reader's own text size. The page assumes the usual 16 px, and that nothing round the article takes up any width. The rules need CSS's `:has()` and `lh`, and the grid needs `round()`.

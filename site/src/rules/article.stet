@@ -2,7 +2,7 @@
 import unicode
 import ./code_blocks { Part }
 import ./inline_code
-import ./plain_words { plain_words }
+import ./plain_words { address_size, plain_words }
 import ./roles { Role }
 
 // A figure is a picture with a caption. An item's marker is its bullet or its number. Only code has
@@ -166,8 +166,8 @@ table can_run_on(earlier: Kind, later: Kind) -> Bool {
 
 fn marked_block(line: Str) -> Block? {
   if line.strip_prefix("![") is some(picture)
-      and picture.cut_text("](") is (caption, some(_))
-      and line.ends_with(")") {
+      and picture.cut_text("](") is (caption, some(address))
+      and address_size("({address}") == address.size + 1 {
     return Block { kind: :figure, text: caption }
   }
 

@@ -14,21 +14,45 @@ pub fn plain_words(line: Str) -> Text {
   words
 }
 
+// Leaves each link's label, and each picture's description.
 fn without_links(line: Str) -> Text {
-  var words = ""
-  for i, piece in line.split('[').list() {
-    if i == 0 {
-      words.add(piece)
-    } else if piece.cut_text("](") is (label, some(link))
-        and link.cut(')') is (address, some(after))
-        and not address.has(stand_in) {
-      words.add("{label}{after}")
-    } else {
-      words.add("[{piece}")
+  // These say where in `kept` each "[" or "![" that's still open starts and ends.
+  var openings = List<(Int, Int)>()
+  var kept = List<u8>(), at = 0
+  while at < line.size {
+    if line[at] == ']'
+        and openings.pop() is some((start, end))
+        and address_size(line[at + 1..]) is some(size) {
+      kept.remove_range(start, end)
+      at += 1 + size
+      continue
     }
+
+    if line[at] == '[' {
+      openings.push(
+        (if line.get(at - 1) == '!' { kept.size - 1 } else { kept.size }, kept.size + 1)
+      )
+    }
+
+    kept.push(line[at])
+    at += 1
   }
 
-  words
+  kept.utf8_lossy()
+}
+
+// The size of the address in round brackets that this begins with. It may hold more such brackets.
+pub fn address_size(text: Str) -> Int? {
+  if not text.starts_with("(") { return none }
+  var depth = 0
+  for i, c in text.bytes {
+    if c == stand_in { return none }
+    if c == '(' { depth += 1 }
+    if c == ')' { depth -= 1 }
+    if depth == 0 { return i + 1 }
+  }
+
+  none
 }
 
 const marks = ascii_set("*_`")
