@@ -39,6 +39,9 @@ function tryExamples() {
     expectLength(`The height of ${html}`, box(draw(usual, 320, html).firstChild).height, height);
   }
 
+  const reading = draw(usual, 320, "<p><ruby>A<rt>b</rt></ruby></p>").querySelector("rt");
+  expectLength("The size of a reading over its word", parseFloat(getComputedStyle(reading).fontSize), 13);
+
   for (const width of [320, 768, 1440]) {
     for (const html of [
       "<ul><li>A<ul><li>B</ul><li>C</ul>",
