@@ -4,8 +4,10 @@
 <script src="measuring.js"></script>
 <script src="examples.js"></script>
 <script src="generated.js"></script>
+<script src="every_tag.js"></script>
 <script>
   tryExamples();
   tryGeneratedArticles();
+  tryEveryTag();
   report();
 </script>
