@@ -19,6 +19,9 @@ const blocks =
 const pictures = "img, svg, video, canvas, iframe"
 const code = "code, kbd, samp, tt"
 
+const small_math = ":is(msub, msup, msubsup, mmultiscripts, munder, mover, munderover, mroot) > * + *"
+  + ", math:not([display=block]) mfrac > *"
+
 pub fn write(chosen: Design) -> Text {
   var rules: List<Text> = [
     "/* Give class=\"article\" to the element that holds the text. */",
@@ -134,9 +137,10 @@ fn block_rules(chosen: Design) -> List<Text> {
 // A browser's own rules would take these under the minimum, and make their lines taller.
 fn inline_rules(chosen: Design) -> List<Text> {
   [
-    rule(".article :where(small, sub, sup)", [
-      "font-size: max({trimmed(chosen.minimum)}px, 0.8em);",
-    ]),
+    shrunk(chosen, "small, sub, sup, button, input, select, textarea", "0.8em"),
+    shrunk(chosen, "rt", "0.5em"),
+    rule(".article :where(math *)", ["font-size: inherit;"]),
+    shrunk(chosen, small_math, "0.7em"),
     rule(".article :where(small, sub, sup, {code})", [
       "/* The block alone sets a line's height. This needs <!doctype html>. */",
       "line-height: 0;",
@@ -151,6 +155,10 @@ fn inline_rules(chosen: Design) -> List<Text> {
     // Highlighters often make this a block, which needs a line height of its own.
     rule(".article :where(pre > code)", ["font: inherit;"]),
   ]
+}
+
+fn shrunk(chosen: Design, selectors: Str, size: Str) -> Text {
+  rule(".article :where({selectors})", ["font-size: max({trimmed(chosen.minimum)}px, {size});"])
 }
 
 fn line_height(spacing: Rhythm) -> Text {
