@@ -19,8 +19,9 @@ const blocks =
 const pictures = "img, svg, video, canvas, iframe"
 const code = "code, kbd, samp, tt"
 
-const small_math = ":is(msub, msup, msubsup, mmultiscripts, munder, mover, munderover, mroot) > * + *"
-  + ", math:not([display=block]) mfrac > *"
+const small_math =
+  ":is(msub, msup, msubsup, mmultiscripts, munder, mover, munderover, mroot) > * + *"
+    + ", math:not([display=block]) mfrac > *"
 
 pub fn write(chosen: Design) -> Text {
   var rules: List<Text> = [

@@ -24,14 +24,16 @@ pub fn revise(text: Str) {
 }
 
 // Replaces the whole article, and offers for a while to bring the earlier one back.
-pub action replace_with(text: Text, notice: Text = "The article was replaced.", button: Text = "Bring it back") {
+pub action replace_with(
+  text: Text,
+  notice: Text = "The article was replaced.",
+  button: Text = "Bring it back",
+) {
   restart if running
 
   earlier = copy @source
   switch_to(text)
-  if await toasts.show_with_button(notice, button) {
-    switch_to(earlier)
-  }
+  if await toasts.show_with_button(notice, button) { switch_to(earlier) }
 }
 
 fn switch_to(text: Str) {
