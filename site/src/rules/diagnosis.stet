@@ -28,6 +28,19 @@ pub fn diagnose(finding: Finding, design: Design, character: CharacterWidth) -> 
     }
   }
 
+  // For headings, no compared pair is closer anywhere in the finding than some pair is there.
+  claim if finding.trouble == :collapse {
+    any closest in trouble.compared_pairs(design) {
+      every width: Width {
+        every pair in trouble.compared_pairs(design) {
+          if finding.span.has(width) {
+            gap_at(design, closest, result.worst) <= gap_at(design, pair, width)
+          }
+        }
+      }
+    }
+  }
+
   span = finding.span
   match finding.trouble {
     :collapse => closest_headings(design, span)

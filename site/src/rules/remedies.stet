@@ -29,6 +29,17 @@ pub fn remedy_for(kind: Trouble, chosen: Design, character: CharacterWidth) -> R
       and remedy.mended.wide.width == chosen.wide.width
   }
 
+  // It changes only what its label can name: the column, or the headings' steps and the ratios.
+  claim if result is some(Remedy { mended: after, .. }) {
+    if kind == :long_lines {
+      after == Design { ..chosen, widest_column: after.widest_column }
+    } else {
+      after == Design { ..chosen, narrow: after.narrow, wide: after.wide, steps: after.steps }
+        and (after.narrow.base, after.wide.base) == (chosen.narrow.base, chosen.wide.base)
+        and (after.steps.body, after.steps.caption) == (chosen.steps.body, chosen.steps.caption)
+    }
+  }
+
   // The page waits for this search at every change.
   claim terminates
 

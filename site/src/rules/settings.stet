@@ -84,6 +84,12 @@ fn Setting.set_in(self, chosen: Design, value: Thousandths) -> Design {
     }
   }
 
+  claim if succeeds {
+    result.steps == chosen.steps
+      and result.rhythm.has_grid == chosen.rhythm.has_grid
+      and (result.heading_face, result.body_face) == (chosen.heading_face, chosen.body_face)
+  }
+
   if not (@least <= value <= @most) { fail Refusal.out_of_range }
   if value.units % @finest.units != 0 { fail Refusal.too_fine }
   if self == :narrow_width and value >= from_whole(chosen.wide.width) { fail Refusal.widths_cross }
