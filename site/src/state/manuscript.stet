@@ -1,4 +1,5 @@
 // The article that's being previewed.
+import json { Json }
 import storage
 import widgets/toasts
 import ../rules/article
@@ -8,9 +9,11 @@ pub const sample: Str = embed "sample.md"
 live saved = storage.slot<Text>("article", sample, on.outside_change: replace_with.stop())
 
 // The articles that were replaced, with the latest last. They're kept until the tab is closed.
-live set_aside = storage.slot<List<Text>>("earlier_articles", [], area: :session)
+data SetAside is Json { articles: List<Text> = [] }
 
-pub live has_earlier = not @set_aside.value.is_empty()
+live set_aside = storage.slot("earlier_articles", SetAside {}, area: :session)
+
+pub live has_earlier = not @set_aside.value.articles.is_empty()
 pub live source = with_plain_breaks(@saved.value)
 pub live blocks = article.parse(@source)
 
@@ -37,17 +40,21 @@ pub action replace_with(
 }
 
 fn switch_to(text: Str) {
-  @set_aside.set((@set_aside.value + [@source]).filter(it => it != text and not it.is_empty()))
+  keep((@set_aside.value.articles + [@source]).filter(it => it != text))
   @saved.set(text)
 }
 
 // This article goes behind all the others, so it comes round again.
 pub fn show_earlier() {
-  var others = copy @set_aside.value
+  var others = copy @set_aside.value.articles
   latest = others.pop() else return
-  if not @source.is_empty() { others.insert(0, @source) }
-  @set_aside.set(others)
+  others.insert(0, @source)
+  keep(others)
   revise(latest)
+}
+
+fn keep(articles: [Text]) {
+  @set_aside.set(SetAside { articles: articles.filter(it => not it.is_empty()) })
 }
 
 // A tab that's frozen, or kept for the Back button, doesn't hear what the others save.
