@@ -3,6 +3,8 @@ import ./inline_code { stand_in }
 // Takes Markdown's links and emphasis out of a line, and leaves the words that a reader would see.
 // Inline code loses only its backticks.
 pub fn plain_words(line: Str) -> Text {
+  require not line.has(stand_in)
+
   apart = inline_code.set_apart(line)
   prose = without_emphasis(without_links(apart.prose))
   var words = ""
