@@ -1,3 +1,5 @@
+import ./design { Limits, Rhythm, Screen }
+
 test "each setting takes the values at its limits, and changes no other" {
   setting = each(Setting.all)
   value = each(setting.least, setting.least + setting.finest, setting.most)
@@ -9,6 +11,29 @@ test "each setting takes the values at its limits, and changes no other" {
   for other in Setting.all {
     expect other.value_in(changed)
       == if other == setting { value } else { other.value_in(Design {}) }
+  }
+}
+
+// The claims read each setting by value_in, so they'd miss two that were swapped there too.
+test "each setting goes to the part of the design that it names" {
+  typed = "300 15 1.12 1500 21 1.3 11 5 1.4 1.1 2 0.3 0.9 700 25 12 3 70 35".words().list()
+  var chosen = Design {}
+  for i, setting in Setting.all { chosen = setting.entered(chosen, typed[i]) }
+  expect chosen == Design {
+    narrow: Screen { width: 300, base: 15, ratio: 1.12 },
+    wide: Screen { width: 1500, base: 21, ratio: 1.3 },
+    minimum: 11,
+    rhythm: Rhythm {
+      grid_unit: 5,
+      body_leading: 1.4,
+      heading_leading: 1.1,
+      above_heading: 2,
+      below_heading: 0.3,
+      below_paragraph: 0.9,
+    },
+    widest_column: 700,
+    margin: 25,
+    limits: Limits { contrast: 12, headings: 3, longest_line: 70, shortest_line: 35 },
   }
 }
 
