@@ -14,6 +14,17 @@ Your design and your article stay in your browser. Copy link shares the design a
     stet test --thorough --scripts    # needs Chromium and Python 3
     stet release                      # writes the site to site/dist
 
+## Questions for the owner
+
+The brief doesn't settle these. Each says what the page does today.
+
+- **Should H5 and H6 be compared by default?** Only H1 to H4 are, so the page can say "No trouble" while H4, H5 and H6 are one size. It could compare the levels that the article uses. A heading that's smaller than the body isn't marked either.
+- **May a remedy bring on other trouble?** With a gap of 35%, mending the first design's headings has the minimum hold its captions up to about 450 px. The ruler then shows that. The button could warn of it first.
+- **Should replaced articles outlast the tab?** They go when it's closed. Keeping them longer would need a way to erase them.
+- **Should the preview nest lists, and set code in a monospace font?** It shows them flat and in the body font, so the CSS breaks their lines elsewhere. It also sets a table's caption on the caption's step, where the CSS gives it the body's.
+- **Should ruby and formulas keep the grid?** They keep the minimum, but a reading over a word or a tall formula makes its line taller. On the grid, they could overlap the line above.
+- **How much Markdown should be read?** Tables, front matter, `1)` lists, backslash escapes, entities, closing `#`s and marks inside a quotation aren't. In pasted text, a lone `*` or `_` at a word's edge is dropped. Markdown that's copied from a web page's `<pre>` is one block of code.
+
 ## The rules that it keeps
 
 These are **proved** of the lengths that the page works out, for every design and every whole width from 200 to 3840 px:
@@ -38,7 +49,7 @@ These are proved too:
 The proofs stop at the numbers. What's written or drawn from them is **only tested**, as is the rest:
 
 - That the exported CSS gives the same lengths as the page, and keeps the first three rules. test/css_in_browser.sh has Chromium work them out from 200 to 3840 px: for 16 chosen designs at every 8 px, and for the presets and 300 generated designs at about 20 widths each, which include the ends of the range.
-- That the exported CSS alone draws an article with the table's lines and spacing, on the grid and no smaller than the minimum. The same script measures some 2,200 generated articles.
+- That the exported CSS alone draws an article with the table's lines and spacing, on the grid and no smaller than the minimum. The same script measures some 2,200 generated articles, and holds ruby, formulas and form controls to the minimum.
 - That the preview and the exported CSS put each line of a heading, paragraph, list, quotation and caption in the same place. The script compares them for the 16 designs, at five widths each. Nested lists and code aren't compared, since the preview shows them flat and in the body font.
 - What the preview, the ruler, the findings and the table show.
 - Reading an article, measuring its font, saving, Undo and links.
@@ -51,9 +62,11 @@ A browser's lengths can differ from the table's in two known ways, neither of wh
 - The minimum holds even with the grid off. The brief could be read either way.
 - The grid snaps line heights and spacing to the nearest unit, but rounds a line up if it would be no taller than its text. It doesn't shift each font's baseline onto a grid line.
 - Headings collapse where one is less than 15% larger than the next, from H1 to H4. A line is long above 80 characters, and short below 30. All of these are settings.
-- A line's length is how many of your article's average characters fit in the column, in the body font as this browser draws it. A device with other fonts gets other numbers.
+- A line's length is how many of your article's average characters fit in the column, in the body font as this browser draws it. The average is over the first 8,000 bytes of body text. A device with other fonts gets other numbers.
 - The ruler and the findings cover the chosen range. You can preview beyond it, where the sizes stay level.
 - In text that has no Markdown headings, a short line with no closing punctuation, or with a question mark, is taken for a heading. Emphasis and links become plain words. A caption, or a Markdown picture on a line of its own, gets a placeholder. A web page's other pictures are left out.
+- In text that has a `#` heading, a line that stands alone over `===` or `---` is a heading too.
+- A web page's words are never read as Markdown, apart from a list's typed marks. In the editor, a character that could be has backticks round it.
 - A block of code shows as body text, with its characters, indents and line breaks as typed. It's a web page's `<pre>`, or what's between fences of backticks or tildes. Fences and their labels aren't shown, and an unclosed fence runs to the end. In text that has a line marked as a Markdown heading, a block that's indented by four spaces is code too, unless that only nests it in a list. Inline code keeps its characters as well.
 - A numbered list from a web page keeps its numbers, wherever it starts and even if it counts down. Letters and Roman numerals become plain numbers. In typed text, a number over 999 marks an item only if a tab follows its full stop, since it's likelier to be a year.
 - The CSS gives sizes in rem, so they follow a reader's own text size. The page assumes the usual 16 px, and that nothing round the article takes up any width. The rules need CSS's `:has()` and `lh`, and the grid needs `round()`.
