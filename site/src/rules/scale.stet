@@ -120,6 +120,7 @@ pub proof fn steps_keep_their_gap(
     rounding_loss.units,
   )
 
+  // It holds on both screens, and so on the straight line between them.
   (high, low) = (design.steps.step(higher), design.steps.step(lower))
   screen_keeps_its_gap(design.narrow, low, high, gap)
   screen_keeps_its_gap(design.wide, low, high, gap)

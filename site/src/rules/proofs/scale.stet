@@ -51,6 +51,8 @@ proof fn lines_keep_their_gap(
 
   span = design.wide.width - design.narrow.width
   covered = (width - design.narrow.width).clamp(0, span)
+
+  // Each end keeps its gap when it's weighted, and so their sum does.
   mul_monotonic(low.0.units * (100 + gap), (high.0.units + 12_501) * 100, span - covered)
   mul_monotonic(low.1.units * (100 + gap), (high.1.units + 12_501) * 100, covered)
   shares_keep_their_gap(
@@ -65,8 +67,6 @@ proof fn shares_keep_their_gap(low: Int, high: Int, parts: Int, gap: Percent) {
   require low >= 0 and high >= 0 and parts > 0
   require (high + 12_501 * parts) * 100 >= low * (100 + gap)
   claim (high / parts + 12_502) * 100 >= low / parts * (100 + gap)
-
-  mul_monotonic(low / parts * parts, low, 100 + gap)
 }
 
 // Each step drops less than a unit, and a step up may double what was dropped before it.
