@@ -276,3 +276,12 @@ test "words that a browser puts on separate lines are separate blocks, and no ot
     expect tab.texts(css(".block p")).join(", ") == "{tag}, {expected}"
   }
 }
+
+test "a paste from a web page leaves the indent of the code after it" {
+  tab = open_with(plain)
+  tab.paste(css("h1"), "    # install it\n\n## Done")
+  tab.click("Article")
+  tab.press_in("Your article", "ctrl+home")
+  tab.paste("Your article", "Setup", html: "<h1>Setup</h1>")
+  expect tab.value("Your article") == "# Setup\n\n    # install it\n\n## Done"
+}
