@@ -4,6 +4,8 @@ import ../rules/code_blocks
 import ../state/manuscript
 import ../state/rich_paste
 
+const breaks = ascii_set("\n")
+
 pub view ArticleEditor() {
   <div class="handout editor">
     <header>
@@ -59,8 +61,8 @@ fn paste_as_markdown(event: TextEvent) {
   }
 
   // A heading only counts on a line of its own.
-  before = "{manuscript.source[..start].trim()}\n\n{markdown}"
-  finish_paste(before.trim(), "\n\n{manuscript.source[end..].trim()}")
+  before = "{manuscript.source[..start].trim_end()}\n\n{markdown}"
+  finish_paste(before.trim_chars(breaks), "\n\n{manuscript.source[end..].trim_chars(breaks)}")
 }
 
 // The browser can't undo what code has put in a field. It could if this used `exec_command`, but
