@@ -1,6 +1,7 @@
-import test_tabs { css }
-import ../rules/design { Design, Limits }
+import test_tabs { BrowserTab, css }
+import ../rules/design { Design, Limits, Screen }
 import ../rules/examples { plain }
+import ../rules/roles { Steps }
 import ../state/fonts { Fonts }
 import ./driving { EvenFonts, enter, open_with }
 
@@ -61,4 +62,32 @@ test "each remedy does what it says, and a double click applies only one" {
   expect tab.value("Widest column") == "650" and tab.is_visible(all_clear)
   tab.click("Undo")
   expect tab.texts(css(".finding header span")) == ["707–989 px"]
+}
+
+fn paste_headings(tab: BrowserTab, levels: [Int]) {
+  tab.paste(css("h1"), levels.map(level => "{"#".repeat(level)} Tides").join("\n"))
+}
+
+test "the all-clear owns up to the headings that it didn't compare, and a button compares them" {
+  tab = open_with(Design {
+    narrow: Screen { width: 320, base: 17, ratio: 1.2 },
+    steps: Steps { h5: 2, h6: 2 },
+    widest_column: 560,
+  })
+
+  paste_headings(tab, [1, 2, 3, 4, 5, 6])
+  expect tab.texts(css(".uncompared p")) == ["Your article’s H5 and H6 weren’t compared."]
+  expect tab.has_text(css(".all-clear"), "H1 to H4 were compared.")
+  tab.click("Set Levels compared to 6")
+  expect tab.value("Levels compared") == "6" and tab.count(css(".all-clear, .uncompared")) == 0
+  expect tab.name_of(css(".mark")) == "Headings collapse at 320–1440 px"
+  tab.click("Undo")
+  expect tab.value("Levels compared") == "4"
+
+  paste_headings(tab, [1, 2, 3, 4])
+  expect tab.count(css(".uncompared")) == 0
+  paste_headings(tab, [1, 2, 3, 4, 5])
+  expect tab.texts(css(".uncompared p")) == ["Your article’s H5 wasn’t compared."]
+  tab.click("Set Levels compared to 5")
+  expect tab.value("Levels compared") == "5"
 }
