@@ -91,3 +91,24 @@ test "the all-clear owns up to the headings that it didn't compare, and a button
   tab.click("Set Levels compared to 5")
   expect tab.value("Levels compared") == "5"
 }
+
+test "each of the article's levels is compared or named, with other trouble or without" {
+  set_time_limit(120s)
+  minimum = each(plain.minimum, 13)
+  tab = open_with(Design { ..plain, minimum })
+  for levels in [List<Int>(), [1], [3, 2], [6, 1], [4, 5, 4, 3], [6, 5, 4, 3, 2, 1]] {
+    tab.paste(css("h1"), "Words.")
+    paste_headings(tab, levels)
+    for compared in 2..=6 {
+      enter(tab, "Levels compared", "{compared}")
+      notice = tab.texts(css(".uncompared")).join("")
+      for level in 1..=6 {
+        expect notice.contains("H{level}") == (level > compared and levels.has(level))
+      }
+
+      expect notice.is_empty() or notice.ends_with("Set Levels compared to {levels.max() else 0}")
+      expect tab.texts(css(".all-clear"))
+        == if minimum == 13 { [] } else { ["{all_clear} H1 to H{compared} were compared."] }
+    }
+  }
+}
