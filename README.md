@@ -18,11 +18,7 @@ Your design and your article stay in your browser. Copy link shares the design a
 
 The brief doesn't settle these. Each says what the page does today.
 
-- **Should H5 and H6 be compared by default?** Only H1 to H4 are, so the page can say "No trouble" while H4, H5 and H6 are one size. It could compare the levels that the article uses. A heading that's smaller than the body isn't marked either.
-- **May a remedy bring on other trouble?** With a gap of 35%, mending the first design's headings has the minimum hold its captions up to about 450 px. The ruler then shows that. The button could warn of it first.
-- **Should replaced articles outlast the tab?** They go when it's closed. Keeping them longer would need a way to erase them.
 - **Should the preview nest lists, and set code in a monospace font?** It shows them flat and in the body font, so the CSS breaks their lines elsewhere. It also sets a table's caption on the caption's step, where the CSS gives it the body's.
-- **Should ruby and formulas keep the grid?** They keep the minimum, but a reading over a word or a tall formula makes its line taller. On the grid, they could overlap the line above.
 - **How much Markdown should be read?** Tables, front matter, `1)` lists, backslash escapes, entities, closing `#`s and marks inside a quotation aren't. In pasted text, a lone `*` or `_` at a word's edge is dropped. Markdown that's copied from a web page's `<pre>` is one block of code.
 
 ## The rules that it keeps
@@ -40,11 +36,12 @@ These are **proved** of the lengths that the page works out, for every design an
 These are proved too:
 
 - The findings cover every width in the chosen range that has their trouble, and no other. Lines are long where more characters fit than your longest line, and short where your shortest doesn't fit. Headings collapse where a compared one exceeds the next by less than your gap, allowing 0.01255 px for rounding. So two of the same size always do, and two on different steps never do if both ratios give your gap and the minimum holds neither. Text is held where the minimum changes any size.
+- The levels that are listed as not compared are just those that your article has below Levels compared. That the page shows them, with other trouble or without, is only tested.
 - "See it" names a width within its finding, where lines are longest or shortest, or headings are closest to a tenth of a percent. That it's the worst one for held text is only tested.
 - **No design can cause a panic** in working out its lengths, findings, remedies, chart, table or CSS. Nor can anything that's typed into a setting, or decoding any link. The limits are on a design's type, and a link or a saved design is checked against them each time it's read.
 - A setting takes just the numbers that are within its limits and its precision, and that keep the narrow screen narrower than the wide one. It changes nothing else in the design. Reading the number from what you typed is only tested.
 - Moving a heading to another step takes along just those that it would have passed.
-- A remedy changes only the column, or the ratios and the headings' steps, and the search for one ends. That it clears its trouble across the whole range is checked on every call, and one that wouldn't isn't offered. Finding one is only tested, and it may bring on trouble of another kind, which the ruler then shows.
+- A remedy changes only the column, or the ratios and the headings' steps, and the search for one ends. That it clears its trouble across the whole range is checked on every call, and one that wouldn't isn't offered. Finding one is only tested.
 
 The proofs stop at the numbers. What's written or drawn from them is **only tested**, as is the rest:
 
@@ -61,7 +58,11 @@ A browser's lengths can differ from the table's in two known ways, neither of wh
 
 - The minimum holds even with the grid off. The brief could be read either way.
 - The grid snaps line heights and spacing to the nearest unit, but rounds a line up if it would be no taller than its text. It doesn't shift each font's baseline onto a grid line.
-- Headings collapse where one is less than 15% larger than the next, from H1 to H4. A line is long above 80 characters, and short below 30. All of these are settings.
+- Headings collapse where one is less than 15% larger than the next, from H1 to H4. A line is long above 80 characters, and short below 30. All of these are settings. A heading that's smaller than the body isn't marked.
+- "No trouble" names the levels that were compared. If your article has deeper ones, the findings always say so, and a button raises Levels compared to its deepest. Undo takes that back.
+- A remedy may bring on other trouble, which the ruler then shows.
+- The allowance of 0.01255 px for rounding stands, and no design is refused for Chromium's cap of 10,000 px.
+- Replaced articles go when the tab closes.
 - A line's length is how many of your article's average characters fit in the column, in the body font as this browser draws it. The average is over the first 8,000 bytes of body text. A device with other fonts gets other numbers.
 - The ruler and the findings cover the chosen range. You can preview beyond it, where the sizes stay level.
 - In text that has no Markdown headings, a short line with no closing punctuation, or with a question mark, is taken for a heading. Emphasis and links become plain words. A caption, or a Markdown picture on a line of its own, gets a placeholder. A web page's other pictures are left out.
@@ -74,6 +75,7 @@ A browser's lengths can differ from the table's in two known ways, neither of wh
 - If a list's item holds a heading or a caption, the CSS keeps its marker to twice the size of the smallest heading or caption. A larger one could push the item off the grid.
 - Nested lists, blocks of code and horizontal rules keep the grid, with a paragraph's space below them. A block of code has the body's size, and its long lines wrap.
 - Inline code, small print, bold, italics, subscripts and superscripts don't make a line taller. For that, your page has to begin with `<!doctype html>`, and if you display one of them as a block, give it a line height.
+- Ruby and formulas keep the minimum, and may make a line taller.
 - **The heights of your pictures and tables are up to you.** The CSS doesn't snap them, so the text after one is on the grid only if its height is a whole number of units.
 
 ## The code

@@ -1,4 +1,5 @@
 // Finds the widths at which a design reads badly.
+import ./article { Block }
 import ./design { Design, Width }
 import ./lines { CharacterWidth }
 import ./pixels
@@ -97,6 +98,18 @@ pub fn occurs(trouble: Trouble, design: Design, character: CharacterWidth, width
 }
 
 pub fn compared_pairs(design: Design) -> [Pair] { pairs[..design.limits.headings - 1] }
+
+// The article's levels of heading that the findings say nothing about, from the highest down.
+pub fn uncompared(design: Design, blocks: [Block]) -> List<Role> {
+  claim every role: Role {
+    result.has(role)
+      == (design.limits.headings <= Int(role) < 6 and blocks.any(block => block.role() == role))
+  }
+
+  claim every i in 1..result.size { result[i - 1].outranks(result[i]) }
+
+  Role.all[design.limits.headings..6].filter(role => blocks.any(block => block.role() == role))
+}
 
 pub fn has_collapse(design: Design, width: Width) -> Bool {
   compared_pairs(design).any(pair => is_collapsed(design, pair, width))

@@ -10,6 +10,7 @@ import ./viewport
 
 pub var character: CharacterWidth = 0.5
 pub live findings = trouble.findings(studio.current, @character)
+pub live uncompared = trouble.uncompared(studio.current, manuscript.blocks)
 
 live face = studio.current.body_face
 live prose = article.sample_of_prose(manuscript.blocks)

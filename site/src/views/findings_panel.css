@@ -1,7 +1,9 @@
 section { outline: none }
 p, h3 { margin: 0 }
 
-.finding {
+.uncompared { --tone: var(--muted-foreground) }
+
+.finding, .uncompared {
   display: grid;
   justify-items: start;
   gap: 0.4rem;
@@ -20,7 +22,7 @@ p, h3 { margin: 0 }
 }
 
 .finding h3 { font-size: inherit; color: var(--tone) }
-.finding :is(span, p, button) { font-size: 0.78rem; font-variant-numeric: tabular-nums }
+:is(.finding, .uncompared) :is(span, p, button) { font-size: 0.78rem; font-variant-numeric: tabular-nums }
 .remedy {
   width: 100%;
   height: auto;

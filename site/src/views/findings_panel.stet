@@ -1,5 +1,6 @@
 // The ruler's marks in words, and the scale as it stands at the previewed width.
 import icons { Icon }
+import ../rules/design { HeadingCount }
 import ../rules/diagnosis
 import ../rules/lines
 import ../rules/pixels
@@ -18,9 +19,11 @@ pub view FindingsPanel(on.visit: Int) {
       if survey.findings.is_empty() {
         <p class="all-clear">
           <Icon name={icons.circle_check}/>
-          "No trouble at any width in this range."
+          "No trouble at any width in this range. "
+          "H1 to H{studio.current.limits.headings} were compared."
         </p>
       }
+      if survey.uncompared.last() is some(deepest) { <Uncompared deepest={deepest}/> }
       for i, finding in survey.findings key i {
         <FindingCard finding={finding} on.visit={on.visit(value)}/>
       }
@@ -45,17 +48,40 @@ view FindingCard(finding: Finding, on.visit: Int) {
     <p>{@found.detail}</p>
     <button class="link" on.click={on.visit(@found.worst)}>"See it at {@found.worst} px"</button>
     if @remedy is some(remedy) {
-      // The next card moves up into this one's place, so the rest of a double click is ignored.
-      <button
-        class="small remedy"
-        on.click={if event.click_count <= 1 { studio.change_to(remedy.mended) }}
-      >
-        <Icon name={icons.wrench}/>{remedy.label}
-      </button>
+      <RemedyButton label={remedy.label} on.apply={studio.change_to(remedy.mended)}/>
     } else {
       <small class="muted">{advice(finding.trouble)}</small>
     }
   </div>
+}
+
+view Uncompared(deepest: Role) {
+  live level = Int(deepest) + 1
+  live others = survey.uncompared.filter(it => it != deepest).map(it => it.label).join(", ")
+
+  <div class="uncompared">
+    <p>
+      if @others.is_empty() {
+        "Your article’s {deepest.label} wasn’t compared."
+      } else {
+        "Your article’s {@others} and {deepest.label} weren’t compared."
+      }
+    </p>
+    <RemedyButton label="Set Levels compared to {@level}" on.apply={compare_levels(@level)}/>
+  </div>
+}
+
+fn compare_levels(count: HeadingCount) {
+  var changed = copy studio.current
+  changed.limits.headings = count
+  studio.change_to(changed)
+}
+
+// The next card moves up into this one's place, so the rest of a double click is ignored.
+view RemedyButton(label: Str, on.apply) {
+  <button class="small remedy" on.click={if event.click_count <= 1 { on.apply() }}>
+    <Icon name={icons.wrench}/>{label}
+  </button>
 }
 
 table advice(kind: Trouble) -> Str {

@@ -7,7 +7,8 @@ import ./driving { EvenFonts, enter, open_with }
 
 with test_tabs, Fonts = EvenFonts {}
 
-const all_clear = "No trouble at any width in this range."
+const no_trouble = "No trouble at any width in this range."
+const all_clear = "{no_trouble} H1 to H4 were compared."
 
 test "each finding says where it's worst, and can take the preview there" {
   limits = Limits { contrast: 30, longest_line: 75, shortest_line: 46 }
@@ -108,7 +109,7 @@ test "each of the article's levels is compared or named, with other trouble or w
 
       expect notice.is_empty() or notice.ends_with("Set Levels compared to {levels.max() else 0}")
       expect tab.texts(css(".all-clear"))
-        == if minimum == 13 { [] } else { ["{all_clear} H1 to H{compared} were compared."] }
+        == if minimum == 13 { [] } else { ["{no_trouble} H1 to H{compared} were compared."] }
     }
   }
 }
