@@ -160,3 +160,9 @@ test "inline code keeps its characters, and isn't taken for a heading" {
   expect outline("Call `__init__` with `*args`.\n\n`npm i`")
     == ["Body: Call __init__ with *args.", "Body: npm i"]
 }
+
+test "a blog post's front matter isn't shown, but its title stands in for a missing H1" {
+  post = "---\ntitle: \"Hi there\"\ntags:\n  - type\n---\n\nWords.\n\n## Next"
+  expect outline(post) == ["H1: Hi there", "Body: Words.", "H2: Next"]
+  expect outline("{post}\n\n# Title") == ["Body: Words.", "H2: Next", "H1: Title"]
+}
