@@ -166,3 +166,45 @@ test "a blog post's front matter isn't shown, but its title stands in for a miss
   expect outline(post) == ["H1: Hi there", "Body: Words.", "H2: Next"]
   expect outline("{post}\n\n# Title") == ["Body: Words.", "H2: Next", "H1: Title"]
 }
+
+test "whatever front matter holds, what follows is read as it would be under a heading" (
+  settings: List<Token>,
+  tokens: List<Token>,
+) {
+  held = code_of(settings.filter(token => token != :rule))
+  rest = "{code_of(tokens)}\n\nWhy\n---\n\nNo full stop\n\n    code"
+  expected = parse("###### A\n{rest}")[1..]
+  expect parse("---\ndate: {held}\n---\n{rest}") == expected
+
+  has_h1 = expected.any(block => block.role() == :h1)
+  title: List<Block> = if has_h1 { [] } else { [Block { kind: :heading(:h1), text: "Tides" }] }
+  expect parse("--- \r\nsub-título: {held}\ntitle: Tides\r\n---\t\n{rest}") == title + expected
+}
+
+test "a title loses only the quotation marks that enclose it" {
+  for (typed, shown) in [
+    ("'Hi'", "Hi"), ("“Hi”", "Hi"), (`"Hi" there`, `"Hi" there`), (`"'Hi'"`, "'Hi'"), (`"`, `"`),
+    ("Mull: a guide", "Mull: a guide"), (">-\n  Hi\n  there", "Hi there"), ("\n  'Hi'", "Hi"),
+  ] {
+    expect outline("---\ntitle: {typed}\ndate: 1\n---") == ["H1: {shown}"]
+  }
+}
+
+test "an empty title, another setting's or one over an underlined H1 isn't shown" {
+  settings = each("title:", "title: ''", "subtitle: a", "image:\n  title: a", "a: |\n  ---\n  b")
+  expect outline("---\n{settings}\n---\nWords") == ["Body: Words"]
+  expect outline("---\ntitle: a\n---\nTides\n===") == ["H1: Tides"]
+}
+
+test "words between rules are shown, unless they're all that front matter is" {
+  source = each(
+    "---\nTwo words: kept.\n---",
+    "---\n\nNote: kept.\n---",
+    "---\n: kept.\n---",
+    "---\nNote: kept.",
+    "---\nNote: kept.\n----",
+    "----\nNote: kept.\n---",
+    "A.\n---\nNote: kept.\n---",
+  )
+  expect parse(source).any(block => block.text.ends_with(": kept."))
+}
