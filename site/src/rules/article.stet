@@ -1,6 +1,7 @@
 // Reads a pasted article, which may be Markdown or plain text, into blocks.
 import unicode
 import ./code_blocks { Part }
+import ./front_matter
 import ./inline_code
 import ./plain_words { address_size, plain_words }
 import ./roles { Role }
@@ -31,8 +32,10 @@ pub fn Block.role(self) -> Role {
 
 pub fn parse(source: Str) -> List<Block> {
   lines = source.lines()
-  parts = code_blocks.split(lines, indents_mean_code(lines))
-  is_markdown = parts.any(part => part is :line(line) and is_heading(line))
+  front = front_matter.read(lines)
+  reads_indents = front is not none or indents_mean_code(lines)
+  parts = code_blocks.split(lines[(front?.size else 0)..], reads_indents)
+  is_markdown = front is not none or parts.any(part => part is :line(line) and is_heading(line))
   var blocks = List<Block>()
   for i, part in parts {
     match part {
@@ -50,6 +53,12 @@ pub fn parse(source: Str) -> List<Block> {
         add_line(edit blocks, line, is_wrapped)
       }
     }
+  }
+
+  if front?.title is some(title)
+      and not title.is_empty()
+      and not blocks.any(block => block.role() == :h1) {
+    blocks.insert(0, Block { kind: :heading(:h1), text: title })
   }
 
   for i, edit block in blocks {

@@ -34,7 +34,7 @@ test "underlining a heading is the same as marking it, whatever follows" (tokens
 }
 
 test "a rule under an item, a longer paragraph or front matter makes no heading" {
-  above = each("- a", "a\nb", "a\n", "---\ntitle: a")
+  above = each("- a", "a\nb", "a\n", "---\ndate: a")
   expect parse("{above}\n---\n### A").count(block => block.role().is_heading()) == 1
 }
 
