@@ -208,3 +208,5 @@ test "words between rules are shown, unless they're all that front matter is" {
   )
   expect parse(source).any(block => block.text.ends_with(": kept."))
 }
+
+expect outline("## Next ##\n\n## Why C#") == ["H2: Next", "H2: Why C#"]
