@@ -210,3 +210,17 @@ test "words between rules are shown, unless they're all that front matter is" {
 }
 
 expect outline("## Next ##\n\n## Why C#") == ["H2: Next", "H2: Why C#"]
+
+test "closing a heading changes nothing, and no other #s go" {
+  words = each("Next", "C#", "#1", "a # b", "`a #`")
+  shown = words.replace("`", "")
+  for level in 1..=6 {
+    for closing in ["", " #", "\t##", "   #######  "] {
+      expect outline("{"#".repeat(level)} {words}{closing}") == ["H{level}: {shown}"]
+    }
+  }
+
+  for mark in ["", "- ", "> "] {
+    expect outline("# A\n{mark}{words} #")[1] == "Body: {shown} #"
+  }
+}

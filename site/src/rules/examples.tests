@@ -56,6 +56,7 @@ pub table Token | typed: Str {
   tab           | "\t"
   new_line      | "\n"
   heading       | "\n# a"
+  closing       | " ##"
   bullet        | "\n- a"
   number        | "\n1. a"
   quote         | "\n> a"
