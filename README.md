@@ -19,7 +19,7 @@ Your design and your article stay in your browser. Copy link shares the design a
 The brief doesn't settle these. Each says what the page does today.
 
 - **Should the preview nest lists, and set code in a monospace font?** It shows them flat and in the body font, so the CSS breaks their lines elsewhere. It also sets a table's caption on the caption's step, where the CSS gives it the body's.
-- **How much Markdown should be read?** Tables, `1)` lists, backslash escapes, entities, closing `#`s and marks inside a quotation aren't. In pasted text, a lone `*` or `_` at a word's edge is dropped. Markdown that's copied from a web page's `<pre>` is one block of code.
+- **How much Markdown should be read?** Tables, `1)` lists, backslash escapes, entities and marks inside a quotation aren't. In pasted text, a lone `*` or `_` at a word's edge is dropped. Markdown that's copied from a web page's `<pre>` is one block of code.
 
 ## The rules that it keeps
 
@@ -67,6 +67,7 @@ A browser's lengths can differ from the table's in two known ways, neither of wh
 - The ruler and the findings cover the chosen range. You can preview beyond it, where the sizes stay level.
 - In text that isn't Markdown, a short line with no closing punctuation, or with a question mark, is taken for a heading. Emphasis and links become plain words. A caption, or a Markdown picture on a line of its own, gets a placeholder. A web page's other pictures are left out.
 - Text is Markdown if it has a `#` heading or front matter. There, a line that stands alone over `===` or `---` is a heading too.
+- A heading's closing `#`s go, if a space precedes them.
 - Front matter runs from a first line of `---` to the next such line, and its own first line begins with a word and a colon. It isn't shown. If the article has no H1, its `title:` becomes one, without enclosing quotation marks.
 - A web page's words are never read as Markdown, apart from a list's typed marks. In the editor, a character that could be has backticks round it.
 - A block of code shows as body text, with its characters, indents and line breaks as typed. It's a web page's `<pre>`, or what's between fences of backticks or tildes. Fences and their labels aren't shown, and an unclosed fence runs to the end. In text that has front matter or a line marked as a Markdown heading, a block that's indented by four spaces is code too, unless that only nests it in a list. Inline code keeps its characters as well.

@@ -17,6 +17,8 @@ const longest_heading = 80
 // A larger number is likelier to be a year that ends a sentence, unless a tab follows it.
 const largest_item_number = 999
 
+const hashes = ascii_set("#")
+
 // The first and last code points of each range of them.
 const closing_marks = ["Terminal_Punctuation", "Quotation_Mark"].flat_map(
   name => unicode.property_ranges(name) else panic("Unicode has this property")
@@ -123,6 +125,11 @@ pub fn mark_of_item(number: Int) -> Text {
 // Puts words after a block's marks. If they'd be read as a rule, a fence or another mark, their
 // first character is written as code. An item's mark is left, since word processors type theirs.
 pub fn write_line(marks: Str, words: Str) -> Text {
+  // So is the last of the #s that would close a heading.
+  if marks.starts_with("#") and without_closing_hashes(words) != words {
+    return "{marks}{words.trim_suffix("#")}{inline_code.marked("#")}"
+  }
+
   line = "{marks}{words}"
   gains_a_mark =
     marks.is_empty() and marked_block(line) is some(block) and block.kind is not :item(_)
@@ -185,7 +192,17 @@ fn marked_block(line: Str) -> Block? {
   }
 
   (mark, rest) = line.cut_in(code_blocks.spaces)
-  Block { kind: try kind_marked_by(mark), text: (try rest).trim() }
+  (kind, text) = (try kind_marked_by(mark), (try rest).trim())
+  Block { kind, text: if kind is :heading(_) { without_closing_hashes(text) } else { text } }
+}
+
+fn without_closing_hashes(heading: Str) -> Str {
+  open = heading.trim_end_chars(hashes)
+  if open.is_empty() or code_blocks.spaces.has(open[open.size - 1]) {
+    open.trim_end()
+  } else {
+    heading
+  }
 }
 
 fn kind_marked_by(mark: Str) -> Kind? {
