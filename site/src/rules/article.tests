@@ -224,3 +224,8 @@ test "closing a heading changes nothing, and no other #s go" {
     expect outline("# A\n{mark}{words} #")[1] == "Body: {shown} #"
   }
 }
+
+test "a number and a bracket mark an item" {
+  expect parse("My Title\n\n1) Open it\n2) Run it")[1..]
+    == [Block { kind: :item("1."), text: "Open it" }, Block { kind: :item("2."), text: "Run it" }]
+}
