@@ -229,3 +229,16 @@ test "a number and a bracket mark an item" {
   expect parse("My Title\n\n1) Open it\n2) Run it")[1..]
     == [Block { kind: :item("1."), text: "Open it" }, Block { kind: :item("2."), text: "Run it" }]
 }
+
+test "a bracket after an item's number does all that a full stop does" (tokens: List<Token>) {
+  for top in ["# Top", "Top"] {
+    for (number, gap) in [(1, " "), (999, " "), (7, "\t"), (1984, "\t"), (-2, "\t")] {
+      for rest in ["Go.\tNow\n\n     on", "```\n   # a\n   ```", "Go\n{code_of(tokens)}"] {
+        expect parse("{top}\n\n{number}){gap}{rest}") == parse("{top}\n\n{number}.{gap}{rest}")
+      }
+    }
+  }
+}
+
+expect outline("# A\n(It ended in\n1984) and\n1)so")
+  == ["H1: A", "Body: (It ended in 1984) and 1)so"]

@@ -59,6 +59,7 @@ pub table Token | typed: Str {
   closing       | " ##"
   bullet        | "\n- a"
   number        | "\n1. a"
+  bracket       | "\n1) a"
   quote         | "\n> a"
   caption       | "\nCaption: a"
   picture       | "\n![a](b)"
