@@ -123,7 +123,8 @@ pub fn mark_of_item(number: Int) -> Text {
 }
 
 // Puts words after a block's marks. If they'd be read as a rule, a fence or another mark, their
-// first character is written as code. An item's mark is left, since word processors type theirs.
+// first character is written as code. An item's mark is left, since word processors type theirs,
+// but "1)" would be shown as "1.".
 pub fn write_line(marks: Str, words: Str) -> Text {
   // So is the last of the #s that would close a heading.
   if marks.starts_with("#") and without_closing_hashes(words) != words {
@@ -131,8 +132,9 @@ pub fn write_line(marks: Str, words: Str) -> Text {
   }
 
   line = "{marks}{words}"
-  gains_a_mark =
-    marks.is_empty() and marked_block(line) is some(block) and block.kind is not :item(_)
+  gains_a_mark = marks.is_empty()
+    and marked_block(line) is some(block)
+    and (block.kind is not :item(_) or words.cut(' ').0.ends_with(")"))
   if not (gains_a_mark or is_break(line) or code_blocks.opens_a_fence(line)) { return line }
   first = words.first_chars(1)
   "{marks}{inline_code.marked(first)}{words[first.size..]}"
@@ -187,7 +189,7 @@ fn marked_block(line: Str) -> Block? {
     return Block { kind: :figure, text: caption }
   }
 
-  if line.cut_text(".\t") is (number, some(text)) and number.to_int() is not none {
+  if line.cut('\t') is (label, some(text)) and code_blocks.item_number(label) is some(number) {
     return Block { kind: :item("{number}."), text: text.trim() }
   }
 
@@ -214,8 +216,8 @@ fn kind_marked_by(mark: Str) -> Kind? {
   if mark == ">" { return :quote }
   if mark == "Caption:" { return :figure }
 
-  number = try (try mark.strip_suffix(".")).parse_digits(10)
-  if number <= largest_item_number { :item(mark) } else { none }
+  number = try code_blocks.item_number(mark)
+  if (try number.parse_digits(10)) <= largest_item_number { :item("{number}.") } else { none }
 }
 
 // Plain text has either a line for each paragraph, or lines that were broken at some 70 columns.

@@ -127,7 +127,13 @@ fn lead_of(line: Str) -> Str {
 }
 
 fn begins_an_item(mark: Str) -> Bool {
-  mark is "-" | "*" | "+" | "•" or mark.strip_suffix(".")?.to_int() is not none
+  mark is "-" | "*" | "+" | "•" or item_number(mark) is not none
+}
+
+// The number in a mark such as "3." or "3)".
+pub fn item_number(mark: Str) -> Str? {
+  number = mark.strip_suffix(".") else try mark.strip_suffix(")")
+  if number.to_int() is none { none } else { number }
 }
 
 // What the later lines of a block begin with, if its first begins with this lead.
