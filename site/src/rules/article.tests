@@ -242,3 +242,9 @@ test "a bracket after an item's number does all that a full stop does" (tokens: 
 
 expect outline("# A\n(It ended in\n1984) and\n1)so")
   == ["H1: A", "Body: (It ended in 1984) and 1)so"]
+
+test "escapes and entities give their characters, once, and not in code" {
+  typed = "It costs \\$5\\* &mdash; see C:\\Users and `\\*&amp;` &#169; &nope; &amp;lt;"
+  expect outline("# Q&amp;A\n\n{typed}")
+    == ["H1: Q&A", `Body: It costs $5* — see C:\Users and \*&amp; © &nope; &lt;`]
+}
