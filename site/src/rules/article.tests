@@ -248,3 +248,43 @@ test "escapes and entities give their characters, once, and not in code" {
   expect outline("# Q&amp;A\n\n{typed}")
     == ["H1: Q&A", `Body: It costs $5* — see C:\Users and \*&amp; © &nope; &lt;`]
 }
+
+const punctuation = "!\"#$%&'()*+,-./:;<=>?@[\\]^_`\{|}~"
+
+test "any words come through as they are, if their marks are escaped or given by number" (
+  tokens: List<Token>,
+) {
+  for typed in [punctuation, "{code_of(tokens)}."] {
+    words = typed.words().list().join(" ")
+    var escaped = "", decimal = "", hex = ""
+    for c in words.chars {
+      escaped.add(if punctuation.contains("{c}") { "\\{c}" } else { "{c}" })
+      decimal.add("&#{Int(c)};")
+      hex.add("&#x{Int(c).hex(4)};")
+    }
+
+    for spelled in [escaped, decimal, hex] {
+      expect outline("# {spelled}\n{spelled}\n- **{spelled}**\n\n[{spelled}](a)\n![{spelled}](a)")
+        == ["H1", "Body", "Body", "Body", "Caption"].map(role => "{role}: {words}")
+    }
+  }
+}
+
+test "one escape is enough to stop a mark, and an escaped backslash stops none" {
+  for (typed, shown) in [
+    (`\[a](b)`, "[a](b)"), (`[a\](b)`, "[a](b)"), (`![a\](b)`, "![a](b)"), (`\![a](b)`, "!a"),
+    (`[a](b\)c&amp;d)`, "a"), (`1\. a`, "1. a"), (`\&amp;`, "&amp;"), (`\\*a*`, `\a`),
+    (`\\&lt;`, `\<`), ("\\` a `b`", "` a b"), ("\\\\`\\`", `\\`), (`\é \ \1 \`, `\é \ \1 \`),
+  ] {
+    expect outline("# A\n{typed}") == ["H1: A", "Body: {shown}"]
+  }
+}
+
+test "nine names are read, and the numbers of printable characters" {
+  expect outline("# &amp;&lt;&gt;&quot;&nbsp;&ndash;&mdash;&hellip;&copy;&#160;&#X1F30a;")
+    == ["H1: &<>\"\u{a0}–—…©\u{a0}🌊"]
+  for name in ["AMP", "apos", "", "#", "#x", "#+65", "#6a", "amp ", "#{"9".repeat(30)}"]
+      + [0, 9, 10, 13, 127, 159, 0x2028, 0xd800, 0xffff, 0x110000, 0x100000041].map(n => "#{n}") {
+    expect outline("# a&{name};&amp") == ["H1: a&{name};&amp"]
+  }
+}

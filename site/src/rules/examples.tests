@@ -65,6 +65,10 @@ pub table Token | typed: Str {
   picture       | "\n![a](b)"
   rule          | "\n---"
   emphasis      | "*_é_*"
+  backslash     | "\\"
+  ampersand     | "&"
+  entity_name   | "amp;"
+  entity        | "&#42;"
   backtick      | "`"
   fence         | "\n```"
   tildes        | "\n~~~"

@@ -285,3 +285,19 @@ test "a paste from a web page leaves the indent of the code after it" {
   tab.paste("Your article", "Setup", html: "<h1>Setup</h1>")
   expect tab.value("Your article") == "# Setup\n\n    # install it\n\n## Done"
 }
+
+test "a web page's backslashes and ampersands stay, even if it has only paragraphs" {
+  tab = open_with(plain)
+  for heading in ["<h1>T</h1>", ""] {
+    tab.paste(css("h1"), `a \* b &amp; c.`, html: "{heading}<p>a \\* b &amp;amp; c.</p>")
+    expect set_as(tab, "body") == [`a \* b &amp; c.`]
+  }
+}
+
+test "Markdown is still read if it's copied from a code editor or a document" {
+  tab = open_with(plain)
+  tab.paste(css("h1"), "*Q*&amp;A.", html: `<div style="white-space: pre;">*Q*&amp;amp;A.</div>`)
+  expect set_as(tab, "body") == ["Q&A."]
+  tab.paste(css("h1"), "## Q&amp;A", html: "<p>## Q&amp;amp;A</p>")
+  expect set_as(tab, "h2") == ["Q&A"]
+}
