@@ -1,6 +1,7 @@
 // Reads a pasted article, which may be Markdown or plain text, into blocks.
 import unicode
 import ./code_blocks { Part }
+import ./escapes
 import ./front_matter
 import ./inline_code
 import ./plain_words { address_size, plain_words }
@@ -115,6 +116,11 @@ fn indents_mean_code(lines: [Str]) -> Bool {
     and not lines.all(line => line.is_blank() or code_blocks.is_indented(line))
 }
 
+pub fn looks_like_markdown(source: Str) -> Bool {
+  lines = source.lines()
+  front_matter.read(lines) is not none or lines.any(is_heading)
+}
+
 fn is_heading(line: Str) -> Bool { marked_block(line)?.kind is some(:heading(_)) }
 
 // What a line begins with to be read as the item with this number.
@@ -184,9 +190,9 @@ table can_run_on(earlier: Kind, later: Kind) -> Bool {
 
 fn marked_block(line: Str) -> Block? {
   if line.strip_prefix("![") is some(picture)
-      and picture.cut_text("](") is (caption, some(address))
-      and address_size("({address}") == address.size + 1 {
-    return Block { kind: :figure, text: caption }
+      and escapes.find(picture, "](") is some(end)
+      and address_size(picture[end + 1..]) == picture.size - end - 1 {
+    return Block { kind: :figure, text: picture[..end] }
   }
 
   if line.cut('\t') is (label, some(text)) and code_blocks.item_number(label) is some(number) {

@@ -1,4 +1,5 @@
 // Markdown's code within a line, which stands between two runs of backticks of the same length.
+import ./escapes
 
 // No line has a line break in it, so one can stand for each piece of code that was taken out.
 pub const stand_in = '\n'
@@ -9,7 +10,8 @@ const backticks = ascii_set("`")
 
 pub fn set_apart(line: Str) -> Apart {
   var apart = Apart { prose: "", codes: [] }, rest = line
-  while next_run(rest, 0) is some((start, end)) {
+  while escapes.find(rest, "`") is some(start) {
+    end = rest.bytes.skip(start, backticks)
     if closing_run(rest, end, end - start) is some((close, after)) {
       apart.prose.add(rest[..start])
       apart.prose.push(stand_in)

@@ -1,7 +1,8 @@
+import ./escapes
 import ./inline_code { stand_in }
 
-// Takes Markdown's links and emphasis out of a line, and leaves the words that a reader would see.
-// Inline code loses only its backticks.
+// Takes Markdown's links, emphasis and escapes out of a line, and leaves the words that a reader
+// would see. Inline code loses only its backticks.
 pub fn plain_words(line: Str) -> Text {
   require not line.has(stand_in)
 
@@ -10,7 +11,7 @@ pub fn plain_words(line: Str) -> Text {
   var words = ""
   for i, piece in prose.split(stand_in).list() {
     if i > 0 { words.add(apart.codes[i - 1]) }
-    words.add(piece)
+    words.add(escapes.read(piece))
   }
 
   words
@@ -30,14 +31,11 @@ fn without_links(line: Str) -> Text {
       continue
     }
 
-    if line[at] == '[' {
-      openings.push(
-        (if line.get(at - 1) == '!' { kept.size - 1 } else { kept.size }, kept.size + 1)
-      )
-    }
-
-    kept.push(line[at])
-    at += 1
+    opens_a_picture = line[at] == '!' and line.get(at + 1) == '['
+    step = if opens_a_picture { 2 } else { escapes.step_at(line, at) }
+    if opens_a_picture or line[at] == '[' { openings.push((kept.size, kept.size + step)) }
+    for i in at..at + step { kept.push(line[i]) }
+    at += step
   }
 
   kept.utf8_lossy()
@@ -46,12 +44,14 @@ fn without_links(line: Str) -> Text {
 // The size of the address in round brackets that this begins with. It may hold more such brackets.
 pub fn address_size(text: Str) -> Int? {
   if not text.starts_with("(") { return none }
-  var depth = 0
-  for i, c in text.bytes {
+  var depth = 0, at = 0
+  while at < text.size {
+    c = text[at]
     if c == stand_in { return none }
     if c == '(' { depth += 1 }
     if c == ')' { depth -= 1 }
-    if depth == 0 { return i + 1 }
+    at += escapes.step_at(text, at)
+    if depth == 0 { return at }
   }
 
   none
@@ -62,7 +62,7 @@ const marks = ascii_set("*_`")
 fn without_emphasis(line: Str) -> Text {
   var kept = List<u8>(), at = 0
   while at < line.size {
-    end = max(line.bytes.skip(at, marks), at + 1)
+    end = max(line.bytes.skip(at, marks), at + escapes.step_at(line, at))
     before = line.bytes.get(at - 1) else ' '
     after = line.bytes.get(end) else ' '
     if not marks.has(line[at]) or is_literal_between(before, after) {

@@ -3,14 +3,22 @@
 import browser
 import ../rules/article
 import ../rules/code_blocks
+import ../rules/escapes
 import ../rules/inline_code
 
-// Returns none if the HTML has only plain paragraphs, since its plain text then does as well.
-pub fn as_markdown(html: Str) -> Text? {
+// Returns none if the HTML has only plain paragraphs, and its plain text does as well.
+pub fn as_markdown(html: Str, text: Str) -> Text? {
   if html.is_blank() { return none }
   var writer = Writer {}
   writer.add_block("", parse_html(html))
-  if writer.needs_marks { writer.blocks.join("\n\n") } else { none }
+  if writer.needs_marks or would_be_misread(html, text) { writer.blocks.join("\n\n") } else { none }
+}
+
+// A page's backslashes and ampersands mean themselves. But Markdown comes with HTML too, if it's
+// copied from a document, or from a code editor, which gives it this style.
+fn would_be_misread(html: Str, text: Str) -> Bool {
+  escapes.read(text) != text
+    and not (article.looks_like_markdown(text) or html.contains("white-space: pre;"))
 }
 
 // `mark` and `words` are those of the block that's being gathered. Inline code waits in `code` for
@@ -20,6 +28,7 @@ type Writer {
   mark: Text = "",
   words: Text = "",
   last_character: Char = ' ',
+  is_in_entity: Bool = false,
   // An item's number waits here for the first block in it.
   number: Text = "",
   numbering: Numbering? = none,
@@ -121,9 +130,12 @@ fn Writer.add_numbered_item(edit self, number: Int, nodes: [ParsedNode]) {
 fn Writer.add_text(edit self, text: Str) {
   if @is_in_code { return @code.add(text) }
 
-  // What could be read as code, emphasis or a link is written as code, so that it stays as it is.
+  // What could be read as code, emphasis, an escape, a link or an entity is written as code, so
+  // that it stays as it is.
   for c in text.chars {
-    if c is '`' | '*' | '_' or (c == '(' and @last_character == ']') {
+    if c is '`' | '*' | '_' | '\\'
+        or (c == '(' and @last_character == ']')
+        or (c == ';' and @is_in_entity) {
       @code.push_char(c)
     } else {
       if not @code.is_empty() { @end_inline_code() }
@@ -131,6 +143,7 @@ fn Writer.add_text(edit self, text: Str) {
     }
 
     @last_character = c
+    @is_in_entity = c == '&' or (@is_in_entity and c is '#' | '0'..='9' | 'a'..='z' | 'A'..='Z')
   }
 }
 

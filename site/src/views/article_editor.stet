@@ -50,7 +50,7 @@ fn clear() {
 }
 
 fn paste_as_markdown(event: TextEvent) {
-  markdown = rich_paste.as_markdown(event.html) else return
+  markdown = rich_paste.as_markdown(event.html, event.text) else return
   (start, end) = event.selection else return
   if code_blocks.ends_inside_a_fence(manuscript.source[..start]) { return }
   event.prevent_default()
