@@ -288,3 +288,8 @@ test "nine names are read, and the numbers of printable characters" {
     expect outline("# a&{name};&amp") == ["H1: a&{name};&amp"]
   }
 }
+
+test "a star with no partner stays" {
+  expect outline("My Title\n\nFree delivery* on all orders.\n\n1) Open it\n2) Run it")
+    == ["H1: My Title", "Body: Free delivery* on all orders.", "Body: Open it", "Body: Run it"]
+}
