@@ -293,3 +293,37 @@ test "a star with no partner stays" {
   expect outline("My Title\n\nFree delivery* on all orders.\n\n1) Open it\n2) Run it")
     == ["H1: My Title", "Body: Free delivery* on all orders.", "Body: Open it", "Body: Run it"]
 }
+
+// No mark here is a partner for one in another piece, so long as the lone ones lean the same way.
+table Marked | typed: Str             | shown: Str        | leans: Int {
+  italic     | "*a* _é_"              | "a é"             | 0
+  bold       | "**a b**, __(c)__."    | "a b, (c)."       | 0
+  both       | "***a** b* *c **d***"  | "a b c d"         | 0
+  mixed      | "“**_(a)_**”"          | "“(a)”"           | 0
+  code       | "*`*`*"                | "*"               | 0
+  cramped    | "**Note:**a **b**c"    | "Note:a bc"       | 0
+  japanese   | "は**「潮」**で*す*ね" | "は「潮」ですね"  | 0
+  sums       | "2 * 3*4 _ 5"          | "2 * 3*4 _ 5"     | 0
+  names      | "a_b_c имя_файла"      | "a_b_c имя_файла" | 0
+  starred    | "**a* b**"             | "a* b"            | 1
+  footnote   | "free*, “café*”"       | "free*, “café*”"  | 1
+  trailing   | "a** b_ `c`_."         | "a** b_ c_."      | 1
+  leading    | "*.txt (*a)"           | "*.txt (*a)"      | -1
+  private    | "_a __b"               | "_a __b"          | -1
+}
+
+test "marks go in pairs, and any others stay" (pieces: List<Marked>) {
+  // Those that could close emphasis come before any that could open it.
+  ordered = pieces.filter(it => it.leans >= 0) + pieces.filter(it => it.leans <= 0)
+  (typed, shown) = (ordered.map(it => " {it.typed}"), ordered.map(it => " {it.shown}"))
+  expect outline("# A\nSo{typed.join("\nso")}") == ["H1: A", "Body: So{shown.join(" so")}"]
+}
+
+test "a partner is the same mark, in the same block" {
+  expect outline("# *a\nb*\n- _c\n- d_\n\n*e f_ `g\n\n*h\ni*")
+    == ["H1: *a", "Body: b*", "Body: _c", "Body: d_", "Body: *e f_ `g", "Body: h i"]
+}
+
+test "a footnote's star doesn't make a heading of a short sentence" {
+  expect outline("Offers*\nIt's free.*") == ["H1: Offers*", "Body: It's free.*"]
+}
