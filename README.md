@@ -19,7 +19,7 @@ Your design and your article stay in your browser. Copy link shares the design a
 The brief doesn't settle these. Each says what the page does today.
 
 - **Should the preview nest lists, and set code in a monospace font?** It shows them flat and in the body font, so the CSS breaks their lines elsewhere. It also sets a table's caption on the caption's step, where the CSS gives it the body's.
-- **How much Markdown should be read?** Tables and marks inside a quotation aren't. In pasted text, a lone `*` or `_` at a word's edge is dropped. Markdown that's copied from a web page's `<pre>` is one block of code.
+- **How much Markdown should be read?** Tables and marks inside a quotation aren't. Markdown that's copied from a web page's `<pre>` is one block of code.
 
 ## The rules that it keeps
 
@@ -69,6 +69,7 @@ A browser's lengths can differ from the table's in two known ways, neither of wh
 - Text is Markdown if it has a `#` heading or front matter. There, a line that stands alone over `===` or `---` is a heading too.
 - A heading's closing `#`s go, if a space precedes them.
 - Front matter runs from a first line of `---` to the next such line, and its own first line begins with a word and a colon. It isn't shown. If the article has no H1, its `title:` becomes one, without enclosing quotation marks.
+- A `*` or `_` with no partner in its block stays, and so does a lone backtick. A partner is the same mark, single or doubled, at the other end of some words. A line of nothing but such marks is a rule, and isn't shown.
 - A backslash before ASCII punctuation gives that character, as itself. Numeric entities are read, and so are amp, lt, gt, quot, nbsp, ndash, mdash, hellip and copy. Other names, and numbers that are no printable character, stay as typed. Controls and invisible marks such as the soft hyphen aren't printable, but spaces are.
 - A web page's words are never read as Markdown, apart from a list's typed bullets and `1.`s. In the editor, a character that could be has backticks round it. The exception is a paste that has only plain paragraphs, which may be Markdown from a document or a code editor, and is read as text. Even then its backslashes and entities stay, unless it has a `#` heading or front matter, or a code editor's style.
 - A block of code shows as body text, with its characters, indents and line breaks as typed. It's a web page's `<pre>`, or what's between fences of backticks or tildes. Fences and their labels aren't shown, and an unclosed fence runs to the end. In text that has front matter or a line marked as a Markdown heading, a block that's indented by four spaces is code too, unless that only nests it in a list. Inline code keeps its characters as well.

@@ -1,6 +1,7 @@
 // Reads a pasted article, which may be Markdown or plain text, into blocks.
 import unicode
 import ./code_blocks { Part }
+import ./emphasis
 import ./escapes
 import ./front_matter
 import ./inline_code
@@ -245,5 +246,6 @@ fn ends_a_phrase(text: Str) -> Bool {
 fn looks_like_a_heading(block: Block) -> Bool {
   block.kind is :paragraph
     and block.text.char_count() <= longest_heading
-    and not ends_a_phrase(block.text)
+    // A footnote's star comes after the full stop.
+    and not ends_a_phrase(block.text.trim_end_chars(emphasis.marks))
 }

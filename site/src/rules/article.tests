@@ -295,21 +295,22 @@ test "a star with no partner stays" {
 }
 
 // No mark here is a partner for one in another piece, so long as the lone ones lean the same way.
-table Marked | typed: Str             | shown: Str        | leans: Int {
-  italic     | "*a* _é_"              | "a é"             | 0
-  bold       | "**a b**, __(c)__."    | "a b, (c)."       | 0
-  both       | "***a** b* *c **d***"  | "a b c d"         | 0
-  mixed      | "“**_(a)_**”"          | "“(a)”"           | 0
-  code       | "*`*`*"                | "*"               | 0
-  cramped    | "**Note:**a **b**c"    | "Note:a bc"       | 0
-  japanese   | "は**「潮」**で*す*ね" | "は「潮」ですね"  | 0
-  sums       | "2 * 3*4 _ 5"          | "2 * 3*4 _ 5"     | 0
-  names      | "a_b_c имя_файла"      | "a_b_c имя_файла" | 0
-  starred    | "**a* b**"             | "a* b"            | 1
-  footnote   | "free*, “café*”"       | "free*, “café*”"  | 1
-  trailing   | "a** b_ `c`_."         | "a** b_ c_."      | 1
-  leading    | "*.txt (*a)"           | "*.txt (*a)"      | -1
-  private    | "_a __b"               | "_a __b"          | -1
+table Marked | typed: Str            | shown: Str        | leans: Int {
+  italic     | "*a* _é_"             | "a é"             | 0
+  bold       | "**a b**, __(c)__."   | "a b, (c)."       | 0
+  both       | "***a** b* *c **d***" | "a b c d"         | 0
+  mixed      | "(**_“a”_**)"         | "(“a”)"           | 0
+  code       | "*`*`*"               | "*"               | 0
+  cramped    | "**Note:**a **b**c"   | "Note:a bc"       | 0
+  japanese   | "は**「潮」**ですね"  | "は「潮」ですね"  | 0
+  required   | "(*) [_]"             | "(*) [_]"         | 0
+  sums       | "2 * 3*4 _ 5"         | "2 * 3*4 _ 5"     | 0
+  names      | "a_b_c имя_файла"     | "a_b_c имя_файла" | 0
+  starred    | "**a* b**"            | "a* b"            | 1
+  footnote   | "free*, “café*”"      | "free*, “café*”"  | 1
+  trailing   | "a** b_ `c`_."        | "a** b_ c_."      | 1
+  leading    | "*.txt (*a)"          | "*.txt (*a)"      | -1
+  private    | "_a __b"              | "_a __b"          | -1
 }
 
 test "marks go in pairs, and any others stay" (pieces: List<Marked>) {
@@ -318,6 +319,9 @@ test "marks go in pairs, and any others stay" (pieces: List<Marked>) {
   (typed, shown) = (ordered.map(it => " {it.typed}"), ordered.map(it => " {it.shown}"))
   expect outline("# A\nSo{typed.join("\nso")}") == ["H1: A", "Body: So{shown.join(" so")}"]
 }
+
+// These marks could as well close emphasis as open it, so they're tried alone.
+expect outline("# “**_(a)_**” で*す*ね") == ["H1: “(a)” ですね"]
 
 test "a partner is the same mark, in the same block" {
   expect outline("# *a\nb*\n- _c\n- d_\n\n*e f_ `g\n\n*h\ni*")

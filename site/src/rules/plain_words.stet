@@ -1,3 +1,4 @@
+import ./emphasis { without_emphasis }
 import ./escapes
 import ./inline_code { stand_in }
 
@@ -56,31 +57,6 @@ pub fn address_size(text: Str) -> Int? {
 
   none
 }
-
-const marks = ascii_set("*_`")
-
-fn without_emphasis(line: Str) -> Text {
-  var kept = List<u8>(), at = 0
-  while at < line.size {
-    end = max(line.bytes.skip(at, marks), at + escapes.step_at(line, at))
-    before = line.bytes.get(at - 1) else ' '
-    after = line.bytes.get(end) else ' '
-    if not marks.has(line[at]) or is_literal_between(before, after) {
-      kept.extend(line.bytes[at..end])
-    }
-
-    at = end
-  }
-
-  kept.utf8_lossy()
-}
-
-// A mark means just itself in "2 * 3" and in "snake_case".
-fn is_literal_between(before: u8, after: u8) -> Bool {
-  (before == ' ' and after == ' ') or (is_in_word(before) and is_in_word(after))
-}
-
-fn is_in_word(byte: u8) -> Bool { byte is 'a'..='z' | 'A'..='Z' | '0'..='9' }
 
 expect plain_words("A **bold.** move, *café*, `code`") == "A bold. move, café, code"
 expect plain_words("See [1] and [the map](/a_b).") == "See [1] and the map."
