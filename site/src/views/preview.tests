@@ -1,4 +1,5 @@
 import test_tabs { BrowserTab, css, open_tab }
+import ../rules/design { Design }
 import ../rules/examples
 import ./driving
 
@@ -83,5 +84,18 @@ test "the length that's given for a line is the length that the browser sets" {
 
     // Lines end at whole words, and the last is only partly full.
     expect (6000.0 / line_count / stated - 1.0).abs() < 0.05
+  }
+}
+
+test "nested items are indented, from text or from a web page" {
+  tab = driving.open_with(Design {})
+  tab.type("Ruler", "320")
+  page = "<h1>Shopping</h1><ul><li>Fruit<ul><li>Apples<ul><li>Cox</ul></ul><li>Bread</ul>"
+  for html in ["", page] {
+    tab.paste(css("h1"), "# Shopping\n\n- Fruit\n  - Apples\n    - Cox\n- Bread", html: html)
+
+    // An item's box holds its marker too, which takes 27.2 px.
+    expect tab.bounding_boxes(css(".item")).map(box => (box.width - 27.2).to_fixed(1))
+      == ["252.8", "225.6", "198.4", "252.8"]
   }
 }
