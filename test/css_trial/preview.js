@@ -6,11 +6,20 @@ const inApp = selector => [...app.document.querySelectorAll(selector)];
 const prose = "Text that looks right on a laptop often fails on a phone, so try it at every width. ".repeat(3).trim();
 const title = "A heading that is long enough to wrap";
 
+// Items go in by one level at a time, and come out by any number.
+const depths = [0, 1, 2, 3, 4, 5, 6, 6, 5, 2, 3, 0, 1, 2];
+const nestedText = depths.map(depth => `${"  ".repeat(depth)}- ${title}`).join("\n");
+const nestedHtml = depths.map((depth, i) => {
+  const opening = depth > (depths[i - 1] ?? -1) ? "<ul>" : "";
+  return `${opening}<li>${title}${"</ul>".repeat(Math.max(0, depth - (depths[i + 1] ?? -1)))}`;
+}).join("");
+
 // Each block, as Markdown and as HTML.
 const blocks = [
   ...[1, 2, 3, 4, 5, 6].map(level => [`${"#".repeat(level)} ${title}`, `<h${level}>${title}</h${level}>`]),
   [prose, `<p>${prose}</p>`],
   [`- ${prose}\n- ${title}`, `<ul><li>${prose}</li><li>${title}</li></ul>`],
+  [nestedText, nestedHtml],
   [`> ${prose}`, `<blockquote><p>${prose}</p></blockquote>`],
   [`999. ${prose}`, `<ol start="999"><li>${prose}</li></ol>`],
   ["unbroken".repeat(12), `<p>${"unbroken".repeat(12)}</p>`],
@@ -40,12 +49,12 @@ async function showPreview(width) {
 }
 
 // Each block's lines, from the screen's left edge and the first block's top. An item's marker comes
-// before its words in the preview.
+// before its words in the preview, and a nested list comes after them in the HTML.
 function linesOf(elements, left) {
   const { top } = box(elements[0]);
   return elements.map(element => {
     const words = element.ownerDocument.createRange();
-    words.selectNodeContents(element.lastChild);
+    words.selectNodeContents([...element.childNodes].findLast(node => node.nodeType === Node.TEXT_NODE));
     return [...words.getClientRects()].map(line => ({ x: line.x - left, y: line.y - top, width: line.width }));
   });
 }
