@@ -11,7 +11,12 @@ import ./roles { Role }
 // A figure is a picture with a caption. An item's marker is its bullet or its number. Only code has
 // line breaks in its text.
 pub type Kind = heading(Role) | paragraph | item(marker: Text) | quote | figure | code
-pub data Block { kind: Kind, text: Text }
+
+// An item's `depth` is how many others it's nested in.
+pub data Block { kind: Kind, text: Text, depth: Int = 0 }
+
+// The indents of the items that a later line could be nested in, from the outermost.
+type OpenItems { indents: List<Int> = [] }
 
 // In plain text, a longer line isn't taken for a heading.
 const longest_heading = 80
@@ -39,22 +44,22 @@ pub fn parse(source: Str) -> List<Block> {
   front = front_matter.read(lines)
   reads_indents = front is not none or indents_mean_code(lines)
   parts = code_blocks.split(lines[(front?.size else 0)..], reads_indents)
-  is_markdown = front is not none or parts.any(part => part is :line(line) and is_heading(line))
-  var blocks = List<Block>()
+  is_markdown = front is not none or parts.any(part => part is :line(line, _) and is_heading(line))
+  var blocks = List<Block>(), open = OpenItems {}
   for i, part in parts {
     match part {
-      :code(lead, text) => add_code(edit blocks, lead, text)
-      :line(line) => {
+      :code(lead, text) => add_code(edit blocks, edit open, lead, text)
+      :line(line, indent) => {
         if is_markdown and underlined_heading(parts, i) is some(heading) {
           blocks.push(heading)
           continue
         }
 
-        is_wrapped = parts.get(i - 1) is some(:line(earlier))
+        is_wrapped = parts.get(i - 1) is some(:line(earlier, _))
           and not is_break(earlier)
           and not is_break(line)
           and (is_markdown or looks_wrapped(earlier, line))
-        add_line(edit blocks, line, is_wrapped)
+        add_line(edit blocks, edit open, line, indent, is_wrapped)
       }
     }
   }
@@ -79,9 +84,9 @@ pub fn parse(source: Str) -> List<Block> {
 
 // A line that stands alone is an H1 if it has a row of = under it, and an H2 if it has one of -.
 fn underlined_heading(parts: [Part], at: Int) -> Block? {
-  [:line(text), :line(under), ..] = parts[at..] else return none
+  [:line(text, _), :line(under, _), ..] = parts[at..] else return none
   if is_break(text) or marked_block(text) is not none { return none }
-  if parts.get(at - 1) is some(:line(above)) and not (above.is_empty() or is_heading(above)) {
+  if parts.get(at - 1) is some(:line(above, _)) and not (above.is_empty() or is_heading(above)) {
     return none
   }
 
@@ -90,25 +95,43 @@ fn underlined_heading(parts: [Part], at: Int) -> Block? {
   Block { kind: :heading(if mark == '=' { :h1 } else { :h2 }), text }
 }
 
-fn add_code(edit blocks: List<Block>, lead: Str, text: Str) {
-  // An item that begins with code keeps its number, on a line of its own.
-  if marked_block(lead.trim_start()) is some(item)
-      and item.kind is :item(marker)
-      and marker != "•" {
-    blocks.push(item)
-  }
+fn add_code(edit blocks: List<Block>, edit open: OpenItems, lead: Str, text: Str) {
+  block = marked_block(lead.trim_start()) else Block { kind: :code, text: "" }
+  depth = open.place(code_blocks.indent_of(lead), block.kind is :item(_))
 
+  // An item that begins with code keeps its number, on a line of its own.
+  if block.kind is :item(marker) and marker != "•" { blocks.push(Block { ..block, depth }) }
   if not text.is_blank() { blocks.push(Block { kind: :code, text }) }
 }
 
-fn add_line(edit blocks: List<Block>, line: Str, is_wrapped: Bool) {
-  if is_break(line) { return }
+fn add_line(
+  edit blocks: List<Block>,
+  edit open: OpenItems,
+  line: Str,
+  indent: Int,
+  is_wrapped: Bool,
+) {
+  if is_break(line) {
+    // An empty item isn't shown, but others can be nested in it.
+    if not line.is_empty() { _ = open.place(indent, line is "-" | "*") }
+    return
+  }
+
   block = marked_block(line) else Block { kind: :paragraph, text: line }
   if is_wrapped and blocks.last() is some(last) and can_run_on(last.kind, block.kind) {
     blocks[blocks.size - 1].text += " {block.text}"
   } else {
-    blocks.push(block)
+    depth = open.place(indent, block.kind is :item(_))
+    blocks.push(Block { ..block, depth })
   }
+}
+
+// Any block ends the items that aren't indented less than it is. Returns the block's `depth`.
+fn OpenItems.place(edit self, indent: Int, is_item: Bool) -> Int {
+  while @indents.last() is some(last) and last >= indent { _ = @indents.pop() }
+  if not is_item { return 0 }
+  @indents.push(indent)
+  @indents.size - 1
 }
 
 // Plain text indents its paragraphs and lists, and a whole article may have been indented.

@@ -331,3 +331,42 @@ test "a partner is the same mark, in the same block" {
 test "a footnote's star doesn't make a heading of a short sentence" {
   expect outline("Offers*\nIt's free.*") == ["H1: Offers*", "Body: It's free.*"]
 }
+
+fn depths(source: Str) -> List<Int> {
+  parse(source).filter(block => block.kind is :item(_)).map(block => block.depth)
+}
+
+table Indent | typed: Str | columns: Int {
+  flush      | ""         | 0
+  one        | " "        | 1
+  two        | "  "       | 2
+  tab        | " \t"      | 4
+  five       | "     "    | 5
+  tabs       | "\t\t"     | 8
+}
+
+test "an item is nested in the nearest one above it that's indented less" (indents: List<Indent>) {
+  var expected = List<Int>()
+  for i, indent in indents {
+    holder = indents[..i].find_last_where(above => above.columns < indent.columns)
+    expected.push(if holder is some(at) { expected[at] + 1 } else { 0 })
+  }
+
+  for top in ["# Top\nSo:", "Top"] {
+    for item in ["- a", "1. a", "2)\ta\nrun on"] {
+      expect depths(top + indents.map(indent => "\n{indent.typed}{item}").join("")) == expected
+    }
+  }
+}
+
+test "a list goes on past what its items hold, and ends at anything else" {
+  for held in ["", "  Words.", "  > Words.", "  ## Words", "  ```\nb\n  ```", "      code"] {
+    expect depths("# A\n- a\n\n{held}\n\n  - b") == [0, 1]
+  }
+
+  for other in ["Words.", "> Words.", "## Words", "Words\n===", "```\nb\n```", "* * *"] {
+    expect depths("# A\n- a\n\n{other}\n\n  - b") == [0, 0]
+  }
+}
+
+expect depths("-\n  - ```\n    a\n    ```\n    1. ```\n       ```\n       - b") == [2, 3]

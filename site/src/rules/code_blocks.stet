@@ -1,8 +1,9 @@
 // Sets Markdown's blocks of code apart from its other lines, before anything looks for marks in
 // them.
 
-// A block's `lead` is what came before its opening fence, such as "> " or "3. ".
-pub type Part = line(Str) | code(lead: Str, text: Text)
+// A line is trimmed, and its `indent` is in columns. A block's `lead` is its indent, or what came
+// before its opening fence, such as "> " or "3. ".
+pub type Part = line(text: Str, indent: Int) | code(lead: Str, text: Text)
 
 type Fence { lead: Str, margin: Text, marks: Str }
 
@@ -15,7 +16,7 @@ pub fn split(lines: [Str], reads_indents: Bool) -> List<Part> {
   var parts = List<Part>(), at = 0, list_indent = 0
   while at < lines.size {
     line = unquoted(lines[at])
-    is_mid_paragraph = parts.last() is some(:line(earlier)) and can_go_on(unquoted(earlier))
+    is_mid_paragraph = parts.last() is some(:line(earlier, _)) and can_go_on(unquoted(earlier))
     depth = list_indent + code_indent
     if opening_fence(lines[at]) is some(fence) {
       code = fence.contents(lines[at + 1..])
@@ -23,14 +24,14 @@ pub fn split(lines: [Str], reads_indents: Bool) -> List<Part> {
       at += code.size + 2
     } else if reads_indents and not is_mid_paragraph and is_indented(line, by: depth) {
       code = indented_lines(lines[at..], depth)
-      parts.push(:code("", code.join("\n")))
+      parts.push(:code(lines[at][..lines[at].bytes.skip(0, spaces)], code.join("\n")))
       at += code.size
     } else {
       if not is_mid_paragraph and not line.is_blank() {
         list_indent = min(list_indent, indent_of(line))
       }
 
-      parts.push(:line(lines[at].trim()))
+      parts.push(:line(lines[at].trim(), indent_of(lines[at])))
       at += 1
     }
 
@@ -99,7 +100,7 @@ pub fn is_indented(line: Str, by: Int = code_indent) -> Bool {
 }
 
 // A tab goes on to the next multiple of four columns.
-fn indent_of(line: Str) -> Int {
+pub fn indent_of(line: Str) -> Int {
   var columns = 0
   for c in line.bytes[..line.bytes.skip(0, spaces)] {
     columns += if c == '\t' { 4 - columns % 4 } else { 1 }

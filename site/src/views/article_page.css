@@ -8,7 +8,14 @@ p[role="heading"] { font-weight: 700 }
 [data-role="caption"] p { color: var(--muted-foreground) }
 
 /* The indents come from rules/indents.stet. */
-.item { position: relative; min-height: 1lh; padding-inline-start: var(--item-indent) }
+.item {
+  position: relative;
+  min-height: 1lh;
+  padding-inline-start: var(--item-indent);
+
+  /* Chromium cuts each nested list's indent to 64ths of a pixel. */
+  margin-inline-start: calc(var(--depth) * round(down, var(--item-indent), 1px / 64));
+}
 
 /* A number that's too long for the indent hangs outside it. */
 .item span {
