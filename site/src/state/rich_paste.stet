@@ -32,10 +32,15 @@ type Writer {
   // An item's number waits here for the first block in it.
   number: Text = "",
   numbering: Numbering? = none,
+  // How many lists hold this block, and how many of those have had an item written.
+  lists: Int = 0,
+  open_items: Int = 0,
   code: Text = "",
   is_in_code: Bool = false,
   needs_marks: Bool = false,
 }
+
+const indent = "  "
 
 type Numbering { next: Int, step: Int }
 
@@ -97,8 +102,11 @@ fn Writer.add_element(edit self, element: ParsedElement) {
 }
 
 fn Writer.add_list(edit self, list: ParsedElement) {
+  @end_block()
   outer_numbering = replace(edit @numbering, numbering_of(list))
+  @lists += 1
   @add_block(copy @mark, list.children)
+  @lists -= 1
   @numbering = outer_numbering
 }
 
@@ -165,7 +173,9 @@ fn Writer.add_code_block(edit self, nodes: [ParsedNode]) {
   add_as_typed(edit pieces, nodes)
   code = pieces.join("")
   if code.is_blank() { return }
-  @blocks.push(code_blocks.fenced(code.trim_suffix("\n"), lead: replace(edit @number, "")))
+  margin = @start_block(is_item: not @number.is_empty())
+  @blocks.push(code_blocks.fenced(code.trim_suffix("\n"), lead: "{margin}{@number}"))
+  @number.clear()
   @needs_marks = true
 }
 
@@ -196,7 +206,22 @@ fn Writer.end_block(edit self) {
   line = @words.words().list().join(" ")
   @words.clear()
   if line.is_empty() { return }
-  @blocks.push(article.write_line("{@mark}{@number}", line))
+  margin = @start_block(is_item: @mark == "- " or (@mark.is_empty() and not @number.is_empty()))
+  @blocks.push(margin + article.write_line("{@mark}{@number}", line))
   @number.clear()
   if not @mark.is_empty() { @needs_marks = true }
+}
+
+// Returns the indent that keeps the next block in its lists. If it's an item, and some of them have
+// no item yet to nest it in, they get an empty one.
+fn Writer.start_block(edit self, is_item: Bool) -> Text {
+  if not is_item {
+    @open_items = min(@open_items, @lists)
+    return indent.repeat(@open_items)
+  }
+
+  depth = max(@lists - 1, 0)
+  for level in @open_items..depth { @blocks.push("{indent.repeat(level)}- ") }
+  @open_items = depth + 1
+  indent.repeat(depth)
 }

@@ -75,8 +75,10 @@ fn sample(holding: Holding, marker: Str) -> (List<ParsedNode>, List<Block>) {
     :words => ([a], [first])
     :two_paragraphs =>
       ([element("p", [a]), element("p", [b])], [first, Block { kind: :paragraph, text: "B." }])
-    :bullets => ([a, element("ul", [element("li", [b])])], [first, item("•", "B.")])
-    :numbers => ([a, element("ol", [element("li", [b])])], [first, item("1.", "B.")])
+    :bullets =>
+      ([a, element("ul", [element("li", [b])])], [first, Block { ..item("•", "B."), depth: 1 }])
+    :numbers =>
+      ([a, element("ol", [element("li", [b])])], [first, Block { ..item("1.", "B."), depth: 1 }])
     :code =>
       ([element("pre", [:text(" # a")])], [item(marker, ""), Block { kind: :code, text: " # a" }])
   }
@@ -110,4 +112,49 @@ test "each item has the number that a browser gives it" (
 test "a quotation's last word doesn't run into its author's name" {
   expect outline([element("blockquote", [:text("Go"), element("footer", [:text("Ann")])])])
     == ["Body: Go", "Body: Ann"]
+}
+
+// A list may hold another directly, as a word processor's does, or within an item.
+type Content = words | paragraph | heading | quote | code | list(Listing) | bare_list(Listing)
+data Listing { is_numbered: Bool, items: List<List<Content>> }
+
+// Each piece of text ends with its list's depth. `texts` gathers them in order.
+fn list_of(listing: Listing, depth: Int, edit texts: List<Text>) -> ParsedNode {
+  var children = List<ParsedNode>()
+  for contents in listing.items {
+    var nodes = List<ParsedNode>()
+    for content in contents {
+      text = if content is :code { " - code\n\n {depth}" } else { "At {depth}" }
+      if content is not :list(_) | :bare_list(_) { texts.push(text) }
+      match content {
+        :words => nodes += [:text(text), element("hr", [])]
+        :paragraph => nodes.push(element("p", [:text(text)]))
+        :heading => nodes.push(element("h2", [:text(text)]))
+        :quote => nodes.push(element("blockquote", [:text(text)]))
+        :code => nodes.push(element("pre", [:text(text)]))
+        :list(inner) => nodes.push(list_of(inner, depth + 1, edit texts))
+        :bare_list(inner) => children += [
+          element("li", replace(edit nodes, [])),
+          list_of(inner, depth + 1, edit texts),
+        ]
+      }
+    }
+
+    children.push(element("li", nodes))
+  }
+
+  element(if listing.is_numbered { "ol" } else { "ul" }, children)
+}
+
+test "an item is as deep as its list, whatever else the lists hold" (listings: List<Listing>) {
+  var nodes: List<ParsedNode> = [element("h1", [:text("Top")])], texts: List<Text> = ["Top"]
+  for listing in listings { nodes.push(list_of(listing, 0, edit texts)) }
+
+  // Items that begin with code show only their numbers.
+  blocks = pasted(nodes).filter(block => block.kind is not :item(_) or block.text.contains("At"))
+  expect blocks.size == texts.size
+  for i, block in blocks {
+    expect block.text.ends_with(texts[i]) and (block.kind is :code) == texts[i].contains("code")
+    if block.kind is :item(_) { expect block.text.ends_with("At {block.depth}") }
+  }
 }
