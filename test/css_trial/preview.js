@@ -4,7 +4,10 @@ const app = document.querySelector("#app").contentWindow;
 const inApp = selector => [...app.document.querySelectorAll(selector)];
 
 const prose = "Text that looks right on a laptop often fails on a phone, so try it at every width. ".repeat(3).trim();
+const code = "const scale = steps.map(step => base * ratio ** step);";
 const title = "A heading that is long enough to wrap";
+
+const fenced = code => `~~~\n${code}\n~~~`;
 
 // Items go in by one level at a time, and come out by any number.
 const depths = [0, 1, 2, 3, 4, 5, 6, 6, 5, 2, 3, 0, 1, 2];
@@ -24,6 +27,7 @@ const blocks = [
   [`999. ${prose}`, `<ol start="999"><li>${prose}</li></ol>`],
   ["unbroken".repeat(12), `<p>${"unbroken".repeat(12)}</p>`],
   [`Caption: ${prose}`, `<figure><div></div><figcaption>${prose}</figcaption></figure>`],
+  [fenced(code), `<pre><code>${code}</code></pre>`],
   [`## ${title}`, `<h2>${title}</h2>`],
 ];
 
@@ -54,7 +58,7 @@ function linesOf(elements, left) {
   const { top } = box(elements[0]);
   return elements.map(element => {
     const words = element.ownerDocument.createRange();
-    words.selectNodeContents([...element.childNodes].findLast(node => node.nodeType === Node.TEXT_NODE));
+    words.selectNodeContents([...(element.querySelector("code") ?? element).childNodes].findLast(node => node.nodeType === Node.TEXT_NODE));
     return [...words.getClientRects()].map(line => ({ x: line.x - left, y: line.y - top, width: line.width }));
   });
 }
@@ -62,7 +66,7 @@ function linesOf(elements, left) {
 function compareWithPreview(where, rules, width) {
   const article = draw(rules, width, blocks.map(([, html]) => html).join(""));
   article.querySelector("figure div").style.height = inApp(".picture")[0].style.height;
-  const elements = [...article.querySelectorAll("h1, h2, h3, h4, h5, h6, p, li, figcaption")];
+  const elements = [...article.querySelectorAll("h1, h2, h3, h4, h5, h6, p, li, figcaption, pre")];
   const previewed = linesOf(inApp(".block p"), box(inApp(".sheet")[0]).left);
   check(previewed.length === elements.length, `${where} the preview has ${previewed.length} blocks`);
 

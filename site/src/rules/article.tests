@@ -154,7 +154,7 @@ test "an indent isn't code in a list, a paragraph, plain text or a wholly indent
   }
 }
 
-expect sample_of_prose(parse("A b.\n```\n    c\n\td")) == "A b. c d"
+expect sample_of_prose(parse("A b.\n```\n    c\n\td")) == "A b."
 
 test "inline code keeps its characters, and isn't taken for a heading" {
   expect outline("Call `__init__` with `*args`.\n\n`npm i`")
