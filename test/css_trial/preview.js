@@ -4,10 +4,12 @@ const app = document.querySelector("#app").contentWindow;
 const inApp = selector => [...app.document.querySelectorAll(selector)];
 
 const prose = "Text that looks right on a laptop often fails on a phone, so try it at every width. ".repeat(3).trim();
-const code = "const scale = steps.map(step => base * ratio ** step);";
+const codes = [
+  "const scale = steps.map(step => base * ratio ** step);",
+  `if (fit != off) {\n\tdo\tit\n\n      ${"deep   ".repeat(9)}\n}`,
+  "unbroken".repeat(12),
+];
 const title = "A heading that is long enough to wrap";
-
-const fenced = code => `~~~\n${code}\n~~~`;
 
 // Items go in by one level at a time, and come out by any number.
 const depths = [0, 1, 2, 3, 4, 5, 6, 6, 5, 2, 3, 0, 1, 2];
@@ -27,7 +29,7 @@ const blocks = [
   [`999. ${prose}`, `<ol start="999"><li>${prose}</li></ol>`],
   ["unbroken".repeat(12), `<p>${"unbroken".repeat(12)}</p>`],
   [`Caption: ${prose}`, `<figure><div></div><figcaption>${prose}</figcaption></figure>`],
-  [fenced(code), `<pre><code>${code}</code></pre>`],
+  ...codes.flatMap(code => [code, `<code>${code}</code>`].map(html => [`~~~\n${code}\n~~~`, `<pre>${html}</pre>`])),
   [`## ${title}`, `<h2>${title}</h2>`],
 ];
 
