@@ -47,7 +47,7 @@ The proofs stop at the numbers. What's written or drawn from them is **only test
 
 - That the exported CSS gives the same lengths as the page, and keeps the first three rules. test/css_in_browser.sh has Chromium work them out from 200 to 3840 px: for 16 chosen designs at every 8 px, and for the presets and 300 generated designs at about 20 widths each, which include the ends of the range.
 - That the exported CSS alone draws an article with the table's lines and spacing, on the grid and no smaller than the minimum. The same script measures some 2,200 generated articles, and holds ruby, formulas and form controls to the minimum.
-- That the preview and the exported CSS put each line of a heading, paragraph, list, quotation and caption in the same place. The script compares them for the 16 designs, at five widths each. Nested lists and code aren't compared, since the preview shows them flat and in the body font.
+- That the preview and the exported CSS put each line of a heading, paragraph, list, nested list, quotation, figure's caption and block of code in the same place. The script compares them for the 16 designs, at five widths each.
 - What the preview, the ruler, the findings and the table show.
 - Reading an article, measuring its font, saving, Undo and links.
 - That the views and reading an article don't panic.
@@ -63,7 +63,7 @@ A browser's lengths can differ from the table's in two known ways, neither of wh
 - A remedy may bring on other trouble, which the ruler then shows.
 - The allowance of 0.01255 px for rounding stands, and no design is refused for Chromium's cap of 10,000 px.
 - Replaced articles go when the tab closes.
-- A line's length is how many of your article's average characters fit in the column, in the body font as this browser draws it. The average is over the first 8,000 bytes of body text. A device with other fonts gets other numbers.
+- A line's length is how many of your article's average characters fit in the column, in the body font as this browser draws it. The average is over the first 8,000 bytes of body text, leaving out blocks of code. A device with other fonts gets other numbers.
 - The ruler and the findings cover the chosen range. You can preview beyond it, where the sizes stay level.
 - In text that isn't Markdown, a short line with no closing punctuation, or with a question mark, is taken for a heading. Emphasis and links become plain words. A caption, or a Markdown picture on a line of its own, gets a placeholder. A web page's other pictures are left out.
 - Text is Markdown if it has a `#` heading or front matter. There, a line that stands alone over `===` or `---` is a heading too.
@@ -72,7 +72,7 @@ A browser's lengths can differ from the table's in two known ways, neither of wh
 - A `*` or `_` with no partner in its block stays, and so does a lone backtick. A partner is the same mark, single or doubled, at the other end of some words. A line of nothing but such marks is a rule, and isn't shown.
 - A backslash before ASCII punctuation gives that character, as itself. Numeric entities are read, and so are amp, lt, gt, quot, nbsp, ndash, mdash, hellip and copy. Other names, and numbers that are no printable character, stay as typed. Controls and invisible marks such as the soft hyphen aren't printable, but spaces are.
 - A web page's words are never read as Markdown, apart from a list's typed bullets and `1.`s. In the editor, a character that could be has backticks round it. The exception is a paste that has only plain paragraphs, which may be Markdown from a document or a code editor, and is read as text. Even then its backslashes and entities stay, unless it has a `#` heading or front matter, or a code editor's style.
-- A block of code shows as body text, with its characters, indents and line breaks as typed. It's a web page's `<pre>`, or what's between fences of backticks or tildes. Fences and their labels aren't shown, and an unclosed fence runs to the end. In text that has front matter or a line marked as a Markdown heading, a block that's indented by four spaces is code too, unless that only nests it in a list. Inline code keeps its characters as well.
+- A block of code shows at the body's size, in the browser's monospace font as under the CSS, with its characters, indents and line breaks as typed. It's a web page's `<pre>`, or what's between fences of backticks or tildes. Fences and their labels aren't shown, and an unclosed fence runs to the end. In text that has front matter or a line marked as a Markdown heading, a block that's indented by four spaces is code too, unless that only nests it in a list. Inline code keeps its characters as well, but the preview leaves it in its line's font.
 - The preview indents nested items as the CSS does. In text, an item is nested in the nearest item above it in its list that's indented less, and any other block ends the items that aren't indented less than it is. An item's later paragraphs, and any heading, quotation or code in it, are still drawn at the column's full width.
 - A numbered list from a web page keeps its numbers, wherever it starts and even if it counts down. Letters and Roman numerals become plain numbers. In typed text, `1)` marks an item as `1.` does, and is shown as `1.`, as the CSS has it. A number over 999 marks one only if a tab follows its mark, since it's likelier to be a year.
 - The CSS gives sizes in rem, so they follow a reader's own text size. The page assumes the usual 16 px, and that nothing round the article takes up any width. The rules need CSS's `:has()` and `lh`, and the grid needs `round()`.

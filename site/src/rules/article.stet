@@ -184,14 +184,11 @@ pub fn contents(blocks: [Block]) -> Text {
   if counts.is_empty() { words } else { "{words}: {counts.join(", ")}" }
 }
 
-// Enough of the body text to find the width of its average character.
+// Enough of the body text to find the width of its average character. Code has its own font.
 pub fn sample_of_prose(blocks: [Block]) -> Text {
   prose = blocks
-    .filter(block => block.role() == :body)
-    .map(block => {
-      // The indents in code would make the average too narrow.
-      if block.kind is :code { block.text.words().list().join(" ") } else { block.text }
-    })
+    .filter(block => block.role() == :body and block.kind is not :code)
+    .map(block => block.text)
     .join(" ")
   if prose.is_blank() {
     return "An article with no paragraphs is measured by this sentence instead."

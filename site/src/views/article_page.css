@@ -32,7 +32,8 @@ p[role="heading"] { font-weight: 700 }
   font-style: italic;
 }
 
-.code { white-space: pre-wrap }
+/* The exported rules leave a <pre> the browser's own font and tab stops. */
+.code { font-family: monospace; white-space: pre-wrap; tab-size: 8 }
 
 /* A tag hangs beside the sheet, and stays the same size when the sheet is scaled down. */
 .tag {
