@@ -39,6 +39,10 @@ function tryExamples() {
     expectLength(`The height of ${html}`, box(draw(usual, 320, html).firstChild).height, height);
   }
 
+  const title = draw(usual, 320, "<table><caption>A<tr><td>Low tide</table>").querySelector("caption");
+  expectLength("The size of a table's caption", parseFloat(getComputedStyle(title).fontSize), 15.45);
+  expectLength("The line of a table's caption", box(title).height, 24);
+
   const reading = draw(usual, 320, "<p><ruby>A<rt>b</rt></ruby></p>").querySelector("rt");
   expectLength("The size of a reading over its word", parseFloat(getComputedStyle(reading).fontSize), 13);
 
