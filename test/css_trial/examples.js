@@ -15,9 +15,14 @@ function tryExamples() {
   }
 
   // The body is 53.71 px here, and these are 13. The space below a paragraph is 52.
-  for (const first of ["<h6>B</h6>", "<figure><figcaption>B</figcaption></figure>"]) {
+  for (const first of [
+    "<h6>B</h6>",
+    "<figure><figcaption>B</figcaption></figure>",
+    "<table><caption>B</table>",
+    "<table><caption>B<tr><td>C</table>",
+  ]) {
     const article = draw(largeBody, 1440, `<p>A</p><ol><li>${first}</ol>`);
-    const [before, small] = article.querySelectorAll("p, h6, figcaption");
+    const [before, small] = article.querySelectorAll("p, h6, figcaption, caption");
     expectLength(`The gap to an item that begins with ${first}`, gap(before, small), 52);
   }
 

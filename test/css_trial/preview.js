@@ -31,6 +31,8 @@ const blocks = [
   [`Caption: ${prose}`, `<figure><div></div><figcaption>${prose}</figcaption></figure>`],
   ...codes.flatMap(code => [code, `<code>${code}</code>`].map(html => [`~~~\n${code}\n~~~`, `<pre>${html}</pre>`])),
   [`## ${title}`, `<h2>${title}</h2>`],
+  // A caption is as wide as its table.
+  [`Caption: ${prose}`, `<div></div><table width="100%"><caption>${prose}</caption></table>`],
 ];
 
 async function until(isDone, what) {
@@ -67,8 +69,8 @@ function linesOf(elements, left) {
 
 function compareWithPreview(where, rules, width) {
   const article = draw(rules, width, blocks.map(([, html]) => html).join(""));
-  article.querySelector("figure div").style.height = inApp(".picture")[0].style.height;
-  const elements = [...article.querySelectorAll("h1, h2, h3, h4, h5, h6, p, li, figcaption, pre")];
+  for (const picture of article.querySelectorAll("div")) picture.style.height = inApp(".picture")[0].style.height;
+  const elements = [...article.querySelectorAll("h1, h2, h3, h4, h5, h6, p, li, figcaption, caption, pre")];
   const previewed = linesOf(inApp(".block p"), box(inApp(".sheet")[0]).left);
   check(previewed.length === elements.length, `${where} the preview has ${previewed.length} blocks`);
 

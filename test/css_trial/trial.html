@@ -3,8 +3,9 @@
 <script src="cases.js"></script>
 <script src="measuring.js"></script>
 <script>
-  // These are in the order of the roles, and of the lengths that cases.stet gives for each.
-  const tags = ["h1", "h2", "h3", "h4", "h5", "h6", "p", "figcaption"];
+  // These are in the order of the roles, and of the lengths that cases.stet gives for each. The
+  // last two tags share a role.
+  const tags = ["h1", "h2", "h3", "h4", "h5", "h6", "p", "figcaption", "caption"];
   const properties = ["font-size", "line-height", "margin-top", "margin-bottom"];
 
   // Chromium's floats have 24 bits, so past 8,000 px two roundings can come to more than 0.002.
@@ -28,15 +29,17 @@
     });
   }
 
+  const html = tags.map(tag => (tag === "caption" ? "<table><caption></table>" : `<${tag}></${tag}>`)).join("");
   cases.forEach((design, number) => {
-    const article = draw(design.rules, 200, tags.map(tag => `<${tag}></${tag}>`).join(""));
+    const article = draw(design.rules, 200, html);
     for (const { width, column, styles } of design.samples) {
       resize(width);
       const where = `In design ${number} at ${width} px,`;
       compare(`${where} the column`, article.querySelector("p").clientWidth, column);
-      const found = [...article.children].map(lengthsOf);
+      const found = [...article.querySelectorAll(tags.join())].map(lengthsOf);
       tags.forEach((tag, role) => {
-        properties.forEach((name, i) => compare(`${where} ${tag}'s ${name}`, found[role][i], styles[role][i]));
+        const style = styles[Math.min(role, 7)];
+        properties.forEach((name, i) => compare(`${where} ${tag}'s ${name}`, found[role][i], style[i]));
       });
       checkRules(where, found, design);
     }
