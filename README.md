@@ -14,13 +14,6 @@ Your design and your article stay in your browser. Copy link shares the design a
     stet test --thorough --scripts    # needs Chromium and Python 3
     stet release                      # writes the site to site/dist
 
-## Questions for the owner
-
-The brief doesn't settle these. Each says what the page does today.
-
-- **Should the preview nest lists, and set code in a monospace font?** It shows them flat and in the body font, so the CSS breaks their lines elsewhere. It also sets a table's caption on the caption's step, where the CSS gives it the body's.
-- **How much Markdown should be read?** Tables and marks inside a quotation aren't. Markdown that's copied from a web page's `<pre>` is one block of code.
-
 ## The rules that it keeps
 
 These are **proved** of the lengths that the page works out, for every design and every whole width from 200 to 3840 px:
@@ -47,7 +40,7 @@ The proofs stop at the numbers. What's written or drawn from them is **only test
 
 - That the exported CSS gives the same lengths as the page, and keeps the first three rules. test/css_in_browser.sh has Chromium work them out from 200 to 3840 px: for 16 chosen designs at every 8 px, and for the presets and 300 generated designs at about 20 widths each, which include the ends of the range.
 - That the exported CSS alone draws an article with the table's lines and spacing, on the grid and no smaller than the minimum. The same script measures some 2,200 generated articles, and holds ruby, formulas and form controls to the minimum.
-- That the preview and the exported CSS put each line of a heading, paragraph, list, nested list, quotation, figure's caption and block of code in the same place. The script compares them for the 16 designs, at five widths each.
+- That the preview and the exported CSS put each line of a heading, paragraph, list, nested list, quotation, caption and block of code in the same place. The script compares them for the 16 designs, at five widths each.
 - What the preview, the ruler, the findings and the table show.
 - Reading an article, measuring its font, saving, Undo and links.
 - That the views and reading an article don't panic.
@@ -71,12 +64,14 @@ A browser's lengths can differ from the table's in two known ways, neither of wh
 - Front matter runs from a first line of `---` to the next such line, and its own first line begins with a word and a colon. It isn't shown. If the article has no H1, its `title:` becomes one, without enclosing quotation marks.
 - A `*` or `_` with no partner in its block stays, and so does a lone backtick. A partner is the same mark, single or doubled, at the other end of some words. A line of nothing but such marks is a rule, and isn't shown.
 - A backslash before ASCII punctuation gives that character, as itself. Numeric entities are read, and so are amp, lt, gt, quot, nbsp, ndash, mdash, hellip and copy. Other names, and numbers that are no printable character, stay as typed. Controls and invisible marks such as the soft hyphen aren't printable, but spaces are.
+- **Markdown's tables, and marks inside a quotation, aren't read.** A table's rows run together as a paragraph, and a `#` or a `-` after `>` is shown as typed. Markdown that's copied from a web page's `<pre>` is one block of code.
 - A web page's words are never read as Markdown, apart from a list's typed bullets and `1.`s. In the editor, a character that could be has backticks round it. The exception is a paste that has only plain paragraphs, which may be Markdown from a document or a code editor, and is read as text. Even then its backslashes and entities stay, unless it has a `#` heading or front matter, or a code editor's style.
 - A block of code shows at the body's size, in the browser's monospace font as under the CSS, with its characters, indents and line breaks as typed. It's a web page's `<pre>`, or what's between fences of backticks or tildes. Fences and their labels aren't shown, and an unclosed fence runs to the end. In text that has front matter or a line marked as a Markdown heading, a block that's indented by four spaces is code too, unless that only nests it in a list. Inline code keeps its characters as well, but the preview leaves it in its line's font.
 - The preview indents nested items as the CSS does. In text, an item is nested in the nearest item above it in its list that's indented less, and any other block ends the items that aren't indented less than it is. An item's later paragraphs, and any heading, quotation or code in it, are still drawn at the column's full width.
 - A numbered list from a web page keeps its numbers, wherever it starts and even if it counts down. Letters and Roman numerals become plain numbers. In typed text, `1)` marks an item as `1.` does, and is shown as `1.`, as the CSS has it. A number over 999 marks one only if a tab follows its mark, since it's likelier to be a year.
 - The CSS gives sizes in rem, so they follow a reader's own text size. The page assumes the usual 16 px, and that nothing round the article takes up any width. The rules need CSS's `:has()` and `lh`, and the grid needs `round()`.
 - The CSS gives headings, paragraphs, lists, quotations and captioned figures the preview's spacing and text widths, with the grid on or off. Only the space above the first block may differ. A quotation gets the preview's bar and italics too, so that its lines break in the same places.
+- The CSS sets a table's caption as a caption, as the preview does. It's as wide as its table, so its lines match the preview's only if the table fills the column.
 - If a list's item holds a heading or a caption, the CSS keeps its marker to twice the size of the smallest heading or caption. A larger one could push the item off the grid.
 - Nested lists, blocks of code and horizontal rules keep the grid, with a paragraph's space below them. A block of code has the body's size, and its long lines wrap.
 - Inline code, small print, bold, italics, subscripts and superscripts don't make a line taller. For that, your page has to begin with `<!doctype html>`, and if you display one of them as a block, give it a line height.

@@ -14,7 +14,7 @@ must not panic
 const headings = "h1, h2, h3, h4, h5, h6"
 
 const blocks =
-  ".article :where({headings}, p, ul, ol, li, dl, blockquote, figure, figcaption, pre, hr)"
+  ".article :where({headings}, p, ul, ol, li, dl, blockquote, figure, figcaption, caption, pre, hr)"
 
 const pictures = "img, svg, video, canvas, iframe"
 const code = "code, kbd, samp, tt"
@@ -72,7 +72,7 @@ fn size_of(chosen: Design, step: Step) -> Text {
 fn selector_of(role: Role) -> Text {
   match role {
     :body => ".article"
-    :caption => ".article figcaption"
+    :caption => ".article caption,\n.article figcaption"
     else => ".article {role.name}"
   }
 }
@@ -115,6 +115,7 @@ fn block_rules(chosen: Design) -> List<Text> {
       "border-inline-start: {indents.quote_bar} solid rgb(128 128 128 / 0.3);",
       "font-style: italic;",
     ]),
+    rule(".article :where(caption)", ["text-align: start;"]),
     rule(".article :where(figure)", ["margin-inline: 0;"]),
     rule(".article :where(figure:has(> figcaption:last-child))", [
       "/* The space below it is its caption's. */",
