@@ -11,6 +11,15 @@ test "only the ratios that are too small are raised" {
     == "Set the narrow ratio to 1.3 and the wide ratio to 1.3"
 }
 
+test "a ratio is raised only to the first step of 0.005 that clears the collapse" {
+  expect offer(:collapse, Design { limits: Limits { contrast: 16 } })
+    == "Set the narrow ratio to 1.16"
+}
+
+test "the column is narrowed only to the widest ten of pixels that the longest line would fill" {
+  expect remedy_for(:long_lines, Design {}, 0.4)?.label == "Set the column to 580 px"
+}
+
 test "headings on one step are moved apart, if there's a step left" {
   mended = remedy_for(:collapse, Design { ..plain, steps: Steps { h4: 3 } }, 0.5)?.mended
   expect mended == Design { ..plain, steps: Steps { h1: 6, h2: 5, h3: 4, h4: 3 } }
