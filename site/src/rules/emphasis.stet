@@ -1,4 +1,4 @@
-// Markdown's marks of emphasis, which are *, **, _ and __. Each needs a partner that's just like it.
+// Markdown's marks of emphasis, which are *, **, _ and __. Each needs a partner just like it.
 import unicode
 import ./escapes
 import ./inline_code { stand_in }

@@ -1,4 +1,4 @@
-// Markdown's two ways to write a character so that it's no mark: after a backslash, or as an entity.
+// Markdown's two ways to write a character so that it's no mark: an escape, and an entity.
 import unicode
 
 const punctuation = ascii_set_where(c => c is '!'..='/' | ':'..='@' | '['..='`' | '{'..='~')

@@ -61,8 +61,9 @@ view Words(block: Block) {
   match block.kind {
     :heading(role) => <p role="heading" aria-level={Int(role) + 1} dir="auto">{block.text}</p>
     :paragraph | :figure => <p dir="auto">{block.text}</p>
-    :item(marker) => 
-      <p class="item" dir="auto" style.--depth={block.depth}><span>{marker}</span>{block.text}</p>
+    :item(marker) => <p class="item" dir="auto" style.--depth={block.depth}>
+      <span>{marker}</span>{block.text}
+    </p>
     :quote => <p class="quote" dir="auto">{block.text}</p>
     :code => <p class="code" dir="auto">{block.text}</p>
   }
