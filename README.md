@@ -35,6 +35,7 @@ These are proved too:
 - A setting takes just the numbers that are within its limits and its precision, and that keep the narrow screen narrower than the wide one. It changes nothing else in the design. Reading the number from what you typed is only tested.
 - Moving a heading to another step takes along just those that it would have passed.
 - A remedy changes only the column, or the ratios and the headings' steps, and the search for one ends. That it clears its trouble across the whole range is checked on every call, and one that wouldn't isn't offered. Finding one is only tested.
+- A remedy raises a ratio only to the first step of 0.005, counted from your own ratio, that clears the collapse on that ratio's screen. It narrows the column only to the widest ten of pixels that the longest line allowed would fill, wherever lines run long.
 
 The proofs stop at the numbers. What's written or drawn from them is **only tested**, as is the rest:
 

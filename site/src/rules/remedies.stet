@@ -1,9 +1,10 @@
 // Changes that would clear a kind of trouble. A search proposes one, and it's only offered if it
 // works at every width in the range.
-import ./design { Design, Ratio, Width }
+import ./design { Design, Ratio, Screen, Width }
 import ./lines { CharacterWidth }
 import ./pixels
 import ./roles { Steps }
+import ./scale
 import ./trouble { Trouble }
 
 must not panic
@@ -40,6 +41,21 @@ pub fn remedy_for(kind: Trouble, chosen: Design, character: CharacterWidth) -> R
     }
   }
 
+  // A ratio is raised only to the first step of 0.005 that clears the collapse on its own screen.
+  claim if kind == :collapse and result is some(Remedy { mended: after, .. }) {
+    is_first_to_clear(after, after.narrow, chosen.narrow.ratio)
+      and is_first_to_clear(after, after.wide, chosen.wide.ratio)
+  }
+
+  // The column is the widest ten of pixels that the longest line allowed would fill, wherever lines
+  // run long.
+  claim if kind == :long_lines and result is some(Remedy { mended: after, .. }) {
+    after.widest_column % 10 == 0
+      and is_filled(after.widest_column, chosen, character)
+      and (after.widest_column + 10 > chosen.widest_column
+        or not is_filled(after.widest_column + 10, chosen, character))
+  }
+
   // The page waits for this search at every change.
   claim terminates
 
@@ -51,6 +67,33 @@ pub fn remedy_for(kind: Trouble, chosen: Design, character: CharacterWidth) -> R
 
   if not trouble.spans_with(kind, mended, character).is_empty() { return none }
   Remedy { label: describe_change(chosen, mended), mended }
+}
+
+// Whether this screen's ratio is some steps up from `start`, and each earlier one has a collapse.
+spec fn is_first_to_clear(chosen: Design, screen: Screen, start: Ratio) -> Bool {
+  screen.ratio >= start and (screen.ratio - start).units % 5 == 0 and every ratio: Ratio {
+    if start <= ratio < screen.ratio and (ratio - start).units % 5 == 0 {
+      lower = Screen { ..screen, ratio }
+      trial = if screen == chosen.narrow {
+        Design { ..chosen, narrow: lower }
+      } else {
+        Design { ..chosen, wide: lower }
+      }
+
+      trouble.has_collapse(trial, screen.width)
+    }
+  }
+}
+
+// Whether the longest line allowed would fill this column, at each width where lines run long.
+spec fn is_filled(column: Int, chosen: Design, character: CharacterWidth) -> Bool {
+  every width: Width {
+    if chosen.narrow.width <= width <= chosen.wide.width
+        and trouble.occurs(:long_lines, chosen, character, width) {
+      size = scale.size_at(chosen, :body, width)
+      column * 1_000_000_000 <= chosen.limits.longest_line * size.units * character.units
+    }
+  }
 }
 
 fn with_open_headings(chosen: Design) -> Design? {
@@ -76,12 +119,26 @@ fn separate_steps(chosen: Design) -> Steps? {
 
 // The first ratio from `start` up that keeps the headings apart at one end of the range.
 fn least_ratio(chosen: Design, end: Width, start: Ratio) -> Ratio? {
-  var trial = copy chosen, ratio = start
-  loop {
-    trial.narrow.ratio = ratio
-    trial.wide.ratio = ratio
-    if not trouble.has_collapse(trial, end) { return ratio }
+  var ratio = start
+  while trouble.has_collapse(with_ratio(chosen, ratio), end) {
+    invariant ratio >= start and (ratio - start).units % 5 == 0
+    invariant every tried: Ratio {
+      if start <= tried < ratio and (tried - start).units % 5 == 0 {
+        trouble.has_collapse(with_ratio(chosen, tried), end)
+      }
+    }
+
     ratio = try Ratio.of(ratio + 0.005)
+  }
+
+  ratio
+}
+
+fn with_ratio(chosen: Design, ratio: Ratio) -> Design {
+  Design {
+    ..chosen,
+    narrow: Screen { ..chosen.narrow, ratio },
+    wide: Screen { ..chosen.wide, ratio },
   }
 }
 
@@ -89,6 +146,20 @@ fn least_ratio(chosen: Design, end: Width, start: Ratio) -> Ratio? {
 fn with_narrower_column(chosen: Design, character: CharacterWidth) -> Design? {
   var widest = pixels.whole(chosen.widest_column)
   for width in chosen.narrow.width..=chosen.wide.width {
+    invariant widest <= pixels.whole(chosen.widest_column)
+    invariant every earlier: Width {
+      if chosen.narrow.width <= earlier < width
+          and trouble.occurs(:long_lines, chosen, character, earlier) {
+        widest <= lines.limit_at(chosen, character, earlier)
+      }
+    }
+
+    invariant widest == pixels.whole(chosen.widest_column) or any earlier: Width {
+      chosen.narrow.width <= earlier < width
+        and trouble.occurs(:long_lines, chosen, character, earlier)
+        and widest == lines.limit_at(chosen, character, earlier)
+    }
+
     if trouble.occurs(:long_lines, chosen, character, width) {
       widest = min(widest, lines.limit_at(chosen, character, width))
     }
