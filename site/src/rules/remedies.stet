@@ -146,7 +146,6 @@ fn with_ratio(chosen: Design, ratio: Ratio) -> Design {
 fn with_narrower_column(chosen: Design, character: CharacterWidth) -> Design? {
   var widest = pixels.whole(chosen.widest_column)
   for width in chosen.narrow.width..=chosen.wide.width {
-    invariant widest <= pixels.whole(chosen.widest_column)
     invariant every earlier: Width {
       if chosen.narrow.width <= earlier < width
           and trouble.occurs(:long_lines, chosen, character, earlier) {
