@@ -29,7 +29,7 @@ These are **proved** of the lengths that the page works out, for every design an
 These are proved too:
 
 - The findings cover every width in the chosen range that has their trouble, and no other. Lines are long where more characters fit than your longest line, and short where your shortest doesn't fit. Headings collapse where a compared one exceeds the next by less than your gap, allowing 0.01255 px for rounding. So two of the same size always do, and two on different steps never do if both ratios give your gap and the minimum holds neither. Text is held where the minimum changes any size.
-- The levels that are listed as not compared are just those that your article has below Levels compared. That the page shows them, with other trouble or without, is only tested.
+- The levels that are listed as not compared are just those that your article has below Levels compared. Finding its levels, and that the page shows the list with other trouble or without, is only tested.
 - "See it" names a width within its finding, where lines are longest or shortest, or headings are closest to a tenth of a percent. That it's the worst one for held text is only tested.
 - **No design can cause a panic** in working out its lengths, findings, remedies, chart, table or CSS. Nor can anything that's typed into a setting, or decoding any link. The limits are on a design's type, and a link or a saved design is checked against them each time it's read.
 - A setting takes just the numbers that are within its limits and its precision, and that keep the narrow screen narrower than the wide one. It changes nothing else in the design. Reading the number from what you typed is only tested.

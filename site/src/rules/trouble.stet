@@ -1,5 +1,4 @@
 // Finds the widths at which a design reads badly.
-import ./article { Block }
 import ./design { Design, Width }
 import ./lines { CharacterWidth }
 import ./pixels
@@ -99,16 +98,15 @@ pub fn occurs(trouble: Trouble, design: Design, character: CharacterWidth, width
 
 pub fn compared_pairs(design: Design) -> [Pair] { pairs[..design.limits.headings - 1] }
 
-// The article's levels of heading that the findings say nothing about, from the highest down.
-pub fn uncompared(design: Design, blocks: [Block]) -> List<Role> {
+// The levels of heading in use that the findings say nothing about, from the highest down.
+pub fn uncompared(design: Design, used: [Role]) -> List<Role> {
   claim every role: Role {
-    result.has(role)
-      == (design.limits.headings <= Int(role) < 6 and blocks.any(block => block.role() == role))
+    result.has(role) == (used.has(role) and role.is_heading() and Int(role) >= design.limits.headings)
   }
 
   claim every i in 1..result.size { result[i - 1].outranks(result[i]) }
 
-  Role.all[design.limits.headings..6].filter(role => blocks.any(block => block.role() == role))
+  Role.all[design.limits.headings..6].filter(role => used.has(role))
 }
 
 pub fn has_collapse(design: Design, width: Width) -> Bool {

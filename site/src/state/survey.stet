@@ -10,8 +10,9 @@ import ./viewport
 
 pub var character: CharacterWidth = 0.5
 pub live findings = trouble.findings(studio.current, @character)
-pub live uncompared = trouble.uncompared(studio.current, manuscript.blocks)
+pub live uncompared = trouble.uncompared(studio.current, @roles)
 
+live roles = manuscript.blocks.map(block => block.role())
 live face = studio.current.body_face
 live prose = article.sample_of_prose(manuscript.blocks)
 
