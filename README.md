@@ -29,7 +29,7 @@ These are **proved** of the lengths that the page works out, for every design an
 These are proved too:
 
 - The findings cover every width in the chosen range that has their trouble, and no other. Lines are long where more characters fit than your longest line, and short where your shortest doesn't fit. Headings collapse where a compared one exceeds the next by less than your gap, allowing 0.01255 px for rounding. So two of the same size always do, and two on different steps never do if both ratios give your gap and the minimum holds neither. Text is held where the minimum changes any size.
-- The levels that are listed as not compared are just those that your article has below Levels compared. Finding its levels, and that the page shows the list with other trouble or without, is only tested.
+- The levels that are listed as not compared are just those that your article has below Levels compared. Reading its headings, and showing that list with other trouble or without, are only tested.
 - "See it" names a width within its finding, where lines are longest or shortest, or headings are closest to a tenth of a percent. That it's the worst one for held text is only tested.
 - **No design can cause a panic** in working out its lengths, findings, remedies, chart, table or CSS. Nor can anything that's typed into a setting, or decoding any link. The limits are on a design's type, and a link or a saved design is checked against them each time it's read.
 - A setting takes just the numbers that are within its limits and its precision, and that keep the narrow screen narrower than the wide one. It changes nothing else in the design. Reading the number from what you typed is only tested.
@@ -41,7 +41,7 @@ The proofs stop at the numbers. What's written or drawn from them is **only test
 
 - That the exported CSS gives the same lengths as the page, and keeps the first three rules. test/css_in_browser.sh has Chromium work them out from 200 to 3840 px: for 16 chosen designs at every 8 px, and for the presets and 300 generated designs at about 20 widths each, which include the ends of the range.
 - That the exported CSS alone draws an article with the table's lines and spacing, on the grid and no smaller than the minimum. The same script measures some 2,200 generated articles, and holds ruby, formulas and form controls to the minimum.
-- That the preview and the exported CSS put each line of a heading, paragraph, list, nested list, quotation, caption and block of code in the same place. The script compares them for the 16 designs, at five widths each.
+- That the preview and the exported CSS put each line of a heading, paragraph, list, nested list, quotation, caption and block of code in the same place. The script compares them for the 16 designs, at six widths each.
 - What the preview, the ruler, the findings and the table show.
 - Reading an article, measuring its font, saving, Undo and links.
 - That the views and reading an article don't panic.
@@ -65,7 +65,7 @@ A browser's lengths can differ from the table's in two known ways, neither of wh
 - Front matter runs from a first line of `---` to the next such line, and its own first line begins with a word and a colon. It isn't shown. If the article has no H1, its `title:` becomes one, without enclosing quotation marks.
 - A `*` or `_` with no partner in its block stays, and so does a lone backtick. A partner is the same mark, single or doubled, at the other end of some words. A line of nothing but such marks is a rule, and isn't shown.
 - A backslash before ASCII punctuation gives that character, as itself. Numeric entities are read, and so are amp, lt, gt, quot, nbsp, ndash, mdash, hellip and copy. Other names, and numbers that are no printable character, stay as typed. Controls and invisible marks such as the soft hyphen aren't printable, but spaces are.
-- **Markdown's tables, and marks inside a quotation, aren't read.** A table's rows run together as a paragraph, and a `#` or a `-` after `>` is shown as typed. Markdown that's copied from a web page's `<pre>` is one block of code.
+- **Markdown's tables, and marks inside a quotation, aren't read.** A table's rows run together as a paragraph, and a `#` or a `-` after `>` is shown as typed, though a quotation's emphasis, links and escapes are read. Markdown that's copied from a web page's `<pre>` is one block of code.
 - A web page's words are never read as Markdown, apart from a list's typed bullets and `1.`s. In the editor, a character that could be has backticks round it. The exception is a paste that has only plain paragraphs, which may be Markdown from a document or a code editor, and is read as text. Even then its backslashes and entities stay, unless it has a `#` heading or front matter, or a code editor's style.
 - A block of code shows at the body's size, in the browser's monospace font as under the CSS, with its characters, indents and line breaks as typed. It's a web page's `<pre>`, or what's between fences of backticks or tildes. Fences and their labels aren't shown, and an unclosed fence runs to the end. In text that has front matter or a line marked as a Markdown heading, a block that's indented by four spaces is code too, unless that only nests it in a list. Inline code keeps its characters as well, but the preview leaves it in its line's font.
 - The preview indents nested items as the CSS does. In text, an item is nested in the nearest item above it in its list that's indented less, and any other block ends the items that aren't indented less than it is. An item's later paragraphs, and any heading, quotation or code in it, are still drawn at the column's full width.
@@ -73,7 +73,7 @@ A browser's lengths can differ from the table's in two known ways, neither of wh
 - The CSS gives sizes in rem, so they follow a reader's own text size. The page assumes the usual 16 px, and that nothing round the article takes up any width. The rules need CSS's `:has()` and `lh`, and the grid needs `round()`.
 - The CSS gives headings, paragraphs, lists, quotations and captioned figures the preview's spacing and text widths, with the grid on or off. Only the space above the first block may differ. A quotation gets the preview's bar and italics too, so that its lines break in the same places.
 - The CSS sets a table's caption as a caption, as the preview does. It's as wide as its table, so its lines match the preview's only if the table fills the column.
-- If a list's item holds a heading or a caption, the CSS keeps its marker to twice the size of the smallest heading or caption. A larger one could push the item off the grid.
+- If a list's item holds a heading or a figure's caption, the CSS keeps its marker to twice the size of the smallest heading or caption. A larger one could push the item off the grid.
 - Nested lists, blocks of code and horizontal rules keep the grid, with a paragraph's space below them. A block of code has the body's size, and its long lines wrap.
 - Inline code, small print, bold, italics, subscripts and superscripts don't make a line taller. For that, your page has to begin with `<!doctype html>`, and if you display one of them as a block, give it a line height.
 - Ruby and formulas keep the minimum, and may make a line taller.

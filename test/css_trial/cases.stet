@@ -111,7 +111,7 @@ fn main() {
   var dice = random.new(1), cases = List<Case>()
   for chosen in designs + Typeface.all.map(set_solid) {
     tried = case_of(chosen, widths_for(chosen, 8, edit dice), 100)
-    cases.push(Case { ..tried, previewed: [200, 361, 768, 1440, 3840] })
+    cases.push(Case { ..tried, previewed: [200, 320, 361, 768, 1440, 3840] })
   }
 
   var others = Preset.all.map(preset => preset.design())

@@ -101,7 +101,8 @@ pub fn compared_pairs(design: Design) -> [Pair] { pairs[..design.limits.headings
 // The levels of heading in use that the findings say nothing about, from the highest down.
 pub fn uncompared(design: Design, used: [Role]) -> List<Role> {
   claim every role: Role {
-    result.has(role) == (used.has(role) and role.is_heading() and Int(role) >= design.limits.headings)
+    result.has(role)
+      == (used.has(role) and role.is_heading() and Int(role) >= design.limits.headings)
   }
 
   claim every i in 1..result.size { result[i - 1].outranks(result[i]) }

@@ -32,8 +32,8 @@ p[role="heading"] { font-weight: 700 }
   font-style: italic;
 }
 
-/* The exported rules leave a <pre> the browser's own font and tab stops. */
-.code { font-family: monospace; white-space: pre-wrap; tab-size: 8 }
+/* The exported rules leave a <pre> the browser's own font. */
+.code { font-family: monospace; white-space: pre-wrap }
 
 /* A tag hangs beside the sheet, and stays the same size when the sheet is scaled down. */
 .tag {
