@@ -48,13 +48,24 @@ The proofs stop at the numbers. What's written or drawn from them is **only test
 
 A browser's lengths can differ from the table's in two known ways, neither of which breaks the first three rules. Chromium sets no text larger than 10,000 px, though the largest design asks for 10,240. And its floats have about seven digits, so a length that close to where snapping changes direction may go to the neighboring unit.
 
+## Headings that don't fit
+
+A heading of any level doesn't fit where it has a word that's wider than the column, or takes more lines than Heading lines. That's a setting from 1 to 10. It's 4 by default, and in designs and links from before it was added.
+
+- Headings are measured in the heading font, bold, as this browser draws it. A line takes as many words as fit. An exact fit is a fit, and a space at a line's end takes no room.
+- A word keeps its punctuation. It ends at a space, though not a no-break one, or after a hyphen or a dash. Each Chinese or Japanese character is a word.
+- "See it" goes to where a word overruns by the most pixels or, if none does in that finding, to where a heading takes the most lines. Ties go to the narrowest width, and then to the first heading. It scrolls the preview to that heading, and the preview tints every heading that doesn't fit.
+- The remedy **by ratio** lowers the ratio of each screen where a heading doesn't fit, by steps of 0.005, to the first at which all fit there. It never goes below 1.
+- The remedy **by steps** gives each level, from H1 down, the highest step that's no higher than its own and at which its headings fit across the range. It stays below the level above it, or no higher if they shared a step. Body and captions stay put.
+- Each is offered only if it clears this trouble across the whole range. With neither, there's advice.
+
 ## What was decided
 
 - The minimum holds even with the grid off. The brief could be read either way.
 - The grid snaps line heights and spacing to the nearest unit, but rounds a line up if it would be no taller than its text. It doesn't shift each font's baseline onto a grid line.
 - Headings collapse where one is less than 15% larger than the next, from H1 to H4. A line is long above 80 characters, and short below 30. All of these are settings. A heading that's smaller than the body isn't marked.
 - "No trouble" names the levels that were compared. If your article has deeper ones, the findings always say so, and a button raises Levels compared to its deepest. Undo takes that back.
-- A remedy may bring on other trouble, which the ruler then shows.
+- A remedy may bring on other trouble. Beside it are the kinds that it would bring on, each with the widths that would be newly marked. The button that raises Levels compared isn't a remedy, and has no warning.
 - The allowance of 0.01255 px for rounding stands, and no design is refused for Chromium's cap of 10,000 px.
 - Replaced articles go when the tab closes.
 - A line's length is how many of your article's average characters fit in the column, in the body font as this browser draws it. The average is over the first 8,000 bytes of body text, leaving out blocks of code. A device with other fonts gets other numbers.
