@@ -26,6 +26,7 @@ pub type Gap = Hundredths where 0 <= it <= 4
 pub type Percent = Int where 1 <= it <= 50
 pub type LineLength = Int where 10 <= it <= 160
 pub type HeadingCount = Int where 2 <= it <= 6
+pub type LineCount = Int where 1 <= it <= 10
 
 // The scale at one end of the range of widths.
 pub data Screen { width: Width, base: FontSize, ratio: Ratio }
@@ -46,6 +47,8 @@ pub data Limits {
   contrast: Percent = 15,
   // How many levels of heading are compared, from H1 down.
   headings: HeadingCount = 4,
+  // The most lines that a heading may take.
+  heading_lines: LineCount = 4,
   longest_line: LineLength = 80,
   shortest_line: LineLength = 30,
 }

@@ -26,7 +26,7 @@ pub const largest = Design {
   },
   widest_column: 3840,
   margin: 80,
-  limits: Limits { contrast: 50, headings: 6, longest_line: 160, shortest_line: 160 },
+  limits: Limits { contrast: 50, headings: 6, heading_lines: 10, longest_line: 160, shortest_line: 160 },
 }
 
 // Every number is as small as it can be.
@@ -45,7 +45,7 @@ pub const smallest = Design {
   },
   widest_column: 200,
   margin: 0,
-  limits: Limits { contrast: 1, headings: 2, longest_line: 10, shortest_line: 10 },
+  limits: Limits { contrast: 1, headings: 2, heading_lines: 1, longest_line: 10, shortest_line: 10 },
 }
 
 // Pieces of code that would mean something else in Markdown.

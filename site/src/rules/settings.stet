@@ -24,6 +24,7 @@ pub table Setting | label: Str | unit: Str | least: Thousandths | most: Thousand
   margin          | "Side margins"    | "px" | 0   | 80   | 1     | 1
   contrast        | "Heading gap"     | "%"  | 1   | 50   | 1     | 1
   headings        | "Levels compared" | ""   | 2   | 6    | 1     | 1
+  heading_lines   | "Heading lines"   | ""   | 1   | 10   | 1     | 1
   longest_line    | "Longest line"    | ""   | 10  | 160  | 1     | 1
   shortest_line   | "Shortest line"   | ""   | 10  | 160  | 1     | 1
 }
@@ -49,6 +50,7 @@ pub fn Setting.value_in(self, chosen: Design) -> Thousandths {
     :margin => from_whole(chosen.margin)
     :contrast => from_whole(chosen.limits.contrast)
     :headings => from_whole(chosen.limits.headings)
+    :heading_lines => from_whole(chosen.limits.heading_lines)
     :longest_line => from_whole(chosen.limits.longest_line)
     :shortest_line => from_whole(chosen.limits.shortest_line)
   }
@@ -125,6 +127,7 @@ fn Setting.store(self, edit chosen: Design, value: Thousandths) {
     :margin => chosen.margin = whole
     :contrast => chosen.limits.contrast = whole
     :headings => chosen.limits.headings = whole
+    :heading_lines => chosen.limits.heading_lines = whole
     :longest_line => chosen.limits.longest_line = whole
     :shortest_line => chosen.limits.shortest_line = whole
   }

@@ -16,7 +16,7 @@ test "each setting takes the values at its limits, and changes no other" {
 
 // The claims read each setting by value_in, so they'd miss two that were swapped there too.
 test "each setting goes to the part of the design that it names" {
-  typed = "300 15 1.12 1500 21 1.3 11 5 1.4 1.1 2 0.3 0.9 700 25 12 3 70 35".words().list()
+  typed = "300 15 1.12 1500 21 1.3 11 5 1.4 1.1 2 0.3 0.9 700 25 12 3 7 70 35".words().list()
   var chosen = Design {}
   for i, setting in Setting.all { chosen = setting.entered(chosen, typed[i]) }
   expect chosen == Design {
@@ -33,7 +33,13 @@ test "each setting goes to the part of the design that it names" {
     },
     widest_column: 700,
     margin: 25,
-    limits: Limits { contrast: 12, headings: 3, longest_line: 70, shortest_line: 35 },
+    limits: Limits {
+      contrast: 12,
+      headings: 3,
+      heading_lines: 7,
+      longest_line: 70,
+      shortest_line: 35,
+    },
   }
 }
 

@@ -1,4 +1,4 @@
-import test_tabs { open_tab }
+import test_tabs { open_blank_tab, open_tab }
 import ../rules/examples { largest, plain, smallest }
 import ../views/driving { EvenFonts, enter, open_with }
 import ./fonts { Fonts }
@@ -50,8 +50,38 @@ test "a link can hold the largest and the smallest designs, and nothing past the
     `{"wide":{"width":3840,"base":40,"ratio":2.001}}`,
     `{"steps":{"h1":9}}`,
     `{"minimum":5.99}`,
+    `{"limits":{"heading_lines":0}}`,
+    `{"limits":{"heading_lines":11}}`,
     `{"rhythm":{"grid_unit":1}}`,
   ] {
     expect decode(codec.base64(text)) is none
   }
+}
+
+test "Heading lines outlasts a reload, and a link carries it" {
+  tab = open_with(plain)
+  enter(tab, "Heading lines", "2")
+  tab.reload()
+  expect tab.value("Heading lines") == "2"
+  tab.click("Copy link")
+  link = tab.copied() else ""
+  expect open_tab("/#{link.cut('#').1 else ""}", browser: "friend").value("Heading lines") == "2"
+}
+
+test "a design from before Heading lines opens whole, with 4" {
+  earlier = `{"narrow":{"width":320,"base":18,"ratio":1.1},`
+    + `"wide":{"width":1440,"base":22,"ratio":1.25},`
+    + `"steps":{"h1":6,"h2":4,"h3":3,"h4":2,"h5":1,"h6":0,"body":0,"caption":-1},"minimum":13,`
+    + `"rhythm":{"body_leading":1.5,"heading_leading":1.15,"above_heading":1.25,`
+    + `"below_heading":0.5,"below_paragraph":1,"has_grid":true,"grid_unit":4},`
+    + `"heading_face":"grotesque","body_face":"book","widest_column":660,"margin":20,`
+    + `"limits":{"contrast":12,"headings":5,"longest_line":70,"shortest_line":35}}`
+  is_linked = each(false, true)
+  tab = open_blank_tab()
+  if not is_linked { tab.store(:local, "design", earlier) }
+  tab.visit(if is_linked { link_to(earlier) } else { "/" })
+  fields = [
+    "Narrow base", "H1 step", "Heading gap", "Levels compared", "Heading lines", "Longest line",
+  ]
+  expect fields.map(field => tab.value(field)) == ["18", "6", "12", "5", "4", "70"]
 }

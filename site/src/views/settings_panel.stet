@@ -31,6 +31,10 @@ pub view SettingsPanel() {
       <NumberField setting={:contrast}/>
       <NumberField setting={:headings}/>
       <small>"Headings collapse where one isn’t at least this much larger than the next."</small>
+      <NumberField setting={:heading_lines}/>
+      <small>
+        "A heading doesn’t fit where it takes more, or a word is wider than the column."
+      </small>
       <NumberField setting={:longest_line}/>
       <NumberField setting={:shortest_line}/>
       <small>"Lines are counted in your article’s average character, in the body font."</small>

@@ -62,3 +62,25 @@ test "with the grid on, every block that's drawn starts and ends on a grid line"
     tab.click("Baseline grid")
   }
 }
+
+test "Heading lines takes a whole number from 1 to 10, and can be undone" {
+  tab = open_with(plain)
+  expect tab.value("Heading lines") == "4"
+  for taken in ["1", "10"] {
+    enter(tab, "Heading lines", taken)
+    expect tab.value("Heading lines") == taken and tab.count(css(".number-field small")) == 0
+  }
+
+  out_of_range = "Enter a number from 1 to 10."
+  for (refused, why) in [
+    ("0", out_of_range),
+    ("11", out_of_range),
+    ("2.5", "Enter a whole number."),
+  ] {
+    enter(tab, "Heading lines", refused)
+    expect tab.texts(css(".number-field small")) == [why] and tab.value("Heading lines") == "10"
+  }
+
+  tab.click("Undo")
+  expect tab.value("Heading lines") == "1"
+}
