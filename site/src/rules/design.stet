@@ -9,6 +9,7 @@ pub type Thousandths = Decimal(3)
 
 pub const least_width = 200
 pub const greatest_width = 3840
+pub const most_lines = 10
 
 // These four are in CSS pixels.
 pub type Width = Int where least_width <= it <= greatest_width
@@ -26,7 +27,7 @@ pub type Gap = Hundredths where 0 <= it <= 4
 pub type Percent = Int where 1 <= it <= 50
 pub type LineLength = Int where 10 <= it <= 160
 pub type HeadingCount = Int where 2 <= it <= 6
-pub type LineCount = Int where 1 <= it <= 10
+pub type LineCount = Int where 1 <= it <= most_lines
 
 // The scale at one end of the range of widths.
 pub data Screen { width: Width, base: FontSize, ratio: Ratio }

@@ -1,5 +1,7 @@
 import ./design { Design, Limits, Rhythm, Screen }
-import ./roles { Steps }
+import ./headings { Ems, Heading, Word }
+import ./roles { Role, Steps }
+import ./words
 
 // A design whose sizes are easy to work out by hand. Its range's middle is 800 px.
 pub const plain = Design {
@@ -9,6 +11,23 @@ pub const plain = Design {
   widest_column: 720,
   limits: Limits { longest_line: 90 },
 }
+
+// With a body whose average character is 0.4 em wide, it has no trouble but its headings'.
+pub const settled = Design {
+  narrow: Screen { width: 320, base: 17, ratio: 1.2 },
+  widest_column: 560,
+}
+
+// Every character of it is 0.6 em wide.
+pub fn even_heading(role: Role, text: Str, block: Int = 0) -> Heading {
+  measured = words.split(text).map(word => {
+    Word { text: word.text, width: even_width(word.text), advance: even_width(word.run_on) }
+  })
+
+  Heading { block, role, text, words: measured }
+}
+
+fn even_width(text: Str) -> Ems { Ems.units(text.char_count() * 600_000) }
 
 // Every number is as large as it can be.
 pub const largest = Design {
