@@ -46,11 +46,11 @@ pub fn diagnose(finding: Finding, design: Design, character: CharacterWidth) -> 
     :collapse => closest_headings(design, span)
     :held => smallest_text(design, span)
     :long_lines => {
-      worst = lowest_in(span, width => -lines.length_at(design, character, width))
+      worst = span.lowest(width => -lines.length_at(design, character, width))
       line_at(design, character, worst, "at most {design.limits.longest_line}")
     }
     :short_lines => {
-      worst = lowest_in(span, width => lines.length_at(design, character, width))
+      worst = span.lowest(width => lines.length_at(design, character, width))
       line_at(design, character, worst, "at least {design.limits.shortest_line}")
     }
   }
@@ -73,7 +73,7 @@ pub fn gap_at(design: Design, pair: Pair, width: Width) -> Tenths {
 }
 
 fn closest_headings(design: Design, span: Span) -> Diagnosis {
-  worst = lowest_in(span, width => gap_at(design, closest_pair(design, width), width).units)
+  worst = span.lowest(width => gap_at(design, closest_pair(design, width), width).units)
   pair = closest_pair(design, worst)
   gap = gap_at(design, pair, worst)
   comparison = if gap == 0 { "the same size as" } else { "only {pixels.trimmed(gap)}% larger than" }
@@ -93,32 +93,11 @@ fn line_at(design: Design, character: CharacterWidth, worst: Width, limit: Str) 
 
 fn smallest_text(design: Design, span: Span) -> Diagnosis {
   role = Role.all.min_by(it => design.steps.step(it)) else panic("there are roles")
-  worst = lowest_in(span, width => scale.fluid_size(design, role, width).units)
+  worst = span.lowest(width => scale.fluid_size(design, role, width).units)
   wanted = pixels.text(scale.fluid_size(design, role, worst))
   minimum = pixels.trimmed(design.minimum)
   Diagnosis {
     worst,
     detail: "At {worst} px, {role.label} would be {wanted} px, so it’s held at {minimum}.",
   }
-}
-
-// The first width with the lowest score.
-fn lowest_in(span: Span, score: pure fn(Width) -> Int) -> Width {
-  claim span.has(result)
-  claim every width: Width {
-    if span.has(width) { score(result) <= score(width) }
-  }
-
-  var lowest = (score(span.from), span.from)
-  for width in span.from..=span.to {
-    invariant span.has(lowest.1) and lowest.0 == score(lowest.1)
-    invariant every earlier: Width {
-      if span.from <= earlier < width { lowest.0 <= score(earlier) }
-    }
-
-    tried = score(width)
-    if tried < lowest.0 { lowest = (tried, width) }
-  }
-
-  lowest.1
 }

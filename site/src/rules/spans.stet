@@ -34,3 +34,24 @@ pub fn Span.runs_where(self, matches: pure fn(Width) -> Bool) -> List<Span> {
 
   runs
 }
+
+// The first width with the lowest score.
+pub fn Span.lowest(self, score: pure fn(Width) -> i128) -> Width {
+  claim @has(result)
+  claim every width: Width {
+    if @has(width) { score(result) <= score(width) }
+  }
+
+  var lowest = (score(@from), @from)
+  for width in @from..=@to {
+    invariant @has(lowest.1) and lowest.0 == score(lowest.1)
+    invariant every earlier: Width {
+      if @from <= earlier < width { lowest.0 <= score(earlier) }
+    }
+
+    tried = score(width)
+    if tried < lowest.0 { lowest = (tried, width) }
+  }
+
+  lowest.1
+}
