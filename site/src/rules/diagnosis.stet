@@ -1,11 +1,13 @@
 // Says where a finding is at its worst, and how bad it is there.
-import ./design { Design, Width }
+import ./design { Design, Hundredths, Width }
+import ./headings { Heading }
 import ./lines { CharacterWidth }
+import ./misfits
 import ./pixels
 import ./roles { Role }
 import ./scale
 import ./spans { Span }
-import ./trouble { Finding, Pair }
+import ./trouble { Finding, Measures, Pair }
 
 must not panic
 
@@ -13,17 +15,17 @@ pub data Diagnosis { worst: Width, detail: Text }
 
 pub type Tenths = Decimal(1)
 
-pub fn diagnose(finding: Finding, design: Design, character: CharacterWidth) -> Diagnosis {
+pub fn diagnose(finding: Finding, design: Design, measures: Measures) -> Diagnosis {
   // "See it" goes to a width in the finding, and for lines, to where they're longest or shortest.
   claim finding.span.has(result.worst)
   claim every width: Width {
     if finding.span.has(width) {
-      here = lines.length_at(design, character, width)
-      at_worst = lines.length_at(design, character, result.worst)
+      here = lines.length_at(design, measures.character, width)
+      at_worst = lines.length_at(design, measures.character, result.worst)
       match finding.trouble {
         :long_lines => here <= at_worst
         :short_lines => here >= at_worst
-        :collapse | :held => true
+        :collapse | :misfit | :held => true
       }
     }
   }
@@ -41,9 +43,10 @@ pub fn diagnose(finding: Finding, design: Design, character: CharacterWidth) -> 
     }
   }
 
-  span = finding.span
+  (span, character) = (finding.span, measures.character)
   match finding.trouble {
     :collapse => closest_headings(design, span)
+    :misfit => worst_heading(design, measures.headings.all, span)
     :held => smallest_text(design, span)
     :long_lines => {
       worst = span.lowest(width => -lines.length_at(design, character, width))
@@ -84,6 +87,27 @@ fn closest_headings(design: Design, span: Span) -> Diagnosis {
 fn closest_pair(design: Design, width: Width) -> Pair {
   trouble.compared_pairs(design).min_by(pair => gap_at(design, pair, width))
     else panic("at least two headings are compared")
+}
+
+fn worst_heading(design: Design, all: [Heading], span: Span) -> Diagnosis {
+  found = misfits.worst_in(span, design, all)
+    else return Diagnosis { worst: span.from, detail: "Every heading fits." }
+  (worst, heading) = (found.width, all[found.at])
+  detail = match found.fault {
+    :wide_word(word) => {
+      excess = in_pixels(misfits.overrun(word, design, heading.role, worst))
+      "“{word.text}” in an {heading.role.label} is {excess} px wider than the column."
+    }
+    :line_count(count) => "the {heading.role.label} “{heading.text}” takes {count} lines. "
+      + "You asked for at most {design.limits.heading_lines}."
+  }
+
+  Diagnosis { worst, detail: "At {worst} px, {detail}" }
+}
+
+fn in_pixels(trillionths: i128) -> Text {
+  hundredths = Hundredths.units(Int((trillionths + 5_000_000_000) / 10_000_000_000))
+  if hundredths == 0 { "less than 0.01" } else { pixels.trimmed(hundredths) }
 }
 
 fn line_at(design: Design, character: CharacterWidth, worst: Width, limit: Str) -> Diagnosis {

@@ -1,12 +1,12 @@
 import ./design { Screen }
-import ./examples { plain }
+import ./examples { measures, plain }
 import ./roles { Steps }
 import ./trouble { Trouble }
 
 fn detail(kind: Trouble, design: Design) -> Text {
-  finding = trouble.findings(design, 0.5).first_where(it => it.trouble == kind)
+  finding = trouble.findings(design, measures(0.5)).first_where(it => it.trouble == kind)
     else panic("the design has no such trouble")
-  diagnose(finding, design, 0.5).detail
+  diagnose(finding, design, measures(0.5)).detail
 }
 
 test "a collapse names the closest pair, even if that's the last one and at the wide end" {

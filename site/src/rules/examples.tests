@@ -1,6 +1,8 @@
 import ./design { Design, Limits, Rhythm, Screen }
-import ./headings { Ems, Heading, Word }
+import ./headings { Ems, Heading, Headings, Word }
+import ./lines { CharacterWidth }
 import ./roles { Role, Steps }
+import ./trouble { Measures }
 import ./words
 
 // A design whose sizes are easy to work out by hand. Its range's middle is 800 px.
@@ -16,6 +18,10 @@ pub const plain = Design {
 pub const settled = Design {
   narrow: Screen { width: 320, base: 17, ratio: 1.2 },
   widest_column: 560,
+}
+
+pub fn measures(character: CharacterWidth, all: [Heading] = []) -> Measures {
+  Measures { character, headings: Headings(all) }
 }
 
 // Every character of it is 0.6 em wide.
@@ -45,7 +51,13 @@ pub const largest = Design {
   },
   widest_column: 3840,
   margin: 80,
-  limits: Limits { contrast: 50, headings: 6, heading_lines: 10, longest_line: 160, shortest_line: 160 },
+  limits: Limits {
+    contrast: 50,
+    headings: 6,
+    heading_lines: 10,
+    longest_line: 160,
+    shortest_line: 160,
+  },
 }
 
 // Every number is as small as it can be.
@@ -64,7 +76,13 @@ pub const smallest = Design {
   },
   widest_column: 200,
   margin: 0,
-  limits: Limits { contrast: 1, headings: 2, heading_lines: 1, longest_line: 10, shortest_line: 10 },
+  limits: Limits {
+    contrast: 1,
+    headings: 2,
+    heading_lines: 1,
+    longest_line: 10,
+    shortest_line: 10,
+  },
 }
 
 // Pieces of code that would mean something else in Markdown.

@@ -1,21 +1,21 @@
 // Changes that would clear a kind of trouble. A search proposes one, and it's only offered if it
 // works at every width in the range.
 import ./design { Design, Ratio, Screen, Width }
-import ./lines { CharacterWidth }
+import ./lines
 import ./pixels
 import ./roles { Steps }
 import ./scale
-import ./trouble { Trouble }
+import ./trouble { Measures, Trouble }
 
 must not panic
 
 pub data Remedy { label: Text, mended: Design }
 
-pub fn remedy_for(kind: Trouble, chosen: Design, character: CharacterWidth) -> Remedy? {
+pub fn remedy_for(kind: Trouble, chosen: Design, measures: Measures) -> Remedy? {
   claim if result is some(remedy) {
     every width: Width {
       not (chosen.narrow.width <= width <= chosen.wide.width
-        and trouble.occurs(kind, remedy.mended, character, width))
+        and trouble.occurs(kind, remedy.mended, measures, width))
     }
   }
 
@@ -51,9 +51,9 @@ pub fn remedy_for(kind: Trouble, chosen: Design, character: CharacterWidth) -> R
   // run long.
   claim if kind == :long_lines and result is some(Remedy { mended: after, .. }) {
     after.widest_column % 10 == 0
-      and is_filled(after.widest_column, chosen, character)
+      and is_filled(after.widest_column, chosen, measures)
       and (after.widest_column + 10 > chosen.widest_column
-        or not is_filled(after.widest_column + 10, chosen, character))
+        or not is_filled(after.widest_column + 10, chosen, measures))
   }
 
   // The page waits for this search at every change.
@@ -61,11 +61,11 @@ pub fn remedy_for(kind: Trouble, chosen: Design, character: CharacterWidth) -> R
 
   mended = try match kind {
     :collapse => with_open_headings(chosen)
-    :long_lines => with_narrower_column(chosen, character)
-    :short_lines | :held => none
+    :long_lines => with_narrower_column(chosen, measures)
+    :misfit | :short_lines | :held => none
   }
 
-  if not trouble.spans_with(kind, mended, character).is_empty() { return none }
+  if not trouble.spans_with(kind, mended, measures).is_empty() { return none }
   Remedy { label: describe_change(chosen, mended), mended }
 }
 
@@ -86,12 +86,12 @@ spec fn is_first_to_clear(chosen: Design, screen: Screen, start: Ratio) -> Bool 
 }
 
 // Whether the longest line allowed would fill this column, at each width where lines run long.
-spec fn is_filled(column: Int, chosen: Design, character: CharacterWidth) -> Bool {
+spec fn is_filled(column: Int, chosen: Design, measures: Measures) -> Bool {
   every width: Width {
     if chosen.narrow.width <= width <= chosen.wide.width
-        and trouble.occurs(:long_lines, chosen, character, width) {
+        and trouble.occurs(:long_lines, chosen, measures, width) {
       size = scale.size_at(chosen, :body, width)
-      column * 1_000_000_000 <= chosen.limits.longest_line * size.units * character.units
+      column * 1_000_000_000 <= chosen.limits.longest_line * size.units * measures.character.units
     }
   }
 }
@@ -143,24 +143,24 @@ fn with_ratio(chosen: Design, ratio: Ratio) -> Design {
 }
 
 // The widest column, in tens of pixels, that's within the limit wherever lines now run long.
-fn with_narrower_column(chosen: Design, character: CharacterWidth) -> Design? {
+fn with_narrower_column(chosen: Design, measures: Measures) -> Design? {
   var widest = pixels.whole(chosen.widest_column)
   for width in chosen.narrow.width..=chosen.wide.width {
     invariant every earlier: Width {
       if chosen.narrow.width <= earlier < width
-          and trouble.occurs(:long_lines, chosen, character, earlier) {
-        widest <= lines.limit_at(chosen, character, earlier)
+          and trouble.occurs(:long_lines, chosen, measures, earlier) {
+        widest <= lines.limit_at(chosen, measures.character, earlier)
       }
     }
 
     invariant widest == pixels.whole(chosen.widest_column) or any earlier: Width {
       chosen.narrow.width <= earlier < width
-        and trouble.occurs(:long_lines, chosen, character, earlier)
-        and widest == lines.limit_at(chosen, character, earlier)
+        and trouble.occurs(:long_lines, chosen, measures, earlier)
+        and widest == lines.limit_at(chosen, measures.character, earlier)
     }
 
-    if trouble.occurs(:long_lines, chosen, character, width) {
-      widest = min(widest, lines.limit_at(chosen, character, width))
+    if trouble.occurs(:long_lines, chosen, measures, width) {
+      widest = min(widest, lines.limit_at(chosen, measures.character, width))
     }
   }
 

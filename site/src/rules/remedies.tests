@@ -1,8 +1,8 @@
 import ./design { Limits }
 import ./diagnosis
-import ./examples { plain }
+import ./examples { measures, plain }
 
-fn offer(kind: Trouble, chosen: Design) -> Text? { remedy_for(kind, chosen, 0.5)?.label }
+fn offer(kind: Trouble, chosen: Design) -> Text? { remedy_for(kind, chosen, measures(0.5))?.label }
 
 test "only the ratios that are too small are raised" {
   expect offer(:collapse, Design { ..plain, limits: Limits { contrast: 30 } })
@@ -17,11 +17,11 @@ test "a ratio is raised only to the first step of 0.005 that clears the collapse
 }
 
 test "the column is narrowed only to the widest ten of pixels that the longest line would fill" {
-  expect remedy_for(:long_lines, Design {}, 0.4)?.label == "Set the column to 580 px"
+  expect remedy_for(:long_lines, Design {}, measures(0.4))?.label == "Set the column to 580 px"
 }
 
 test "headings on one step are moved apart, if there's a step left" {
-  mended = remedy_for(:collapse, Design { ..plain, steps: Steps { h4: 3 } }, 0.5)?.mended
+  mended = remedy_for(:collapse, Design { ..plain, steps: Steps { h4: 3 } }, measures(0.5))?.mended
   expect mended == Design { ..plain, steps: Steps { h1: 6, h2: 5, h3: 4, h4: 3 } }
   expect offer(:collapse, Design { ..plain, steps: Steps { h1: 8, h2: 8 } }) is none
 }
@@ -31,9 +31,9 @@ test "nothing is offered if no column is narrow enough" {
 }
 
 test "any design's findings can be explained and searched for a remedy" (chosen: Design) {
-  for finding in trouble.findings(chosen, 0.45) {
-    expect finding.span.has(diagnosis.diagnose(finding, chosen, 0.45).worst)
-    remedy = remedy_for(finding.trouble, chosen, 0.45) else continue
+  for finding in trouble.findings(chosen, measures(0.45)) {
+    expect finding.span.has(diagnosis.diagnose(finding, chosen, measures(0.45)).worst)
+    remedy = remedy_for(finding.trouble, chosen, measures(0.45)) else continue
     expect remedy.label.starts_with("Set the ")
   }
 }

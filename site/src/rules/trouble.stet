@@ -1,5 +1,6 @@
 // Finds the widths at which a design reads badly.
 import ./design { Design, Width }
+import ./headings { Headings }
 import ./lines { CharacterWidth }
 import ./pixels
 import ./roles { Role }
@@ -10,10 +11,14 @@ must not panic
 
 pub table Trouble | title: Str            | lane: Str {
   collapse        | "Headings collapse"   | "Headings"
+  misfit          | "Headings don’t fit"  | "Heading fit"
   long_lines      | "Lines run long"      | "Long lines"
   short_lines     | "Lines run short"     | "Short lines"
   held            | "Held at the minimum" | "Minimum"
 }
+
+// The article, as this browser draws it in the design's fonts.
+pub data Measures { character: CharacterWidth, headings: Headings }
 
 pub data Finding { trouble: Trouble, span: Span }
 
@@ -33,18 +38,16 @@ pub fn chosen_range(design: Design) -> Span {
 }
 
 // What each kind of trouble means to a reader. It shares only the sizes with the checks below.
-spec fn is_troubled(
-  kind: Trouble,
-  design: Design,
-  character: CharacterWidth,
-  width: Width,
-) -> Bool {
+spec fn is_troubled(kind: Trouble, design: Design, measures: Measures, width: Width) -> Bool {
   match kind {
     :collapse => any level in 1..design.limits.headings {
       are_too_close(design, Role.all[level - 1], Role.all[level], width)
     }
-    :long_lines => lines.fits(design.limits.longest_line + 1, design, character, width)
-    :short_lines => not lines.fits(design.limits.shortest_line, design, character, width)
+    :misfit => any heading in measures.headings.all {
+      not heading.fits(headings.room_at(design, heading.role, width), design.limits.heading_lines)
+    }
+    :long_lines => lines.fits(design.limits.longest_line + 1, design, measures.character, width)
+    :short_lines => not lines.fits(design.limits.shortest_line, design, measures.character, width)
     :held => any role: Role {
       scale.size_at(design, role, width) != scale.fluid_size(design, role, width)
     }
@@ -59,39 +62,40 @@ spec fn are_too_close(design: Design, higher: Role, lower: Role, width: Width) -
   (gap + 12_550) * 100 < smaller * design.limits.contrast
 }
 
-pub fn findings(design: Design, character: CharacterWidth) -> List<Finding> {
+pub fn findings(design: Design, measures: Measures) -> List<Finding> {
   // The ruler's marks cover each width in the chosen range that has their trouble, and no other.
   claim every kind: Trouble {
     every width: Width {
       result.any(finding => finding.trouble == kind and finding.span.has(width))
         == (design.narrow.width <= width <= design.wide.width
-          and is_troubled(kind, design, character, width))
+          and is_troubled(kind, design, measures, width))
     }
   }
 
   Trouble.all.flat_map(trouble => {
-    spans_with(trouble, design, character).map(span => Finding { trouble, span })
+    spans_with(trouble, design, measures).map(span => Finding { trouble, span })
   })
 }
 
-pub fn spans_with(trouble: Trouble, design: Design, character: CharacterWidth) -> List<Span> {
+pub fn spans_with(trouble: Trouble, design: Design, measures: Measures) -> List<Span> {
   // No troubled width in the chosen range is missed, and no other width is marked.
   claim every width: Width {
     result.any(span => span.has(width))
       == (design.narrow.width <= width <= design.wide.width
-        and occurs(trouble, design, character, width))
+        and occurs(trouble, design, measures, width))
   }
 
-  chosen_range(design).runs_where(width => occurs(trouble, design, character, width))
+  chosen_range(design).runs_where(width => occurs(trouble, design, measures, width))
 }
 
-pub fn occurs(trouble: Trouble, design: Design, character: CharacterWidth, width: Width) -> Bool {
-  claim result == is_troubled(trouble, design, character, width)
+pub fn occurs(trouble: Trouble, design: Design, measures: Measures, width: Width) -> Bool {
+  claim result == is_troubled(trouble, design, measures, width)
 
   match trouble {
     :collapse => has_collapse(design, width)
-    :long_lines => lines.length_at(design, character, width) > design.limits.longest_line
-    :short_lines => lines.length_at(design, character, width) < design.limits.shortest_line
+    :misfit => not measures.headings.all_fit(design, width)
+    :long_lines => lines.length_at(design, measures.character, width) > design.limits.longest_line
+    :short_lines => lines.length_at(design, measures.character, width) < design.limits.shortest_line
     :held => Role.all.any(role => is_held(design, role, width))
   }
 }

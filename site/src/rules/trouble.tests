@@ -1,8 +1,8 @@
 import ./design { Limits, Ratio, Screen }
-import ./examples { plain }
+import ./examples { measures, plain }
 
 fn found(design: Design) -> List<Text> {
-  findings(design, 0.5).map(finding => "{finding.trouble.name} {finding.span.text()}")
+  findings(design, measures(0.5)).map(finding => "{finding.trouble.name} {finding.span.text()}")
 }
 
 expect found(plain).is_empty()
@@ -29,7 +29,7 @@ test "headings don't collapse if the ratio is just the gap that was asked for" {
       limits: Limits { contrast },
     }
 
-    expect spans_with(:collapse, design, 0.5).size == 0
+    expect spans_with(:collapse, design, measures(0.5)).size == 0
   }
 }
 

@@ -1,20 +1,27 @@
 // What's wrong with the design, for this article in this font.
 import ../rules/article
 import ../rules/design { Thousandths }
+import ../rules/headings { Headings }
 import ../rules/lines { CharacterWidth }
-import ../rules/trouble { Trouble }
+import ../rules/trouble { Measures, Trouble }
 import ./fonts { Fonts }
 import ./manuscript
+import ./measuring
 import ./studio
 import ./viewport
 
 pub var character: CharacterWidth = 0.5
-pub live findings = trouble.findings(studio.current, @character)
+var measured = Headings([])
+
+pub live measures = Measures { character: @character, headings: @measured }
+pub live findings = trouble.findings(studio.current, @measures)
 pub live uncompared = trouble.uncompared(studio.current, @roles)
 
 live roles = manuscript.blocks.map(block => block.role())
 live face = studio.current.body_face
 live prose = article.sample_of_prose(manuscript.blocks)
+live heading_face = studio.current.heading_face
+live unmeasured = measuring.headings_in(manuscript.blocks)
 
 task measure_characters {
   restart on @face, @prose
@@ -24,7 +31,13 @@ task measure_characters {
   @character = CharacterWidth.of(share) else return
 }
 
+task measure_headings {
+  restart on @heading_face, @unmeasured
+
+  @measured = Headings(measuring.with_words(@unmeasured, @heading_face))
+}
+
 // Whether the previewed width has this trouble, even if it's outside the chosen range.
 pub fn is_showing(kind: Trouble) -> Bool {
-  trouble.occurs(kind, studio.current, @character, viewport.width)
+  trouble.occurs(kind, studio.current, @measures, viewport.width)
 }

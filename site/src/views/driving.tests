@@ -4,13 +4,19 @@ import test_tabs { BrowserTab, open_blank_tab }
 import ../rules/design { Design }
 import ../state/fonts { Fonts }
 
-// Every character is half as wide as its font's size, or 0.6 in the monospace font.
-pub data EvenFonts {}
+// Every character is this share of its font's size, or 0.6 in the monospace font.
+pub data EvenFonts { regular: F64 = 0.5, bold: F64 = 0.5 }
 
 pub EvenFonts is Fonts {
-  fn width_of(self, text: Str, stack: Str) -> F64 {
-    F64(text.char_count()) * if stack.contains("monospace") { 0.6 } else { 0.5 }
+  fn width_of(self, text: Str, stack: Str) -> F64 { even_width(text, stack, @regular) }
+
+  fn bold_widths(self, texts: [Text], stack: Str) -> Map<Text, F64> {
+    Map.of(texts, text => (text, even_width(text, stack, @bold)))
   }
+}
+
+fn even_width(text: Str, stack: Str, share: F64) -> F64 {
+  F64(text.char_count()) * if stack.contains("monospace") { 0.6 } else { share }
 }
 
 pub fn open_with(saved: Design) -> BrowserTab {

@@ -40,8 +40,8 @@ pub view FindingsPanel(on.visit: Int) {
 }
 
 view FindingCard(finding: Finding, on.visit: Int) {
-  live found = diagnosis.diagnose(finding, studio.current, survey.character)
-  live remedy = remedies.remedy_for(finding.trouble, studio.current, survey.character)
+  live found = diagnosis.diagnose(finding, studio.current, survey.measures)
+  live remedy = remedies.remedy_for(finding.trouble, studio.current, survey.measures)
 
   <div class="finding {finding.trouble.name}">
     <header><h3>{finding.trouble.title}</h3><span>{finding.span.text()}</span></header>
@@ -86,6 +86,7 @@ view RemedyButton(label: Str, on.apply) {
 
 table advice(kind: Trouble) -> Str {
   :collapse    => "Try steps that are further apart, or a lower minimum."
+  :misfit      => "Try shorter words or headings, a narrower font, or a wider column."
   :long_lines  => "Try larger body text, or a wider font."
   :short_lines => "Try smaller body text, slimmer margins or a wider column."
   :held        => "That’s safe to leave. A higher step would put it back on the scale."

@@ -82,7 +82,7 @@ input::-moz-range-thumb { width: 1px; border: 0 }
 
 .needle span {
   position: absolute;
-  bottom: 4.15rem;
+  bottom: 5.05rem;
   left: 50%;
   translate: -50%;
   padding: 0.25rem 0.5rem;
