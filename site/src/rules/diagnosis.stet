@@ -11,7 +11,8 @@ import ./trouble { Finding, Measures, Pair }
 
 must not panic
 
-pub data Diagnosis { worst: Width, detail: Text }
+// `block` is the place in the article of the heading that it's about, if it's about one.
+pub data Diagnosis { worst: Width, detail: Text, block: Int? = none }
 
 pub type Tenths = Decimal(1)
 
@@ -102,7 +103,7 @@ fn worst_heading(design: Design, all: [Heading], span: Span) -> Diagnosis {
       + "You asked for at most {design.limits.heading_lines}."
   }
 
-  Diagnosis { worst, detail: "At {worst} px, {detail}" }
+  Diagnosis { worst, detail: "At {worst} px, {detail}", block: heading.block }
 }
 
 fn in_pixels(trillionths: i128) -> Text {

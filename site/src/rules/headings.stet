@@ -81,3 +81,11 @@ pub fn Headings.level_fits(self, design: Design, role: Role, width: Width) -> Bo
 pub fn Headings.all_fit(self, design: Design, width: Width) -> Bool {
   Role.all.all(role => @level_fits(design, role, width))
 }
+
+// The blocks of the headings that don't fit at this width.
+pub fn Headings.misfits_at(self, design: Design, width: Width) -> List<Int> {
+  rooms = Role.all.map(role => room_at(design, role, width))
+  @all
+    .filter(heading => not heading.fits(rooms[Int(heading.role)], design.limits.heading_lines))
+    .map(heading => heading.block)
+}

@@ -1,6 +1,7 @@
 article { margin-inline: auto; text-size-adjust: none; -webkit-text-size-adjust: none }
 
-.block { position: relative; overflow-wrap: anywhere }
+.block { position: relative; overflow-wrap: anywhere; scroll-margin-top: 48px }
+.block.misfit { background: color-mix(in srgb, var(--tone) 22%, transparent) }
 
 /* Lines break as they would with the exported rules alone, whatever the look says. */
 p { margin: 0; max-width: none; font: inherit; letter-spacing: normal; text-wrap: wrap }

@@ -15,6 +15,9 @@ import ../state/viewport
 live styles = Role.all.map(role => rhythm.style_at(studio.current, role, viewport.width))
 live crowded = Role.all.filter(role => trouble.is_crowded(studio.current, role, viewport.width))
 live has_long_lines = survey.is_showing(:long_lines)
+live misfits = Set.of(survey.measures.headings.misfits_at(studio.current, viewport.width))
+
+pub fn block_id(at: Int) -> HtmlName { "block-{at}" }
 
 pub view ArticlePage() {
   live limit = lines.limit_at(studio.current, survey.character, viewport.width)
@@ -31,22 +34,24 @@ pub view ArticlePage() {
     }
     for i, block in manuscript.blocks key i {
       if block.kind is :figure { <Picture style={@styles[Int(Role.body)]}/> }
-      <SetBlock block={block} is_first={i == 0}/>
+      <SetBlock block={block} at={i}/>
     }
   </article>
 }
 
-view SetBlock(block: Block, is_first: Bool) {
+view SetBlock(block: Block, at: Int) {
   live role = block.role()
   live style = @styles[Int(@role)]
 
   <div
+    id={block_id(at)}
     class="block"
+    class.misfit={@role.is_heading() and @misfits.has(at)}
     data-role={@role.name}
     style.font-family={studio.current.face_of(@role).stack}
     style.font-size="{pixels.to_float(@style.size)}px"
     style.line-height="{pixels.to_float(@style.line_height)}px"
-    style.margin-top="{if is_first { 0.0 } else { pixels.to_float(@style.above) }}px"
+    style.margin-top="{if at == 0 { 0.0 } else { pixels.to_float(@style.above) }}px"
     style.margin-bottom="{pixels.to_float(@style.below)}px"
   >
     <span class="tag" class.collapse={@crowded.has(@role)} aria-hidden="true">

@@ -1,7 +1,7 @@
 // The ruler's marks in words, and the scale as it stands at the previewed width.
 import icons { Icon }
 import ../rules/design { HeadingCount }
-import ../rules/diagnosis
+import ../rules/diagnosis { Diagnosis }
 import ../rules/lines
 import ../rules/pixels
 import ../rules/remedies
@@ -12,7 +12,7 @@ import ../state/studio
 import ../state/survey
 import ../state/viewport
 
-pub view FindingsPanel(on.visit: Int) {
+pub view FindingsPanel(on.visit: Diagnosis) {
   <aside class="panel" aria-label="Findings">
     <section tabindex="-1">
       <h2>"Across {trouble.chosen_range(studio.current).text()}"</h2>
@@ -39,14 +39,14 @@ pub view FindingsPanel(on.visit: Int) {
   </aside>
 }
 
-view FindingCard(finding: Finding, on.visit: Int) {
+view FindingCard(finding: Finding, on.visit: Diagnosis) {
   live found = diagnosis.diagnose(finding, studio.current, survey.measures)
   live remedy = remedies.remedy_for(finding.trouble, studio.current, survey.measures)
 
   <div class="finding {finding.trouble.name}">
     <header><h3>{finding.trouble.title}</h3><span>{finding.span.text()}</span></header>
     <p>{@found.detail}</p>
-    <button class="link" on.click={on.visit(@found.worst)}>"See it at {@found.worst} px"</button>
+    <button class="link" on.click={on.visit(@found)}>"See it at {@found.worst} px"</button>
     if @remedy is some(remedy) {
       <RemedyButton label={remedy.label} on.apply={studio.change_to(remedy.mended)}/>
     } else {

@@ -1,5 +1,5 @@
 // Headings that don't fit, from the ruler to their remedies.
-import test_tabs { BrowserTab, css }
+import test_tabs { BrowserTab, css, wait }
 import ../rules/design { Design }
 import ../rules/examples { settled }
 import ../rules/trouble { Trouble }
@@ -83,4 +83,48 @@ test "a word that fits nowhere gets advice, and no remedy" {
   expect tab.texts(css(".finding button")) == ["See it at 1440 px"]
   expect tab.texts(css(".finding small"))
     == ["Try shorter words or headings, a narrower font, or a wider column."]
+}
+
+fn tinted_at(tab: BrowserTab, width: Int) -> List<Text> {
+  enter(tab, "Screen width in pixels", "{width}")
+  tab.texts(css(".block.misfit p"))
+}
+
+test "the preview tints just the headings that don't fit at its width, even beyond the range" {
+  tab = open_article("# Environmental Report\n\nEnvironmental.\n\n## Environmental\n\n# Hello")
+  expect marks(tab) == misfits_at(["320–380"])
+  expect tinted_at(tab, 380) == ["Environmental Report"]
+  expect tinted_at(tab, 381).is_empty()
+  expect tinted_at(tab, 250) == ["Environmental Report", "Environmental"]
+  tab.paste(css("h1"), "Words.\n\n{council}\n\n# Hello")
+  expect tinted_at(tab, 412) == [council[2..]] and tinted_at(tab, 413).is_empty()
+}
+
+const deep_heading = "# Hello\n\n{"Some words.\n\n".repeat(50)}###### Antidisestablishmentarianism"
+
+fn is_in_view(tab: BrowserTab, target: Str) -> Bool {
+  (stage, box) = (tab.bounding_box(css("#stage")), tab.bounding_box(css(target)))
+  stage.y <= box.y and box.y + box.height <= stage.y + stage.height
+}
+
+test "a level that isn't compared counts too, and See it brings its heading into view" {
+  (window, first_tab) = each((1600, "Preview"), (1600, "Table"), (360, "Findings"))
+  tab = open_article(deep_heading)
+  tab.resize(window, 800)
+  expect marks(tab) == misfits_at(["320–326"]) and not is_in_view(tab, "[data-role=h6].block")
+  tab.click(first_tab)
+  expect tab.texts(css(".finding p"))
+    == ["At 320 px, “Antidisestablishmentarianism” in an H6 is 5.6 px wider than the column."]
+  tab.click("See it at 320 px")
+  expect is_in_view(tab, ".block.misfit[data-role=h6]")
+}
+
+test "See it finds a heading at the article's end, in a preview that has yet to be scaled" {
+  window = each(360, 1090, 2400)
+  tab = open_article("{deep_heading}\n\n{troubleshooting}")
+  tab.resize(window, 800)
+  tab.click(if window < 1100 { "Findings" } else { "Table" })
+  tab.click("See it at 1440 px")
+  wait(100ms)
+  expect is_in_view(tab, ".block.misfit")
 }

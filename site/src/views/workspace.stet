@@ -2,10 +2,12 @@
 // the side panels as tabs.
 import extra/panes { Pane, Panes }
 import widgets/tabs
+import ../rules/diagnosis { Diagnosis }
 import ../state/manuscript
 import ../state/rich_paste
 import ../state/viewport
 import ./article_editor { ArticleEditor }
+import ./article_page
 import ./findings_panel { FindingsPanel }
 import ./preview { Preview }
 import ./ruler { Ruler }
@@ -41,9 +43,14 @@ task follow_window {
   }
 }
 
-fn preview_at(width: Int) {
-  viewport.show(width)
+action preview_at(found: Diagnosis) {
+  restart if running
+
+  viewport.show(found.worst)
   @chosen_tab = :preview
+  block = found.block else return
+  await next_draw()
+  Window.scroll_to(article_page.block_id(block))
 }
 
 // A paste that no field takes is a new article.
