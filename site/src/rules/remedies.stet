@@ -1,21 +1,33 @@
 // Changes that would clear a kind of trouble. A search proposes one, and it's only offered if it
 // works at every width in the range.
 import ./design { Design, Ratio, Screen, Width }
+import ./headings { Headings }
 import ./lines
 import ./pixels
-import ./roles { Steps }
+import ./roles { Role, Step, Steps }
 import ./scale
 import ./trouble { Measures, Trouble }
 
 must not panic
 
+table Method      | clears: Trouble {
+  open_headings   | :collapse
+  lower_ratios    | :misfit
+  lower_steps     | :misfit
+  narrower_column | :long_lines
+}
+
 pub data Remedy { label: Text, mended: Design }
 
-pub fn remedy_for(kind: Trouble, chosen: Design, measures: Measures) -> Remedy? {
+pub fn remedies_for(kind: Trouble, chosen: Design, measures: Measures) -> List<Remedy> {
+  Method.all.filter(it => it.clears == kind).filter_map(it => remedy_by(it, chosen, measures))
+}
+
+fn remedy_by(method: Method, chosen: Design, measures: Measures) -> Remedy? {
   claim if result is some(remedy) {
     every width: Width {
       not (chosen.narrow.width <= width <= chosen.wide.width
-        and trouble.occurs(kind, remedy.mended, measures, width))
+        and trouble.occurs(method.clears, remedy.mended, measures, width))
     }
   }
 
@@ -32,7 +44,7 @@ pub fn remedy_for(kind: Trouble, chosen: Design, measures: Measures) -> Remedy? 
 
   // It changes only what its label can name: the column, or the headings' steps and the ratios.
   claim if result is some(Remedy { mended: after, .. }) {
-    if kind == :long_lines {
+    if method == :narrower_column {
       after == Design { ..chosen, widest_column: after.widest_column }
     } else {
       after == Design { ..chosen, narrow: after.narrow, wide: after.wide, steps: after.steps }
@@ -42,14 +54,14 @@ pub fn remedy_for(kind: Trouble, chosen: Design, measures: Measures) -> Remedy? 
   }
 
   // A ratio is raised only to the first step of 0.005 that clears the collapse on its own screen.
-  claim if kind == :collapse and result is some(Remedy { mended: after, .. }) {
+  claim if method == :open_headings and result is some(Remedy { mended: after, .. }) {
     is_first_to_clear(after, after.narrow, chosen.narrow.ratio)
       and is_first_to_clear(after, after.wide, chosen.wide.ratio)
   }
 
   // The column is the widest ten of pixels that the longest line allowed would fill, wherever lines
   // run long.
-  claim if kind == :long_lines and result is some(Remedy { mended: after, .. }) {
+  claim if method == :narrower_column and result is some(Remedy { mended: after, .. }) {
     after.widest_column % 10 == 0
       and is_filled(after.widest_column, chosen, measures)
       and (after.widest_column + 10 > chosen.widest_column
@@ -59,14 +71,15 @@ pub fn remedy_for(kind: Trouble, chosen: Design, measures: Measures) -> Remedy? 
   // The page waits for this search at every change.
   claim terminates
 
-  mended = try match kind {
-    :collapse => with_open_headings(chosen)
-    :long_lines => with_narrower_column(chosen, measures)
-    :misfit | :short_lines | :held => none
+  mended = try match method {
+    :open_headings => with_open_headings(chosen)
+    :lower_ratios => with_lower_ratios(chosen, measures.headings)
+    :lower_steps => with_lower_steps(chosen, measures.headings)
+    :narrower_column => with_narrower_column(chosen, measures)
   }
 
-  if not trouble.spans_with(kind, mended, measures).is_empty() { return none }
-  Remedy { label: describe_change(chosen, mended), mended }
+  if not trouble.spans_with(method.clears, mended, measures).is_empty() { return none }
+  Remedy { label: describe_change(method, chosen, mended), mended }
 }
 
 // Whether this screen's ratio is some steps up from `start`, and each earlier one has a collapse.
@@ -142,6 +155,55 @@ fn with_ratio(chosen: Design, ratio: Ratio) -> Design {
   }
 }
 
+fn with_lower_ratios(chosen: Design, measured: Headings) -> Design? {
+  var mended = chosen
+  mended.narrow.ratio = try fitting_ratio(chosen, measured, chosen.narrow)
+  mended.wide.ratio = try fitting_ratio(chosen, measured, chosen.wide)
+  mended
+}
+
+// The first ratio from this screen's own down at which all the headings fit on it.
+fn fitting_ratio(chosen: Design, measured: Headings, screen: Screen) -> Ratio? {
+  var ratio = screen.ratio
+  while not measured.all_fit(with_ratio(chosen, ratio), screen.width) {
+    ratio = try Ratio.of(ratio - 0.005)
+  }
+
+  ratio
+}
+
+fn with_lower_steps(chosen: Design, measured: Headings) -> Design? {
+  own = chosen.steps
+  h1 = try fitting_step(chosen, measured, :h1, own.h1)
+  h2 = try fitting_step(chosen, measured, :h2, highest_below(h1, own.h1, own.h2))
+  h3 = try fitting_step(chosen, measured, :h3, highest_below(h2, own.h2, own.h3))
+  h4 = try fitting_step(chosen, measured, :h4, highest_below(h3, own.h3, own.h4))
+  h5 = try fitting_step(chosen, measured, :h5, highest_below(h4, own.h4, own.h5))
+  h6 = try fitting_step(chosen, measured, :h6, highest_below(h5, own.h5, own.h6))
+  Design { ..chosen, steps: Steps { ..own, h1, h2, h3, h4, h5, h6 } }
+}
+
+// A level stays below the one above it, or no higher if they shared a step.
+fn highest_below(above: Step, above_before: Step, own: Step) -> Int {
+  min(own, if own == above_before { above } else { above - 1 })
+}
+
+// The first step from `highest` down at which a level's headings fit across the range.
+fn fitting_step(chosen: Design, measured: Headings, role: Role, highest: Int) -> Step? {
+  var step = try Step.of(highest)
+  while not fits_on_step(chosen, measured, role, step) { step = try Step.of(step - 1) }
+  step
+}
+
+fn fits_on_step(chosen: Design, measured: Headings, role: Role, step: Step) -> Bool {
+  trial = Design { ..chosen, steps: chosen.steps.moved(role, step) }
+  for width in chosen.narrow.width..=chosen.wide.width {
+    if not measured.level_fits(trial, role, width) { return false }
+  }
+
+  true
+}
+
 // The widest column, in tens of pixels, that's within the limit wherever lines now run long.
 fn with_narrower_column(chosen: Design, measures: Measures) -> Design? {
   var widest = pixels.whole(chosen.widest_column)
@@ -167,7 +229,8 @@ fn with_narrower_column(chosen: Design, measures: Measures) -> Design? {
   Design { ..chosen, widest_column: try Width.of(widest.to_int(:floor) / 10 * 10) }
 }
 
-fn describe_change(before: Design, after: Design) -> Text {
+fn describe_change(method: Method, before: Design, after: Design) -> Text {
+  if method == :lower_steps { return describe_steps(before.steps, after.steps) }
   var changes = List<Text>()
   if after.steps != before.steps { changes.push("the headings on separate steps") }
   if after.narrow.ratio != before.narrow.ratio {
@@ -183,4 +246,17 @@ fn describe_change(before: Design, after: Design) -> Text {
   }
 
   "Set {changes.join(" and ")}"
+}
+
+// Such as "Set H1 to step 4, H2 to 3 and H6 to −1".
+fn describe_steps(before: Steps, after: Steps) -> Text {
+  moved = Role.all.filter(role => after.step(role) != before.step(role))
+  var label = "Set"
+  for i, role in moved {
+    joint = if i == 0 { "" } else if i == moved.size - 1 { " and" } else { "," }
+    step = "{after.step(role)}".replace("-", "−")
+    label.add("{joint} {role.label} to {if i == 0 { "step " } else { "" }}{step}")
+  }
+
+  label
 }

@@ -1,8 +1,10 @@
 import ./design { Limits }
 import ./diagnosis
-import ./examples { measures, plain }
+import ./examples { even_heading, measures, plain, settled }
 
-fn offer(kind: Trouble, chosen: Design) -> Text? { remedy_for(kind, chosen, measures(0.5))?.label }
+fn offer(kind: Trouble, chosen: Design) -> Text? {
+  remedies_for(kind, chosen, measures(0.5)).first()?.label
+}
 
 test "only the ratios that are too small are raised" {
   expect offer(:collapse, Design { ..plain, limits: Limits { contrast: 30 } })
@@ -17,11 +19,12 @@ test "a ratio is raised only to the first step of 0.005 that clears the collapse
 }
 
 test "the column is narrowed only to the widest ten of pixels that the longest line would fill" {
-  expect remedy_for(:long_lines, Design {}, measures(0.4))?.label == "Set the column to 580 px"
+  expect remedy_by(:narrower_column, Design {}, measures(0.4))?.label == "Set the column to 580 px"
 }
 
 test "headings on one step are moved apart, if there's a step left" {
-  mended = remedy_for(:collapse, Design { ..plain, steps: Steps { h4: 3 } }, measures(0.5))?.mended
+  mended =
+    remedy_by(:open_headings, Design { ..plain, steps: Steps { h4: 3 } }, measures(0.5))?.mended
   expect mended == Design { ..plain, steps: Steps { h1: 6, h2: 5, h3: 4, h4: 3 } }
   expect offer(:collapse, Design { ..plain, steps: Steps { h1: 8, h2: 8 } }) is none
 }
@@ -33,7 +36,40 @@ test "nothing is offered if no column is narrow enough" {
 test "any design's findings can be explained and searched for a remedy" (chosen: Design) {
   for finding in trouble.findings(chosen, measures(0.45)) {
     expect finding.span.has(diagnosis.diagnose(finding, chosen, measures(0.45)).worst)
-    remedy = remedy_for(finding.trouble, chosen, measures(0.45)) else continue
-    expect remedy.label.starts_with("Set the ")
+    for remedy in remedies_for(finding.trouble, chosen, measures(0.45)) {
+      expect remedy.label.starts_with("Set the ")
+    }
   }
+}
+
+fn offers(chosen: Design, role: Role, text: Str) -> List<Text> {
+  remedies_for(:misfit, chosen, measures(0.4, all: [even_heading(role, text)])).map(it => it.label)
+}
+
+test "a ratio is lowered by steps of 0.005 from the designer's own, and never below 1" {
+  var chosen = settled
+  chosen.narrow.ratio = 1.203
+  expect offers(chosen, :h1, "Environmental")[0] == "Set the narrow ratio to 1.158"
+
+  // At 17.5 px, 26 characters take 273 of the 280 px. A ratio of 1.006 makes them too wide.
+  chosen.narrow.base = 17.5
+  expect offers(chosen, :h1, "x".repeat(26))[0].starts_with("Set the narrow ratio to 1.003 ")
+
+  // These fit at a ratio of 1, which is no step from 1.203.
+  chosen.narrow.base = 17.9
+  expect offers(chosen, :h1, "x".repeat(26)).is_empty()
+  chosen.narrow.ratio = 1.2
+  expect offers(chosen, :h1, "x".repeat(26))[0].starts_with("Set the narrow ratio to 1 ")
+}
+
+test "lower steps keep apart the levels that were apart, and leave the higher ones" {
+  expect offers(Design { ..settled, steps: Steps { h2: 5, h3: 5 } }, :h2, "Environmental")[1]
+    == "Set H2 to step 4 and H3 to 4"
+  expect offers(Design { ..settled, steps: Steps { h5: 2 } }, :h1, "Environmental")[1]
+    == "Set H1 to step 4, H2 to 3, H3 to 2, H4 to 1 and H5 to 1"
+}
+
+test "there's no remedy by steps if the lower levels would run out of them" {
+  expect offers(settled, :h1, "x".repeat(19))[1].ends_with("H5 to −2 and H6 to −3")
+  expect offers(settled, :h1, "x".repeat(20)).size == 1
 }

@@ -3,6 +3,7 @@ import ../rules/article
 import ../rules/design { Thousandths }
 import ../rules/headings { Headings }
 import ../rules/lines { CharacterWidth }
+import ../rules/remedies { remedies_for }
 import ../rules/trouble { Measures, Trouble }
 import ./fonts { Fonts }
 import ./manuscript
@@ -16,6 +17,12 @@ var measured = Headings([])
 pub live measures = Measures { character: @character, headings: @measured }
 pub live findings = trouble.findings(studio.current, @measures)
 pub live uncompared = trouble.uncompared(studio.current, @roles)
+
+// For each kind of trouble. They're worked out once, since several findings can share them.
+pub live remedies = Trouble.all.map(kind => {
+  if not @findings.any(finding => finding.trouble == kind) { return [] }
+  remedies_for(kind, studio.current, @measures)
+})
 
 live roles = manuscript.blocks.map(block => block.role())
 live face = studio.current.body_face

@@ -4,7 +4,6 @@ import ../rules/design { HeadingCount }
 import ../rules/diagnosis { Diagnosis }
 import ../rules/lines
 import ../rules/pixels
-import ../rules/remedies
 import ../rules/rhythm
 import ../rules/roles { Role }
 import ../rules/trouble { Finding, Trouble }
@@ -41,17 +40,16 @@ pub view FindingsPanel(on.visit: Diagnosis) {
 
 view FindingCard(finding: Finding, on.visit: Diagnosis) {
   live found = diagnosis.diagnose(finding, studio.current, survey.measures)
-  live remedy = remedies.remedy_for(finding.trouble, studio.current, survey.measures)
+  live offered = survey.remedies[Int(finding.trouble)]
 
   <div class="finding {finding.trouble.name}">
     <header><h3>{finding.trouble.title}</h3><span>{finding.span.text()}</span></header>
     <p>{@found.detail}</p>
     <button class="link" on.click={on.visit(@found)}>"See it at {@found.worst} px"</button>
-    if @remedy is some(remedy) {
+    for i, remedy in @offered key i {
       <RemedyButton label={remedy.label} on.apply={studio.change_to(remedy.mended)}/>
-    } else {
-      <small class="muted">{advice(finding.trouble)}</small>
     }
+    if @offered.is_empty() { <small class="muted">{advice(finding.trouble)}</small> }
   </div>
 }
 

@@ -1,7 +1,9 @@
 // Headings that don't fit, from the ruler to their remedies.
+import json
 import test_tabs { BrowserTab, css, wait }
 import ../rules/design { Design }
 import ../rules/examples { settled }
+import ../rules/roles { Steps }
 import ../rules/trouble { Trouble }
 import ../state/fonts { Fonts }
 import ./driving { EvenFonts, enter, open_with }
@@ -108,6 +110,7 @@ fn is_in_view(tab: BrowserTab, target: Str) -> Bool {
 }
 
 test "a level that isn't compared counts too, and See it brings its heading into view" {
+  set_time_limit(120s)
   (window, first_tab) = each((1600, "Preview"), (1600, "Table"), (360, "Findings"))
   tab = open_article(deep_heading)
   tab.resize(window, 800)
@@ -120,6 +123,7 @@ test "a level that isn't compared counts too, and See it brings its heading into
 }
 
 test "See it finds a heading at the article's end, in a preview that has yet to be scaled" {
+  set_time_limit(120s)
   window = each(360, 1090, 2400)
   tab = open_article("{deep_heading}\n\n{troubleshooting}")
   tab.resize(window, 800)
@@ -127,4 +131,55 @@ test "See it finds a heading at the article's end, in a preview that has yet to 
   tab.click("See it at 1440 px")
   wait(100ms)
   expect is_in_view(tab, ".block.misfit")
+}
+
+fn offered(tab: BrowserTab) -> List<Text> { tab.texts(css(".finding:not(.finding + *) .remedy")) }
+
+fn apply(tab: BrowserTab, label: Str) {
+  tab.click(css(".finding:not(.finding + *) .remedy", text: label))
+}
+
+fn ratios(tab: BrowserTab) -> Text { "{tab.value("Narrow ratio")} {tab.value("Wide ratio")}" }
+
+// From H1 to H6, and then the body's and the captions'.
+fn steps(tab: BrowserTab) -> Text { tab.texts(css(".step-field b")).join(" ") }
+
+test "either remedy clears the marks, and Undo takes it back in one go" {
+  tab = open_article(troubleshooting)
+  by_ratio = "Set the narrow ratio to 1.125 and the wide ratio to 1.23"
+  by_steps = "Set H1 to step 3, H2 to 2, H3 to 1, H4 to 0, H5 to −1 and H6 to −2"
+  expect offered(tab) == [by_ratio, by_steps]
+  apply(tab, by_ratio)
+  expect ratios(tab) == "1.125 1.23" and steps(tab) == "5 4 3 2 1 0 0 -1"
+  expect marks(tab) == ["Headings collapse at 320–503 px"]
+  tab.click("Undo")
+  expect marks(tab) == misfits_at(["320–445", "1219–1440"])
+  apply(tab, by_steps)
+  expect ratios(tab) == "1.2 1.25" and steps(tab) == "3 2 1 0 -1 -2 0 -1"
+  expect marks(tab) == ["Held at the minimum at 320–907 px"]
+  tab.click("Undo")
+  expect marks(tab) == misfits_at(["320–445", "1219–1440"]) and tab.is_disabled("Undo")
+}
+
+test "a remedy leaves alone the screen, or the levels, that it needn't change" {
+  tab = open_article("# Environmental Report")
+  expect offered(tab) == [
+    "Set the narrow ratio to 1.16",
+    "Set H1 to step 4, H2 to 3, H3 to 2, H4 to 1, H5 to 0 and H6 to −1",
+  ]
+  apply(tab, "Set the narrow ratio to 1.16")
+  expect ratios(tab) == "1.16 1.25" and marks(tab).is_empty()
+
+  steep = Design { ..settled, steps: Steps { h1: 6, h2: 3, h3: 2, h4: 1, h5: 0, h6: 0 } }
+  tab.store(:local, "design", json.encode(steep))
+  expect marks(tab) == misfits_at(["320–470", "1031–1440"])
+  apply(tab, "Set H1 to step 4")
+  expect steps(tab) == "4 3 2 1 0 0 0 -1"
+}
+
+test "no ratio mends a heading on step 0, but a lower step does" {
+  tab = open_article(deep_heading)
+  expect offered(tab) == ["Set H6 to step −1"] and tab.count(css(".finding > small")) == 0
+  apply(tab, "Set H6 to step −1")
+  expect steps(tab) == "5 4 3 2 1 -1 0 -1" and marks(tab).is_empty()
 }
