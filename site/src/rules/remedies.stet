@@ -6,7 +6,7 @@ import ./lines
 import ./pixels
 import ./roles { Role, Step, Steps }
 import ./scale
-import ./trouble { Measures, Trouble }
+import ./trouble { Finding, Measures, Trouble }
 
 must not panic
 
@@ -17,7 +17,8 @@ table Method      | clears: Trouble {
   narrower_column | :long_lines
 }
 
-pub data Remedy { label: Text, mended: Design }
+// `warnings` has the widths that it would newly mark.
+pub data Remedy { label: Text, mended: Design, warnings: List<Finding> }
 
 pub fn remedies_for(kind: Trouble, chosen: Design, measures: Measures) -> List<Remedy> {
   Method.all.filter(it => it.clears == kind).filter_map(it => remedy_by(it, chosen, measures))
@@ -79,7 +80,8 @@ fn remedy_by(method: Method, chosen: Design, measures: Measures) -> Remedy? {
   }
 
   if not trouble.spans_with(method.clears, mended, measures).is_empty() { return none }
-  Remedy { label: describe_change(method, chosen, mended), mended }
+  warnings = trouble.brought_on(chosen, mended, measures)
+  Remedy { label: describe_change(method, chosen, mended), mended, warnings }
 }
 
 // Whether this screen's ratio is some steps up from `start`, and each earlier one has a collapse.

@@ -77,6 +77,17 @@ pub fn findings(design: Design, measures: Measures) -> List<Finding> {
   })
 }
 
+// The widths that would be newly marked for each kind of trouble, if one design became the other.
+pub fn brought_on(before: Design, after: Design, measures: Measures) -> List<Finding> {
+  require chosen_range(before) == chosen_range(after)
+
+  Trouble.all.flat_map(trouble => {
+    chosen_range(after)
+      .runs_where(width => occurs(trouble, after, measures, width) and not occurs(trouble, before, measures, width))
+      .map(span => Finding { trouble, span })
+  })
+}
+
 pub fn spans_with(trouble: Trouble, design: Design, measures: Measures) -> List<Span> {
   // No troubled width in the chosen range is missed, and no other width is marked.
   claim every width: Width {

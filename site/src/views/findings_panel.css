@@ -21,6 +21,7 @@ p, h3 { margin: 0 }
   width: 100%;
 }
 
+.finding p { overflow-wrap: anywhere }
 .finding h3 { font-size: inherit; color: var(--tone) }
 :is(.finding, .uncompared) :is(span, p, button) { font-size: 0.78rem; font-variant-numeric: tabular-nums }
 .remedy {
@@ -33,6 +34,13 @@ p, h3 { margin: 0 }
 }
 
 .remedy:hover { border-color: var(--tone) }
+
+/* A remedy's warnings are closer to it than to the next one. */
+.offer { display: grid; gap: 0.2rem; width: 100% }
+.offer + .offer { margin-top: 0.2rem }
+.caution { display: grid; grid-template-columns: auto 1fr; gap: 0.35rem; color: var(--tone) }
+.caution span { color: var(--foreground) }
+.caution b { color: var(--tone) }
 
 .all-clear {
   display: flex;

@@ -4,6 +4,7 @@ import ../rules/design { HeadingCount }
 import ../rules/diagnosis { Diagnosis }
 import ../rules/lines
 import ../rules/pixels
+import ../rules/remedies { Remedy }
 import ../rules/rhythm
 import ../rules/roles { Role }
 import ../rules/trouble { Finding, Trouble }
@@ -46,10 +47,22 @@ view FindingCard(finding: Finding, on.visit: Diagnosis) {
     <header><h3>{finding.trouble.title}</h3><span>{finding.span.text()}</span></header>
     <p>{@found.detail}</p>
     <button class="link" on.click={on.visit(@found)}>"See it at {@found.worst} px"</button>
-    for i, remedy in @offered key i {
-      <RemedyButton label={remedy.label} on.apply={studio.change_to(remedy.mended)}/>
-    }
+    for i, remedy in @offered key i { <Offer remedy={remedy}/> }
     if @offered.is_empty() { <small class="muted">{advice(finding.trouble)}</small> }
+  </div>
+}
+
+view Offer(remedy: Remedy) {
+  <div class="offer">
+    <RemedyButton label={remedy.label} on.apply={studio.change_to(remedy.mended)}/>
+    for kind in Trouble.all {
+      spans = remedy.warnings.filter(it => it.trouble == kind).map(it => it.span.text())
+      if spans.is_empty() { continue }
+      <small class="caution {kind.name}">
+        <Icon name={icons.triangle_alert}/>
+        <span>"Would bring on: " <b>{kind.title}</b> " at {spans.join(" and ")}"</span>
+      </small>
+    }
   </div>
 }
 

@@ -133,10 +133,13 @@ test "See it finds a heading at the article's end, in a preview that has yet to 
   expect is_in_view(tab, ".block.misfit")
 }
 
-fn offered(tab: BrowserTab) -> List<Text> { tab.texts(css(".finding:not(.finding + *) .remedy")) }
-
 fn apply(tab: BrowserTab, label: Str) {
   tab.click(css(".finding:not(.finding + *) .remedy", text: label))
+}
+
+// The remedies in the first finding of this kind, each followed by its warnings.
+fn offers(tab: BrowserTab, kind: Trouble = :misfit) -> List<Text> {
+  tab.texts(css(".finding.{kind.name}:not(.{kind.name} + *) :is(.remedy, .caution)"))
 }
 
 fn ratios(tab: BrowserTab) -> Text { "{tab.value("Narrow ratio")} {tab.value("Wide ratio")}" }
@@ -144,11 +147,16 @@ fn ratios(tab: BrowserTab) -> Text { "{tab.value("Narrow ratio")} {tab.value("Wi
 // From H1 to H6, and then the body's and the captions'.
 fn steps(tab: BrowserTab) -> Text { tab.texts(css(".step-field b")).join(" ") }
 
-test "either remedy clears the marks, and Undo takes it back in one go" {
+test "either remedy leaves just the mark that it warned of, and Undo takes it back in one go" {
   tab = open_article(troubleshooting)
   by_ratio = "Set the narrow ratio to 1.125 and the wide ratio to 1.23"
   by_steps = "Set H1 to step 3, H2 to 2, H3 to 1, H4 to 0, H5 to −1 and H6 to −2"
-  expect offered(tab) == [by_ratio, by_steps]
+  expect offers(tab) == [
+    by_ratio,
+    "Would bring on: Headings collapse at 320–503 px",
+    by_steps,
+    "Would bring on: Held at the minimum at 320–907 px",
+  ]
   apply(tab, by_ratio)
   expect ratios(tab) == "1.125 1.23" and steps(tab) == "5 4 3 2 1 0 0 -1"
   expect marks(tab) == ["Headings collapse at 320–503 px"]
@@ -163,7 +171,7 @@ test "either remedy clears the marks, and Undo takes it back in one go" {
 
 test "a remedy leaves alone the screen, or the levels, that it needn't change" {
   tab = open_article("# Environmental Report")
-  expect offered(tab) == [
+  expect offers(tab) == [
     "Set the narrow ratio to 1.16",
     "Set H1 to step 4, H2 to 3, H3 to 2, H4 to 1, H5 to 0 and H6 to −1",
   ]
@@ -179,7 +187,40 @@ test "a remedy leaves alone the screen, or the levels, that it needn't change" {
 
 test "no ratio mends a heading on step 0, but a lower step does" {
   tab = open_article(deep_heading)
-  expect offered(tab) == ["Set H6 to step −1"] and tab.count(css(".finding > small")) == 0
+  expect offers(tab) == ["Set H6 to step −1"] and tab.count(css(".finding > small")) == 0
   apply(tab, "Set H6 to step −1")
   expect steps(tab) == "5 4 3 2 1 -1 0 -1" and marks(tab).is_empty()
+}
+
+test "the remedies for a collapse and for long lines warn of headings that wouldn't fit" {
+  tab = open_article("# Troubleshooting", chosen: Design {})
+  (by_ratio, by_column) = ("Set the narrow ratio to 1.15", "Set the column to 580 px")
+  expect tab.count(css(".lane.misfit .mark")) == 0
+  expect offers(tab, kind: :collapse)
+    == [by_ratio, "Would bring on: Headings don’t fit at 320–357 px"]
+  expect offers(tab, kind: :long_lines)
+    == [by_column, "Would bring on: Headings don’t fit at 1365–1440 px"]
+  for (label, span) in [(by_ratio, "320–357"), (by_column, "1365–1440")] {
+    tab.click(label)
+    expect [tab.name_of(css(".misfit .mark"))] == misfits_at([span])
+    tab.click("Undo")
+  }
+
+  tab.paste(css("h1"), "# Hello")
+  expect offers(tab, kind: :collapse) == [by_ratio]
+    and offers(tab, kind: :long_lines) == [by_column]
+}
+
+test "a warning leaves out the widths that are marked already" {
+  // The word takes 10.2 em, so it overruns 660 px once an H1 is larger than 64.7 px.
+  tab = open_article("# Troubleshootings!", chosen: Design {})
+  expect tab.name_of(css(".misfit .mark")) == "Headings don’t fit at 1372–1440 px"
+  expect offers(tab, kind: :collapse)[1]
+    == "Would bring on: Headings don’t fit at 320–418 px and 1358–1371 px"
+  expect offers(tab, kind: :long_lines)[1] == "Would bring on: Headings don’t fit at 1151–1371 px"
+}
+
+test "the button that raises Levels compared has no warning" {
+  tab = open_article(deep_heading, chosen: Design { ..settled, steps: Steps { h5: 0 } })
+  expect tab.texts(css(".uncompared > :not(p)")) == ["Set Levels compared to 6"]
 }
