@@ -83,7 +83,10 @@ pub fn brought_on(before: Design, after: Design, measures: Measures) -> List<Fin
 
   Trouble.all.flat_map(trouble => {
     chosen_range(after)
-      .runs_where(width => occurs(trouble, after, measures, width) and not occurs(trouble, before, measures, width))
+      .runs_where(
+        width => occurs(trouble, after, measures, width)
+          and not occurs(trouble, before, measures, width)
+      )
       .map(span => Finding { trouble, span })
   })
 }

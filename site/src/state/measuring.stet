@@ -17,8 +17,11 @@ pub fn headings_in(blocks: [Block]) -> List<Heading> {
   found
 }
 
-pub fn with_words(all: [Heading], face: Typeface) -> List<Heading> {
-  split = all.map(heading => words.split(heading.text))
+// `earlier` were measured in the same font. An edit leaves most of them as they were.
+pub fn with_words(all: [Heading], face: Typeface, earlier: [Heading]) -> List<Heading> {
+  var known = Map.of(earlier, heading => (heading.text, heading.words))
+  fresh = all.map(heading => heading.text).filter(text => not known.has(text))
+  split = fresh.map(text => words.split(text))
   var texts = Set<Text>()
   for row in split {
     for i, word in row {
@@ -28,7 +31,8 @@ pub fn with_words(all: [Heading], face: Typeface) -> List<Heading> {
   }
 
   widths = Fonts.bold_widths(texts.keys(), face.stack)
-  List.filled_by(all.size, at => Heading { ..all[at], words: measured(split[at], widths) })
+  for i, text in fresh { known[text] = measured(split[i], widths) }
+  all.map(heading => Heading { ..heading, words: known[heading.text] })
 }
 
 fn measured(row: [words.Word], widths: Map<Text, F64>) -> List<Word> {

@@ -5,6 +5,7 @@ import ../rules/headings { Headings }
 import ../rules/lines { CharacterWidth }
 import ../rules/remedies { remedies_for }
 import ../rules/trouble { Measures, Trouble }
+import ../rules/typefaces { Typeface }
 import ./fonts { Fonts }
 import ./manuscript
 import ./measuring
@@ -13,6 +14,7 @@ import ./viewport
 
 pub var character: CharacterWidth = 0.5
 var measured = Headings([])
+var measured_face: Typeface? = none
 
 pub live measures = Measures { character: @character, headings: @measured }
 pub live findings = trouble.findings(studio.current, @measures)
@@ -41,7 +43,9 @@ task measure_characters {
 task measure_headings {
   restart on @heading_face, @unmeasured
 
-  @measured = Headings(measuring.with_words(@unmeasured, @heading_face))
+  earlier = if @measured_face == @heading_face { @measured.all[..] } else { [] }
+  @measured = Headings(measuring.with_words(@unmeasured, @heading_face, earlier))
+  @measured_face = @heading_face
 }
 
 // Whether the previewed width has this trouble, even if it's outside the chosen range.
