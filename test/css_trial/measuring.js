@@ -20,7 +20,15 @@ function resize(width) {
 }
 
 const box = element => element.getBoundingClientRect();
-const gap = (upper, lower) => box(lower).top - box(upper).bottom;
+
+// Far down a page, a box's edges are rounded (see blurIn), so a gap is read where it's on screen.
+function gap(upper, lower) {
+  const view = upper.ownerDocument.defaultView;
+  view.scrollTo(0, box(upper).bottom);
+  const found = box(lower).top - box(upper).bottom;
+  view.scrollTo(0, 0);
+  return found;
+}
 
 function textWidth(element) {
   const style = getComputedStyle(element);
