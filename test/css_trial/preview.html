@@ -4,6 +4,7 @@
 <iframe id="app" src="/" width="1600" height="900"></iframe>
 <script src="cases.js"></script>
 <script src="measuring.js"></script>
+<script src="driving.js"></script>
 <script src="preview.js"></script>
 <script>
   onload = () => tryPreviews().catch(error => check(false, error.stack)).then(report);

@@ -1,8 +1,5 @@
 // Sets one article in the built page's preview and by the exported rules, and compares where each
 // line of text is drawn. It knows no lengths of its own, so it notices a change to either side.
-const app = document.querySelector("#app").contentWindow;
-const inApp = selector => [...app.document.querySelectorAll(selector)];
-
 const prose = "Text that looks right on a laptop often fails on a phone, so try it at every width. ".repeat(3).trim();
 const codes = [
   "const scale = steps.map(step => base * ratio ** step);",
@@ -35,27 +32,6 @@ const blocks = [
   [`Caption: ${prose}`, `<div></div><table width="100%"><caption>${prose}</caption></table>`],
 ];
 
-async function until(isDone, what) {
-  for (let tries = 0; !isDone(); tries++) {
-    if (tries === 1000) throw new Error(`The page never showed ${what}`);
-    await new Promise(resume => setTimeout(resume, 10));
-  }
-}
-
-// The page follows what another tab saves.
-function save(key, value) {
-  const newValue = JSON.stringify(value);
-  app.localStorage.setItem(key, newValue);
-  app.dispatchEvent(new app.StorageEvent("storage", { key, newValue, storageArea: app.localStorage }));
-}
-
-async function showPreview(width) {
-  const [field] = inApp("[aria-label='Screen width in pixels']");
-  field.value = width;
-  for (const type of ["input", "change"]) field.dispatchEvent(new app.Event(type, { bubbles: true }));
-  await until(() => inApp("#zoom")[0].textContent === `${width} px, shown at 100%`, `${width} px`);
-}
-
 // Each block's lines, from the screen's left edge and the first block's top. An item's marker comes
 // before its words in the preview, and a nested list comes after them in the HTML.
 function linesOf(elements, left) {
@@ -85,8 +61,7 @@ function compareWithPreview(where, rules, width) {
 }
 
 async function tryPreviews() {
-  await until(() => inApp(".sheet").length > 0, "its preview");
-  inApp("label").find(label => label.textContent === "Actual size").click();
+  await openApp();
   save("article", blocks.map(([markdown]) => markdown).join("\n\n"));
   for (const [number, { design, rules, previewed }] of cases.entries()) {
     if (previewed.length > 0) save("design", design);
