@@ -2,7 +2,7 @@
 import ./design { Design, Hundredths, Width }
 import ./headings { Heading }
 import ./lines { CharacterWidth }
-import ./misfits
+import ./misfits { Overrun }
 import ./pixels
 import ./roles { Role }
 import ./scale
@@ -106,7 +106,7 @@ fn worst_heading(design: Design, all: [Heading], span: Span) -> Diagnosis {
   Diagnosis { worst, detail: "At {worst} px, {detail}", block: heading.block }
 }
 
-fn in_pixels(trillionths: i128) -> Text {
+fn in_pixels(trillionths: Overrun) -> Text {
   hundredths = Hundredths.units(Int((trillionths + 5_000_000_000) / 10_000_000_000))
   if hundredths == 0 { "less than 0.01" } else { pixels.trimmed(hundredths) }
 }

@@ -69,6 +69,44 @@ fn remedy_by(method: Method, chosen: Design, measures: Measures) -> Remedy? {
         or not is_filled(after.widest_column + 10, chosen, measures))
   }
 
+  // Lowering the ratios leaves the steps, and lowering the steps leaves the ratios.
+  claim if result is some(Remedy { mended: after, .. }) {
+    (method != :lower_ratios or after.steps == chosen.steps)
+      and (method != :lower_steps or (after.narrow, after.wide) == (chosen.narrow, chosen.wide))
+  }
+
+  // A ratio is lowered only to the first step of 0.005 at which all the headings fit on its screen.
+  claim if method == :lower_ratios and result is some(Remedy { mended: after, .. }) {
+    is_first_to_fit(after.narrow.ratio, chosen, measures.headings, chosen.narrow)
+      and is_first_to_fit(after.wide.ratio, chosen, measures.headings, chosen.wide)
+  }
+
+  // Each level gets the highest step that it may have, of those on which its headings fit.
+  claim if method == :lower_steps and result is some(Remedy { mended: after, .. }) {
+    every role: Role {
+      if role.is_heading() {
+        is_highest_to_fit(
+          after.steps.step(role),
+          highest_allowed(role, chosen.steps, after.steps),
+          chosen,
+          measures.headings,
+          role,
+        )
+      }
+    }
+  }
+
+  // Afterward, the ruler newly marks just the widths that it warned of.
+  claim if result is some(remedy) {
+    every kind: Trouble {
+      every width: Width {
+        trouble.marks(remedy.warnings, kind, width)
+          == (trouble.marks(trouble.findings(remedy.mended, measures), kind, width)
+            and not trouble.marks(trouble.findings(chosen, measures), kind, width))
+      }
+    }
+  }
+
   // The page waits for this search at every change.
   claim terminates
 
@@ -100,6 +138,34 @@ spec fn is_first_to_clear(chosen: Design, screen: Screen, start: Ratio) -> Bool 
   }
 }
 
+// Whether this ratio is some steps down from the screen's own, and no earlier one fits.
+spec fn is_first_to_fit(ratio: Ratio, chosen: Design, measured: Headings, screen: Screen) -> Bool {
+  ratio <= screen.ratio and (screen.ratio - ratio).units % 5 == 0 and every tried: Ratio {
+    if ratio < tried <= screen.ratio and (screen.ratio - tried).units % 5 == 0 {
+      not measured.all_fit(with_ratio(chosen, tried), screen.width)
+    }
+  }
+}
+
+spec fn highest_allowed(role: Role, before: Steps, after: Steps) -> Int {
+  if role == :h1 { return before.h1 }
+  above = Role.all[Int(role) - 1]
+  gap = if before.step(above) == before.step(role) { 0 } else { 1 }
+  min(before.step(role), after.step(above) - gap)
+}
+
+spec fn is_highest_to_fit(
+  step: Step,
+  highest: Int,
+  chosen: Design,
+  measured: Headings,
+  role: Role,
+) -> Bool {
+  step <= highest and every tried: Step {
+    if step < tried <= highest { not fits_on_step(chosen, measured, role, tried) }
+  }
+}
+
 // Whether the longest line allowed would fill this column, at each width where lines run long.
 spec fn is_filled(column: Int, chosen: Design, measures: Measures) -> Bool {
   every width: Width {
@@ -112,6 +178,11 @@ spec fn is_filled(column: Int, chosen: Design, measures: Measures) -> Bool {
 }
 
 fn with_open_headings(chosen: Design) -> Design? {
+  claim if result is some(after) {
+    is_first_to_clear(after, after.narrow, chosen.narrow.ratio)
+      and is_first_to_clear(after, after.wide, chosen.wide.ratio)
+  }
+
   var mended = Design { ..chosen, steps: try separate_steps(chosen) }
   narrow = try least_ratio(mended, mended.narrow.width, mended.narrow.ratio)
   wide = try least_ratio(mended, mended.wide.width, mended.wide.ratio)
@@ -166,8 +237,12 @@ fn with_lower_ratios(chosen: Design, measured: Headings) -> Design? {
 
 // The first ratio from this screen's own down at which all the headings fit on it.
 fn fitting_ratio(chosen: Design, measured: Headings, screen: Screen) -> Ratio? {
+  claim if result is some(found) { is_first_to_fit(found, chosen, measured, screen) }
+
   var ratio = screen.ratio
   while not measured.all_fit(with_ratio(chosen, ratio), screen.width) {
+    invariant is_first_to_fit(ratio, chosen, measured, screen)
+
     ratio = try Ratio.of(ratio - 0.005)
   }
 
@@ -192,14 +267,31 @@ fn highest_below(above: Step, above_before: Step, own: Step) -> Int {
 
 // The first step from `highest` down at which a level's headings fit across the range.
 fn fitting_step(chosen: Design, measured: Headings, role: Role, highest: Int) -> Step? {
+  claim if result is some(found) { is_highest_to_fit(found, highest, chosen, measured, role) }
+
   var step = try Step.of(highest)
-  while not fits_on_step(chosen, measured, role, step) { step = try Step.of(step - 1) }
+  while not fits_on_step(chosen, measured, role, step) {
+    invariant is_highest_to_fit(step, highest, chosen, measured, role)
+
+    step = try Step.of(step - 1)
+  }
+
   step
 }
 
 fn fits_on_step(chosen: Design, measured: Headings, role: Role, step: Step) -> Bool {
+  claim result == every width: Width {
+    if chosen.narrow.width <= width <= chosen.wide.width {
+      measured.level_fits(Design { ..chosen, steps: chosen.steps.moved(role, step) }, role, width)
+    }
+  }
+
   trial = Design { ..chosen, steps: chosen.steps.moved(role, step) }
   for width in chosen.narrow.width..=chosen.wide.width {
+    invariant every earlier: Width {
+      if chosen.narrow.width <= earlier < width { measured.level_fits(trial, role, earlier) }
+    }
+
     if not measured.level_fits(trial, role, width) { return false }
   }
 
@@ -208,6 +300,12 @@ fn fits_on_step(chosen: Design, measured: Headings, role: Role, step: Step) -> B
 
 // The widest column, in tens of pixels, that's within the limit wherever lines now run long.
 fn with_narrower_column(chosen: Design, measures: Measures) -> Design? {
+  claim if result is some(after) {
+    is_filled(after.widest_column, chosen, measures)
+      and (after.widest_column + 10 > chosen.widest_column
+        or not is_filled(after.widest_column + 10, chosen, measures))
+  }
+
   var widest = pixels.whole(chosen.widest_column)
   for width in chosen.narrow.width..=chosen.wide.width {
     invariant every earlier: Width {

@@ -43,9 +43,7 @@ spec fn is_troubled(kind: Trouble, design: Design, measures: Measures, width: Wi
     :collapse => any level in 1..design.limits.headings {
       are_too_close(design, Role.all[level - 1], Role.all[level], width)
     }
-    :misfit => any heading in measures.headings.all {
-      not heading.fits(headings.room_at(design, heading.role, width), design.limits.heading_lines)
-    }
+    :misfit => any heading in measures.headings.all { not heading.fits_at(design, width) }
     :long_lines => lines.fits(design.limits.longest_line + 1, design, measures.character, width)
     :short_lines => not lines.fits(design.limits.shortest_line, design, measures.character, width)
     :held => any role: Role {
@@ -77,9 +75,21 @@ pub fn findings(design: Design, measures: Measures) -> List<Finding> {
   })
 }
 
+pub spec fn marks(found: [Finding], kind: Trouble, width: Width) -> Bool {
+  found.any(finding => finding.trouble == kind and finding.span.has(width))
+}
+
 // The widths that would be newly marked for each kind of trouble, if one design became the other.
 pub fn brought_on(before: Design, after: Design, measures: Measures) -> List<Finding> {
   require chosen_range(before) == chosen_range(after)
+  claim every kind: Trouble {
+    every width: Width {
+      marks(result, kind, width)
+        == (chosen_range(after).has(width)
+          and is_troubled(kind, after, measures, width)
+          and not is_troubled(kind, before, measures, width))
+    }
+  }
 
   Trouble.all.flat_map(trouble => {
     chosen_range(after)
