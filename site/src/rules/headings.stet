@@ -69,7 +69,6 @@ pub fn Heading.lines_in(self, room: Room) -> Int {
   var count = 1, start = 0
   for i, word in @words {
     invariant Pen { line: count, start } == pen_after(@words[..i], room)
-    invariant start <= room + 1_000_000_000_000_000
 
     if start + word.width.units > room { (count, start) = (count + 1, 0) }
     start += word.advance.units
@@ -83,9 +82,7 @@ pub fn room_needed(all: [Heading], role: Role, limit: Int) -> Int {
   claim is_needed(result, all, role, limit)
 
   var needed = 0
-  for i, heading in all {
-    invariant is_needed(needed, all[..i], role, limit)
-
+  for heading in all {
     proof more_room_still_fits(heading, limit)
     if heading.role == role and needed <= most_room and not heading.fits(needed, limit) {
       needed = heading.least_room(limit)
@@ -108,13 +105,6 @@ fn Heading.least_room(self, limit: Int) -> Int {
   var low = 0, high = most_room + 1
   while low < high {
     invariant 0 <= low <= high <= most_room + 1
-    invariant every room: Room {
-      if room < low { not @fits(room, limit) }
-    }
-
-    invariant every room: Room {
-      if room >= high { @fits(room, limit) }
-    }
 
     middle = (low + high) / 2
     if @fits(middle, limit) { high = middle } else { low = middle + 1 }

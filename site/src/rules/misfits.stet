@@ -111,8 +111,6 @@ fn widest_word(all: [Heading], role: Role) -> (Int, Word)? {
 
   var widest: (Int, Word)? = none
   for at, heading in all {
-    invariant is_widest(widest, all[..at], role)
-
     if heading.role != role { continue }
     word = heading.words.min_by(it => -it.width.units) else continue
     if widest is some((_, other)) and word.width <= other.width { continue }

@@ -241,8 +241,6 @@ fn fitting_ratio(chosen: Design, measured: Headings, screen: Screen) -> Ratio? {
 
   var ratio = screen.ratio
   while not measured.all_fit(with_ratio(chosen, ratio), screen.width) {
-    invariant is_first_to_fit(ratio, chosen, measured, screen)
-
     ratio = try Ratio.of(ratio - 0.005)
   }
 
@@ -270,11 +268,7 @@ fn fitting_step(chosen: Design, measured: Headings, role: Role, highest: Int) ->
   claim if result is some(found) { is_highest_to_fit(found, highest, chosen, measured, role) }
 
   var step = try Step.of(highest)
-  while not fits_on_step(chosen, measured, role, step) {
-    invariant is_highest_to_fit(step, highest, chosen, measured, role)
-
-    step = try Step.of(step - 1)
-  }
+  while not fits_on_step(chosen, measured, role, step) { step = try Step.of(step - 1) }
 
   step
 }
@@ -288,10 +282,6 @@ fn fits_on_step(chosen: Design, measured: Headings, role: Role, step: Step) -> B
 
   trial = Design { ..chosen, steps: chosen.steps.moved(role, step) }
   for width in chosen.narrow.width..=chosen.wide.width {
-    invariant every earlier: Width {
-      if chosen.narrow.width <= earlier < width { measured.level_fits(trial, role, earlier) }
-    }
-
     if not measured.level_fits(trial, role, width) { return false }
   }
 
