@@ -12,7 +12,7 @@
 
 /* Each kind of trouble has one color, wherever it's shown. */
 .collapse { --tone: light-dark(#c62f45, #ff7d8c) }
-.misfit { --tone: light-dark(#4f7410, #b0d25e) }
+.misfit { --tone: light-dark(#ad2a9c, #f08ee2) }
 .long_lines { --tone: light-dark(#a85f00, #f2ae49) }
 .short_lines { --tone: light-dark(#7a45c2, #bd9bf5) }
 .held { --tone: light-dark(#16787a, #5cc8c4) }

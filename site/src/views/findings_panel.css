@@ -36,10 +36,11 @@ p, h3 { margin: 0 }
 .remedy:hover { border-color: var(--tone) }
 
 /* A remedy's warnings are closer to it than to the next one. */
-.offer { display: grid; gap: 0.2rem; width: 100% }
-.offer + .offer { margin-top: 0.2rem }
+.offer { display: grid; gap: 0.3rem; width: 100% }
+.offer + .offer { margin-top: 0.3rem }
 .caution { display: grid; grid-template-columns: auto 1fr; gap: 0.35rem; color: var(--tone) }
 .caution span { color: var(--foreground) }
+.caution .widths { white-space: nowrap }
 .caution b { color: var(--tone) }
 
 .all-clear {

@@ -60,7 +60,13 @@ view Offer(remedy: Remedy) {
       if spans.is_empty() { continue }
       <small class="caution {kind.name}">
         <Icon name={icons.triangle_alert}/>
-        <span>"Would bring on: " <b>{kind.title}</b> " at {spans.join(" and ")}"</span>
+        <span>
+          "Would bring on: " <b>{kind.title}</b>
+          for i, span in spans key i {
+            if i == 0 { " at " } else { " and " }
+            <span class="widths">{span}</span>
+          }
+        </span>
       </small>
     }
   </div>

@@ -224,3 +224,12 @@ test "the button that raises Levels compared has no warning" {
   tab = open_article(deep_heading, chosen: Design { ..settled, steps: Steps { h5: 0 } })
   expect tab.texts(css(".uncompared > :not(p)")) == ["Set Levels compared to 6"]
 }
+
+test "on a phone, the findings fit, and the needle's number is clear of the lanes" {
+  tab = open_article(each(troubleshooting, "# {"x".repeat(80)}"))
+  tab.resize(320, 740)
+  tab.click("Findings")
+  expect tab.count(css(".finding.misfit")) > 0 and not tab.overflows_horizontally(css(".panel"))
+  number = tab.bounding_box(css(".needle span"))
+  expect number.y + number.height <= tab.bounding_boxes(css(".lane"))[0].y
+}
