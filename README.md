@@ -1,10 +1,10 @@
 # Fluid Type Scale
 
-A web page for designing a type scale. It previews your article at any screen width, and finds the widths where headings collapse together or lines grow too long. It's written in Stet, whose pages are experimental, and it has only been tried in Chromium.
+A web page for designing a type scale. It previews your article at any screen width, and finds the widths where headings collapse together or don't fit, or lines grow too long. It's written in Stet, whose pages are experimental, and it has only been tried in Chromium.
 
 1. Choose a base size and a ratio for a narrow screen and a wide one, and put the headings, the body and the captions on steps. Or start from a preset.
 2. Paste your article anywhere on the page, from a web page, a document or Markdown.
-3. Drag the ruler, or press Sweep. Each mark on the ruler has a finding that says where it's worst. For collapsed headings and long lines, there's usually a button that mends it.
+3. Drag the ruler, or press Sweep. Each mark on the ruler has a finding that says where it's worst. For headings and long lines, there's usually a button that mends it, with a warning of any trouble that it would bring on.
 4. Take away the Table, as Markdown or CSV, and the CSS.
 
 Your design and your article stay in your browser. Copy link shares the design alone. An article that you replace or clear is kept until you close the tab, and Earlier article brings it back. It also undoes a paste from a web page into the editor, which Ctrl+Z can't.
@@ -18,7 +18,7 @@ Your design and your article stay in your browser. Copy link shares the design a
 
 These are **proved** of the lengths that the page works out, for every design and every whole width from 200 to 3840 px:
 
-- A higher heading is never smaller than a lower one.
+- A higher heading is never smaller than a lower one, so no remedy makes it so.
 - No text is smaller than the chosen minimum.
 - With the baseline grid on, every line height, and the space above and below each block, is a whole number of grid units.
 - A line height is never less than its text's size.
@@ -28,22 +28,27 @@ These are **proved** of the lengths that the page works out, for every design an
 
 These are proved too:
 
-- The findings cover every width in the chosen range that has their trouble, and no other. Lines are long where more characters fit than your longest line, and short where your shortest doesn't fit. Headings collapse where a compared one exceeds the next by less than your gap, allowing 0.01255 px for rounding. So two of the same size always do, and two on different steps never do if both ratios give your gap and the minimum holds neither. Text is held where the minimum changes any size.
+- The findings cover every width in the chosen range that has their trouble, and no other. Lines are long where more characters fit than your longest line, and short where your shortest doesn't fit. Headings collapse where a compared one exceeds the next by less than your gap, allowing 0.01255 px for rounding. So two of the same size always do, and two on different steps never do if both ratios give your gap and the minimum holds neither. Text is held where the minimum changes any size. Headings don't fit where one of any level has a word wider than the column, or takes more than Heading lines when each line takes as many words as fit. Finding the words, and measuring them, are only tested.
+- The headings that are listed for the preview to tint are just those that don't fit at its width.
 - The levels that are listed as not compared are just those that your article has below Levels compared. Reading its headings, and showing that list with other trouble or without, are only tested.
 - "See it" names a width within its finding, where lines are longest or shortest, or headings are closest to a tenth of a percent. That it's the worst one for held text is only tested.
+- A word that's picked as a finding's worst overruns by the most pixels in it. A heading is picked for its lines only if no word overruns there, and then none takes more. That one is always picked, that "See it" goes to it, and how ties are settled, are only tested.
 - **No design can cause a panic** in working out its lengths, findings, remedies, chart, table or CSS. Nor can anything that's typed into a setting, or decoding any link. The limits are on a design's type, and a link or a saved design is checked against them each time it's read.
 - A setting takes just the numbers that are within its limits and its precision, and that keep the narrow screen narrower than the wide one. It changes nothing else in the design. Reading the number from what you typed is only tested.
 - Moving a heading to another step takes along just those that it would have passed.
 - A remedy changes only the column, or the ratios and the headings' steps, and the search for one ends. That it clears its trouble across the whole range is checked on every call, and one that wouldn't isn't offered. Finding one is only tested.
 - A remedy raises a ratio only to the first step of 0.005, counted from your own ratio, that clears the collapse on that ratio's screen. It narrows the column only to the widest ten of pixels that the longest line allowed would fill, wherever lines run long.
+- The remedy by ratio leaves the steps, and lowers each ratio only to the first step of 0.005 at which all headings fit on its screen. The remedy by steps leaves the ratios, and gives each level the highest step that it may have and that its headings fit on.
+- After a remedy, the widths that are newly marked for each kind of trouble are exactly those in its warnings.
 
 The proofs stop at the numbers. What's written or drawn from them is **only tested**, as is the rest:
 
 - That the exported CSS gives the same lengths as the page, and keeps the first three rules. test/css_in_browser.sh has Chromium work them out from 200 to 3840 px: for 16 chosen designs at every 8 px, and for the presets and 300 generated designs at about 20 widths each, which include the ends of the range.
 - That the exported CSS alone draws an article with the table's lines and spacing, on the grid and no smaller than the minimum. The same script measures some 2,200 generated articles, and holds ruby, formulas and form controls to the minimum.
 - That the preview and the exported CSS put each line of a heading, paragraph, list, nested list, quotation, caption and block of code in the same place. The script compares them for the 16 designs, at six widths each.
+- That the marks and the tints for headings that don't fit are what the preview draws, unless a line is within 1% of the column's width. The script compares them for 13 English headlines, in all nine fonts at 31 widths, and in the default font at the ends of each one's marks. A slow model checks the marks, the worst heading and both remedies on generated designs.
 - What the preview, the ruler, the findings and the table show.
-- Reading an article, measuring its font, saving, Undo and links.
+- Reading an article, measuring its fonts, saving, Undo and links.
 - That the views and reading an article don't panic.
 
 A browser's lengths can differ from the table's in two known ways, neither of which breaks the first three rules. Chromium sets no text larger than 10,000 px, though the largest design asks for 10,240. And its floats have about seven digits, so a length that close to where snapping changes direction may go to the neighboring unit.
@@ -57,7 +62,18 @@ A heading of any level doesn't fit where it has a word that's wider than the col
 - "See it" goes to where a word overruns by the most pixels or, if none does in that finding, to where a heading takes the most lines. Ties go to the narrowest width, and then to the first heading. It scrolls the preview to that heading, and the preview tints every heading that doesn't fit.
 - The remedy **by ratio** lowers the ratio of each screen where a heading doesn't fit, by steps of 0.005, to the first at which all fit there. It never goes below 1.
 - The remedy **by steps** gives each level, from H1 down, the highest step that's no higher than its own and at which its headings fit across the range. It stays below the level above it, or no higher if they shared a step. Body and captions stay put.
-- Each is offered only if it clears this trouble across the whole range. With neither, there's advice.
+- Each is offered only if it clears this trouble across the whole range. With neither, there's advice. So there's none by ratio if no step of 0.005 from your own ratio fits, even if exactly 1 would, and none by steps if H6 would have to go below −3.
+
+These details of a word follow the browser. A no-break hyphen ends no word, and nor does the minus sign in "-5". Marks that close a word stay with it even after a dash, as in “Wait—”. A soft hyphen ends a word, and is measured as a hyphen only at a line's end. A run of plain spaces counts as one.
+
+**The limits of the word rule.** A browser's own rule is longer. Where the two differ, the marks and the tints follow the word rule, and the preview draws what the CSS would:
+
+- Chromium may also end a line before an em dash, after a `?` or a `…` that has no space after it, and between `)` and `(`. A heading may then be marked though no letters are parted, or take fewer lines than its finding says.
+- It doesn't end a line at every hyphen or dash. It keeps one with a `“`, `$` or `/` that follows it, for instance, and keeps an en dash that begins a word. So a heading with "$5-$10" in it may be drawn worse than the ruler says.
+- Thai, Lao, Khmer and Burmese have no spaces between words, so a whole phrase counts as one. Korean words end only at spaces, though a browser may end a line at any syllable. Emoji count as letters. In Chinese and Japanese, a browser may set adjacent punctuation closer.
+- Words are measured at 40 px and scaled. A font that changes its shapes with its size, as Apple's system font does, may be off by more than 1% in small headings. A device with other fonts gets other marks.
+
+**A question for the owner.** The first two limits can touch English headings, where the marks were to be what the preview draws. Making the preview obey the word rule would part it from the exported CSS, so it doesn't. Should the word rule follow Chromium there instead?
 
 ## What was decided
 
@@ -66,6 +82,7 @@ A heading of any level doesn't fit where it has a word that's wider than the col
 - Headings collapse where one is less than 15% larger than the next, from H1 to H4. A line is long above 80 characters, and short below 30. All of these are settings. A heading that's smaller than the body isn't marked.
 - "No trouble" names the levels that were compared. If your article has deeper ones, the findings always say so, and a button raises Levels compared to its deepest. Undo takes that back.
 - A remedy may bring on other trouble. Beside it are the kinds that it would bring on, each with the widths that would be newly marked. The button that raises Levels compared isn't a remedy, and has no warning.
+- The presets keep their sizes, and all have Heading lines at 4. So in some fonts, Poster's H1 doesn't fit the sample article on the widest screens.
 - The allowance of 0.01255 px for rounding stands, and no design is refused for Chromium's cap of 10,000 px.
 - Replaced articles go when the tab closes.
 - A line's length is how many of your article's average characters fit in the column, in the body font as this browser draws it. The average is over the first 8,000 bytes of body text, leaving out blocks of code. A device with other fonts gets other numbers.
