@@ -28,3 +28,7 @@ test "text that's held is named where it would be smallest, even if it isn't the
   // It goes from 16 / 1.25³, which is 8.19, down to 20 / 1.5³.
   expect detail(:held, design) == "At 1200 px, H6 would be 5.93 px, so it’s held at 12."
 }
+
+test "an overrun is given to a hundredth of a pixel, and never as none" {
+  expect in_pixels(44_255_000_000_000) == "44.26" and in_pixels(4_999_999_999) == "less than 0.01"
+}

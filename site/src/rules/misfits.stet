@@ -71,6 +71,8 @@ spec fn takes_at_most(count: Int, span: Span, design: Design, all: [Heading]) ->
 }
 
 pub fn overrun(word: Word, design: Design, role: Role, width: Width) -> Overrun {
+  claim (result > 0) == (word.width.units > headings.room_at(design, role, width))
+
   i128(word.width.units) * scale.size_at(design, role, width).units
     - i128(lines.column_at(design, width)) * 1_000_000_000_000
 }
@@ -96,6 +98,8 @@ fn worst_overrun(span: Span, design: Design, all: [Heading]) -> Misfit? {
     (at, word) = widest_word(all, role) else continue
     width = span.lowest(it => -overrun(word, design, role, it))
     excess = overrun(word, design, role, width)
+    proof narrower_words_overrun_less(word, design, role)
+    prove level_overruns_at_most(excess, span, design, all, role)
     if excess > most
         or (excess == most and worst is some(other) and (width, at) < (other.width, other.at)) {
       (worst, most) = (Misfit { width, at, fault: :wide_word(word) }, excess)
@@ -103,6 +107,16 @@ fn worst_overrun(span: Span, design: Design, all: [Heading]) -> Misfit? {
   }
 
   worst
+}
+
+proof fn narrower_words_overrun_less(word: Word, design: Design, role: Role) {
+  claim every other: Word {
+    every width: Width {
+      if other.width <= word.width {
+        overrun(other, design, role, width) <= overrun(word, design, role, width)
+      }
+    }
+  }
 }
 
 // The first of a level's widest words, and its heading's place.

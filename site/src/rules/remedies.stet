@@ -21,6 +21,15 @@ table Method      | clears: Trouble {
 pub data Remedy { label: Text, mended: Design, warnings: List<Finding> }
 
 pub fn remedies_for(kind: Trouble, chosen: Design, measures: Measures) -> List<Remedy> {
+  // So all that's claimed of `remedy_by` holds of each one that's offered.
+  claim every remedy in result {
+    any method: Method {
+      method.clears == kind and remedy_by(method, chosen, measures) == remedy
+    }
+  }
+
+  claim terminates
+
   Method.all.filter(it => it.clears == kind).filter_map(it => remedy_by(it, chosen, measures))
 }
 
