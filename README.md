@@ -73,8 +73,6 @@ These details of a word follow the browser. A no-break hyphen ends no word, and 
 - Thai, Lao, Khmer and Burmese have no spaces between words, so a whole phrase counts as one. Korean words end only at spaces, though a browser may end a line at any syllable. Emoji count as letters. In Chinese and Japanese, a browser may set adjacent punctuation closer.
 - Words are measured at 40 px and scaled. A font that changes its shapes with its size, as Apple's system font does, may be off by more than 1% in small headings. A device with other fonts gets other marks.
 
-**A question for the owner.** The first two limits can touch English headings, where the marks were to be what the preview draws. Making the preview obey the word rule would part it from the exported CSS, so it doesn't. Should the word rule follow Chromium there instead?
-
 ## What was decided
 
 - The minimum holds even with the grid off. The brief could be read either way.
@@ -82,6 +80,7 @@ These details of a word follow the browser. A no-break hyphen ends no word, and 
 - Headings collapse where one is less than 15% larger than the next, from H1 to H4. A line is long above 80 characters, and short below 30. All of these are settings. A heading that's smaller than the body isn't marked.
 - "No trouble" names the levels that were compared. If your article has deeper ones, the findings always say so, and a button raises Levels compared to its deepest. Undo takes that back.
 - A remedy may bring on other trouble. Beside it are the kinds that it would bring on, each with the widths that would be newly marked. The button that raises Levels compared isn't a remedy, and has no warning.
+- The word rule doesn't follow Chromium, even in English headings. The owner has decided that it stays as it is, and accepts the limits that are listed above.
 - The presets keep their sizes, and all have Heading lines at 4. So in some fonts, Poster's H1 doesn't fit the sample article on the widest screens.
 - The allowance of 0.01255 px for rounding stands, and no design is refused for Chromium's cap of 10,000 px.
 - Replaced articles go when the tab closes.
