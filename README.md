@@ -53,6 +53,15 @@ The proofs stop at the numbers. What's written or drawn from them is **only test
 
 A browser's lengths can differ from the table's in two known ways, neither of which breaks the first three rules. Chromium sets no text larger than 10,000 px, though the largest design asks for 10,240. And its floats have about seven digits, so a length that close to where snapping changes direction may go to the neighboring unit.
 
+## Largest H1
+
+Largest H1 is a size from 20 to 400 px, with up to two decimals. Wherever the scale would make the H1 larger, the H1 is that size. Empty means no limit. It's empty by default, in the presets, and in designs and links from before it was added.
+
+- Line heights, spacing, the findings, the remedies and their warnings all go by the limited sizes. Body text and captions aren't affected. The CSS gives the limit in rem.
+- Reaching the limit isn't trouble, and no remedy changes it. If it's set and headings collapse with no remedy, the advice also suggests raising it.
+- **A lower heading that would pass the limit stops there too,** since a higher heading is never smaller than a lower one. The two are then the same size, which is a collapse if they're compared.
+- **The minimum outranks it,** since no text is smaller than the minimum. If Largest H1 is the lower of the two, every heading is at the minimum and is marked as held there, and the advice says why.
+
 ## Headings that don't fit
 
 A heading of any level doesn't fit where it has a word that's wider than the column, or takes more lines than Heading lines. That's a setting from 1 to 10. It's 4 by default, and in designs and links from before it was added.
