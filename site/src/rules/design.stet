@@ -11,9 +11,10 @@ pub const least_width = 200
 pub const greatest_width = 3840
 pub const most_lines = 10
 
-// These four are in CSS pixels.
+// These five are in CSS pixels.
 pub type Width = Int where least_width <= it <= greatest_width
 pub type FontSize = Hundredths where 6 <= it <= 40
+pub type SizeLimit = Hundredths where 20 <= it <= 400
 pub type GridUnit = Int where 2 <= it <= 16
 pub type Margin = Int where 0 <= it <= 80
 
@@ -61,6 +62,7 @@ pub data Design {
   wide: Screen = Screen { width: 1440, base: 22, ratio: 1.25 },
   steps: Steps = Steps {},
   minimum: FontSize = 13,
+  largest_h1: SizeLimit? = none,
   rhythm: Rhythm = Rhythm {},
   heading_face: Typeface = :grotesque,
   body_face: Typeface = :book,
@@ -76,4 +78,9 @@ pub Design is Json
 
 pub fn Design.face_of(self, role: Role) -> Typeface {
   if role.is_heading() { @heading_face } else { @body_face }
+}
+
+// The lower headings stop at Largest H1 too, or they could outgrow the H1.
+pub fn Design.size_limit_of(self, role: Role) -> SizeLimit? {
+  if role.is_heading() { @largest_h1 } else { none }
 }

@@ -117,12 +117,22 @@ fn line_at(design: Design, character: CharacterWidth, worst: Width, limit: Str) 
 }
 
 fn smallest_text(design: Design, span: Span) -> Diagnosis {
-  role = Role.all.min_by(it => design.steps.step(it)) else panic("there are roles")
-  worst = span.lowest(width => scale.fluid_size(design, role, width).units)
-  wanted = pixels.text(scale.fluid_size(design, role, worst))
+  worst = span.lowest(it => scale.limited_size(design, smallest_role(design, it), it).units)
+  role = smallest_role(design, worst)
+  wanted = pixels.text(scale.limited_size(design, role, worst))
   minimum = pixels.trimmed(design.minimum)
   Diagnosis {
     worst,
     detail: "At {worst} px, {role.label} would be {wanted} px, so it’s held at {minimum}.",
+  }
+}
+
+// It's the one on the lowest step, unless Largest H1 asks for less still.
+fn smallest_role(design: Design, width: Width) -> Role {
+  lowest = Role.all.min_by(it => design.steps.step(it)) else panic("there are roles")
+  if scale.limited_size(design, :h1, width) < scale.fluid_size(design, lowest, width) {
+    :h1
+  } else {
+    lowest
   }
 }

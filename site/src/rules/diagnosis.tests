@@ -29,6 +29,19 @@ test "text that's held is named where it would be smallest, even if it isn't the
   expect detail(:held, design) == "At 1200 px, H6 would be 5.93 px, so it’s held at 12."
 }
 
+test "the H1 is named as held where Largest H1 asks for less than any step does" {
+  design = Design {
+    ..plain,
+    steps: Steps { h6: 1, body: 1, caption: 0 },
+    minimum: 24,
+    largest_h1: 20,
+  }
+
+  expect detail(:held, design) == "At 400 px, Caption would be 16 px, so it’s held at 24."
+  expect detail(:held, Design { ..design, steps: Steps { h5: 2, h6: 2, body: 2, caption: 2 } })
+    == "At 400 px, H1 would be 20 px, so it’s held at 24."
+}
+
 test "an overrun is given to a hundredth of a pixel, and never as none" {
   expect in_pixels(44_255_000_000_000) == "44.26" and in_pixels(4_999_999_999) == "less than 0.01"
 }

@@ -1,7 +1,7 @@
 // Holds the marks, "See it" and the remedies for headings that don't fit to a slow, plain model. It
 // counts characters, each 0.6 em wide, and shares only the sizes with the code.
 import random
-import ./design { Design, FontSize, Limits, Ratio, Screen, Width }
+import ./design { Design, FontSize, Hundredths, Limits, Ratio, Screen, SizeLimit, Width }
 import ./examples { even_heading, measures }
 import ./misfits
 import ./remedies
@@ -113,7 +113,13 @@ fn any_design(edit dice: random.Rng) -> Design {
   }
 
   limits = Limits { heading_lines: 1 + dice.below(5), longest_line: 45 }
-  Design { narrow, wide, steps, limits, widest_column: 240 + dice.below(160) }
+  largest_h1 = if dice.below(3) == 0 {
+    SizeLimit.of(Hundredths.units(2000 + dice.below(2000)))
+  } else {
+    none
+  }
+
+  Design { narrow, wide, steps, limits, largest_h1, widest_column: 240 + dice.below(160) }
 }
 
 fn any_screen(width: Width, edit dice: random.Rng) -> Screen {

@@ -1,4 +1,4 @@
-import ./examples { largest, plain, smallest }
+import ./examples { largest, plain, settled, smallest }
 
 test "without the grid, lengths are plain multiples of the size" {
   design = Design { ..plain, rhythm: Rhythm { has_grid: false } }
@@ -34,6 +34,14 @@ test "each leading and gap goes to its own length" {
   expect style_at(design, :h6, 400) == Style { size: 16, line_height: 17.6, above: 32, below: 4.8 }
   expect style_at(design, :caption, 400)
     == Style { size: 12.8, line_height: 20.48, above: 0, below: 8.96 }
+}
+
+test "a limited H1's lengths come from the size that it ends up with" {
+  var design = Design { ..settled, largest_h1: 62 }
+  expect style_at(design, :h1, 1440) == Style { size: 62, line_height: 72, above: 76, below: 32 }
+  design.rhythm.has_grid = false
+  expect style_at(design, :h1, 1440)
+    == Style { size: 62, line_height: 71.3, above: 77.5, below: 31 }
 }
 
 test "the largest and the smallest designs can be set" {

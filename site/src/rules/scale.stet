@@ -15,14 +15,21 @@ pub const rounding_loss: Pixels = 0.01255
 pub fn size_at(design: Design, role: Role, width: Width) -> TextSize {
   claim result >= pixels.exactly(design.minimum)
 
-  // The minimum is all that takes a size off the scale.
-  claim result.units == max(fluid_size(design, role, width).units, design.minimum.units * 10_000)
+  // The minimum and Largest H1 are all that take a size off the scale, and the minimum comes last.
+  claim result.units == max(limited_size(design, role, width).units, design.minimum.units * 10_000)
 
-  max(fluid_size(design, role, width), pixels.exactly(design.minimum))
+  max(limited_size(design, role, width), pixels.exactly(design.minimum))
 }
 
-// The size that the scale asks for, before the minimum is applied. It follows a straight line from
-// the narrow screen to the wide one, and is level beyond them.
+// The size on the scale, or Largest H1 for a heading that would be larger.
+pub fn limited_size(design: Design, role: Role, width: Width) -> TextSize {
+  size = fluid_size(design, role, width)
+  limit = design.size_limit_of(role) else return size
+  min(size, pixels.exactly(limit))
+}
+
+// The size that the scale asks for, before Largest H1 and the minimum are applied. It follows a
+// straight line from the narrow screen to the wide one, and is level beyond them.
 pub fn fluid_size(design: Design, role: Role, width: Width) -> TextSize {
   claim if width <= design.narrow.width {
     result == step_size(design.narrow, design.steps.step(role))

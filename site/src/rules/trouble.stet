@@ -47,7 +47,7 @@ spec fn is_troubled(kind: Trouble, design: Design, measures: Measures, width: Wi
     :long_lines => lines.fits(design.limits.longest_line + 1, design, measures.character, width)
     :short_lines => not lines.fits(design.limits.shortest_line, design, measures.character, width)
     :held => any role: Role {
-      scale.size_at(design, role, width) != scale.fluid_size(design, role, width)
+      scale.size_at(design, role, width) != scale.limited_size(design, role, width)
     }
   }
 }
@@ -167,9 +167,9 @@ pub fn is_crowded(design: Design, role: Role, width: Width) -> Bool {
     .any(pair => (pair.higher == role or pair.lower == role) and is_collapsed(design, pair, width))
 }
 
-// Whether the scale asks for less than the minimum.
+// Whether the scale, or Largest H1, asks for less than the minimum.
 pub fn is_held(design: Design, role: Role, width: Width) -> Bool {
-  scale.fluid_size(design, role, width) < pixels.exactly(design.minimum)
+  scale.limited_size(design, role, width) < pixels.exactly(design.minimum)
 }
 
 // Ratios that give the gap that was asked for raise no false alarm, however the sizes are rounded.
@@ -177,6 +177,8 @@ pub proof fn enough_ratio_never_collapses(design: Design, pair: Pair, width: Wid
   require min(design.narrow.ratio, design.wide.ratio).units >= 1000 + 10 * design.limits.contrast
   require design.steps.step(pair.higher) > design.steps.step(pair.lower)
   require not is_held(design, pair.lower, width)
+  require scale.limited_size(design, pair.higher, width)
+    == scale.fluid_size(design, pair.higher, width)
   claim not is_collapsed(design, pair, width)
 
   scale.steps_keep_their_gap(design, pair.higher, pair.lower, width, design.limits.contrast)

@@ -56,3 +56,18 @@ test "a caption is held until it has grown to the minimum" {
   // It goes from 12.8 to 13.33, and passes 13 at 701.9 px.
   expect found(Design { ..plain, minimum: 13 }) == ["held 400–701 px"]
 }
+
+test "reaching Largest H1 is no trouble, until the next heading comes too close" {
+  // H2 goes from 39.06 to 101.25, and 110 is 15% more than it until 1128.1 px.
+  expect found(Design { ..plain, largest_h1: 120 }).is_empty()
+  expect found(Design { ..plain, largest_h1: 110 }) == ["collapse 1129–1200 px"]
+}
+
+test "headings are held wherever the minimum outranks Largest H1" {
+  var design = Design { ..plain, minimum: 24, largest_h1: 24 }
+  design.narrow.base = 30
+  design.wide.base = 36
+  expect spans_with(:held, design, measures(0.5)).is_empty()
+  design.largest_h1 = 23.99
+  expect spans_with(:held, design, measures(0.5)) == [chosen_range(design)]
+}
