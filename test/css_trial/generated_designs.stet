@@ -8,7 +8,10 @@ import /site/src/rules/typefaces { Typeface }
 pub fn next(edit dice: random.Rng) -> Design {
   var chosen = Design {}
   chosen.wide.width = design.greatest_width
-  for setting in Setting.all { chosen = with_any_value(setting, chosen, edit dice) }
+  for setting in Setting.all {
+    if setting != :largest_h1 { chosen = with_any_value(setting, chosen, edit dice) }
+  }
+
   for _ in 0..12 {
     role = Role.all[dice.below(Role.all.size)]
     step = roles.lowest_step + up_to(roles.highest_step - roles.lowest_step, edit dice)
@@ -23,7 +26,7 @@ pub fn next(edit dice: random.Rng) -> Design {
 
 fn with_any_value(setting: Setting, chosen: Design, edit dice: random.Rng) -> Design {
   least = if setting == :wide_width {
-    Setting.narrow_width.value_in(chosen) + 1
+    (Setting.narrow_width.value_in(chosen) else panic("a width is never empty")) + 1
   } else {
     setting.least
   }

@@ -14,6 +14,7 @@ pub table Setting | label: Str | unit: Str | least: Thousandths | most: Thousand
   wide_base       | "Wide base"       | "px" | 6   | 40   | 0.01  | 0.5
   wide_ratio      | "Wide ratio"      | "×"  | 1   | 2    | 0.001 | 0.005
   minimum         | "Minimum size"    | "px" | 6   | 40   | 0.01  | 0.5
+  largest_h1      | "Largest H1"      | "px" | 20  | 400  | 0.01  | 0.5
   grid_unit       | "Grid unit"       | "px" | 2   | 16   | 1     | 1
   body_leading    | "Body leading"    | "×"  | 1   | 2.5  | 0.01  | 0.05
   heading_leading | "Heading leading" | "×"  | 1   | 2.5  | 0.01  | 0.05
@@ -31,7 +32,8 @@ pub table Setting | label: Str | unit: Str | least: Thousandths | most: Thousand
 
 pub type Refusal = not_a_number | out_of_range | too_fine | widths_cross
 
-pub fn Setting.value_in(self, chosen: Design) -> Thousandths {
+// Only Largest H1 can be empty.
+pub fn Setting.value_in(self, chosen: Design) -> Thousandths? {
   match self {
     :narrow_width => from_whole(chosen.narrow.width)
     :narrow_base => from_hundredths(chosen.narrow.base)
@@ -40,6 +42,7 @@ pub fn Setting.value_in(self, chosen: Design) -> Thousandths {
     :wide_base => from_hundredths(chosen.wide.base)
     :wide_ratio => chosen.wide.ratio
     :minimum => from_hundredths(chosen.minimum)
+    :largest_h1 => from_hundredths(try chosen.largest_h1)
     :grid_unit => from_whole(chosen.rhythm.grid_unit)
     :body_leading => from_hundredths(chosen.rhythm.body_leading)
     :heading_leading => from_hundredths(chosen.rhythm.heading_leading)
@@ -64,6 +67,7 @@ inline fn from_hundredths(number: Hundredths) -> Thousandths {
 
 // The design with this setting changed to what was typed.
 pub fn Setting.entered(self, chosen: Design, typed: Str) -> Design {
+  if self == :largest_h1 and typed.is_blank() { return Design { ..chosen, largest_h1: none } }
   digits = typed.trim().replace(",", ".")
   number = (digits.strip_suffix(@unit) else digits).trim()
   if number.to_float() is none { fail Refusal.not_a_number }
@@ -117,6 +121,7 @@ fn Setting.store(self, edit chosen: Design, value: Thousandths) {
     :wide_base => chosen.wide.base = hundredths
     :wide_ratio => chosen.wide.ratio = value
     :minimum => chosen.minimum = hundredths
+    :largest_h1 => chosen.largest_h1 = hundredths
     :grid_unit => chosen.rhythm.grid_unit = whole
     :body_leading => chosen.rhythm.body_leading = hundredths
     :heading_leading => chosen.rhythm.heading_leading = hundredths

@@ -16,13 +16,14 @@ test "each setting takes the values at its limits, and changes no other" {
 
 // The claims read each setting by value_in, so they'd miss two that were swapped there too.
 test "each setting goes to the part of the design that it names" {
-  typed = "300 15 1.12 1500 21 1.3 11 5 1.4 1.1 2 0.3 0.9 700 25 12 3 7 70 35".words().list()
+  typed = "300 15 1.12 1500 21 1.3 11 62.25 5 1.4 1.1 2 0.3 0.9 700 25 12 3 7 70 35".words().list()
   var chosen = Design {}
   for i, setting in Setting.all { chosen = setting.entered(chosen, typed[i]) }
   expect chosen == Design {
     narrow: Screen { width: 300, base: 15, ratio: 1.12 },
     wide: Screen { width: 1500, base: 21, ratio: 1.3 },
     minimum: 11,
+    largest_h1: 62.25,
     rhythm: Rhythm {
       grid_unit: 5,
       body_leading: 1.4,
@@ -55,6 +56,17 @@ test "the two widths can't meet" {
   expect Setting.wide_width.entered(Design {}, "321").wide.width == 321
 }
 
+test "only Largest H1 can be emptied" {
+  (setting, blank) = (each(Setting.all), each("", "  "))
+  limited = Design { minimum: 15, largest_h1: 62 }
+  if setting == :largest_h1 {
+    expect setting.entered(limited, blank) == Design { minimum: 15 }
+  } else {
+    expect setting.entered(limited, blank) fails :not_a_number
+  }
+}
+
+expect Setting.largest_h1.entered(Design {}, "px") fails :not_a_number
 expect Setting.narrow_base.entered(Design {}, " 16,5 px").narrow.base == 16.5
 expect Setting.narrow_base.entered(Design {}, "") fails :not_a_number
 expect Setting.narrow_ratio.entered(Design {}, "1.3333") fails :too_fine

@@ -50,6 +50,9 @@ test "a link can hold the largest and the smallest designs, and nothing past the
     `{"wide":{"width":3840,"base":40,"ratio":2.001}}`,
     `{"steps":{"h1":9}}`,
     `{"minimum":5.99}`,
+    `{"largest_h1":19.99}`,
+    `{"largest_h1":400.01}`,
+    `{"largest_h1":62.555}`,
     `{"limits":{"heading_lines":0}}`,
     `{"limits":{"heading_lines":11}}`,
     `{"rhythm":{"grid_unit":1}}`,
@@ -84,4 +87,32 @@ test "a design from before Heading lines opens whole, with 4" {
     "Narrow base", "H1 step", "Heading gap", "Levels compared", "Heading lines", "Longest line",
   ]
   expect fields.map(field => tab.value(field)) == ["18", "6", "12", "5", "4", "70"]
+}
+
+test "Largest H1 outlasts a reload, and a link carries it" {
+  tab = open_with(plain)
+  enter(tab, "Largest H1", "62")
+  tab.reload()
+  expect tab.value("Largest H1") == "62"
+  tab.click("Copy link")
+  link = tab.copied() else ""
+  expect open_tab("/#{link.cut('#').1 else ""}", browser: "friend").value("Largest H1") == "62"
+}
+
+test "a design from before Largest H1 opens whole, with no limit" {
+  earlier = `{"narrow":{"width":320,"base":18,"ratio":1.1},`
+    + `"wide":{"width":1440,"base":22,"ratio":1.25},`
+    + `"steps":{"h1":5,"h2":4,"h3":3,"h4":2,"h5":1,"h6":0,"body":0,"caption":-1},"minimum":14,`
+    + `"rhythm":{"body_leading":1.5,"heading_leading":1.15,"above_heading":1.25,`
+    + `"below_heading":0.5,"below_paragraph":1,"has_grid":true,"grid_unit":4},`
+    + `"heading_face":"grotesque","body_face":"book","widest_column":660,"margin":20,`
+    + `"limits":{"contrast":15,"headings":4,"heading_lines":3,"longest_line":80,`
+    + `"shortest_line":30}}`
+  is_linked = each(false, true)
+  tab = open_blank_tab()
+  tab.store(:local, "design", if is_linked { `{"largest_h1":62}` } else { earlier })
+  tab.visit(if is_linked { link_to(earlier) } else { "/" })
+  if is_linked { tab.click("Open it") }
+  fields = ["Narrow base", "Minimum size", "Largest H1", "Heading lines"]
+  expect fields.map(field => tab.value(field)) == ["18", "14", "", "3"]
 }

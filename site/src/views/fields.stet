@@ -10,7 +10,7 @@ import ../state/studio
 // A number to type, with a slider under it. What's refused is explained, and changes nothing.
 pub view NumberField(setting: Setting, label: Str? = none, has_slider: Bool = false) {
   var problem: Text? = none
-  live shown = pixels.trimmed(setting.value_in(studio.current))
+  live shown = setting.value_in(studio.current).map(number => pixels.trimmed(number)) else ""
 
   task forget_problem {
     restart on @shown

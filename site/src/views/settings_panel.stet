@@ -23,6 +23,8 @@ pub view SettingsPanel() {
       </div>
       <small>"Step 0 is the base size. A heading takes along any other that it would pass."</small>
       <NumberField setting={:minimum}/>
+      <NumberField setting={:largest_h1}/>
+      <small>"No heading grows past Largest H1. Leave it empty for no limit."</small>
     </section>
     <RhythmFields/>
     <PageFields/>

@@ -1,0 +1,103 @@
+// Largest H1, from its field to all that shows it.
+import test_tabs { BrowserTab, css }
+import ../rules/design { Design }
+import ../rules/examples { settled }
+import ../rules/presets { Preset }
+import ../state/fonts { Fonts }
+import ./driving { EvenFonts, enter, open_with }
+
+with test_tabs, Fonts = EvenFonts { regular: 0.4, bold: 0.6 }
+
+fn open_limited(limit: Str, text: Str = "# Hello", chosen: Design = settled) -> BrowserTab {
+  tab = open_with(chosen)
+  tab.paste(css("h1"), text)
+  enter(tab, "Largest H1", limit)
+  tab
+}
+
+fn previewed_at(tab: BrowserTab, widths: [Int]) -> List<Text> {
+  tab.click("Preview")
+  widths.map(width => {
+    enter(tab, "Screen width in pixels", "{width}")
+    tab.texts(css(".tag"))[0].replace("H1 ", "")
+  })
+}
+
+fn table_cells(tab: BrowserTab) -> List<Text> {
+  tab.click("Table")
+  tab.texts(css("tbody td, tbody th"))
+}
+
+test "the preview, the steps and the table all show the limited H1, and it's no trouble" {
+  tab = open_limited("62")
+  expect previewed_at(tab, [320, 880, 1208, 1209, 1440, 3840])
+    == ["42.3", "54.72", "61.99", "62", "62", "62"]
+  expect tab.texts(css(".measures"))[0] == "62 / 72"
+  expect tab.texts(css(".step-field small"))[..2] == ["42.3 → 62", "35.25 → 53.71"]
+  expect table_cells(tab)[..6] == ["H1", "5", "42.3 → 62", "48 → 72", "52 → 76", "20 → 32"]
+  expect tab.count(css(".mark")) == 0 and tab.count(css(".all-clear")) == 1
+  tab.click("Baseline grid")
+  expect table_cells(tab)[3..6] == ["48.65 → 71.3", "52.88 → 77.5", "21.15 → 31"]
+}
+
+test "the H1's curve is level from where it reaches the limit" {
+  curve = open_limited("62").attribute(css("polyline[data-role=h1]"), "points") else ""
+  heights = curve.words().list().map(point => Text(point.cut(',').1 else ""))
+
+  // There's a point at every 28 px, so these two are at 1188 and 1216.
+  expect heights[31] != heights[32] and heights[32..].all(height => height == heights[32])
+}
+
+test "a limit that's never reached changes nothing" {
+  text = each("# Hello", "# Troubleshooting Your Connection")
+  tab = open_limited("100", text: text)
+  expect previewed_at(tab, [1440]) == ["67.14"]
+  limited = (table_cells(tab), tab.texts(css("[aria-label=Findings]")))
+  enter(tab, "Largest H1", "")
+  expect (table_cells(tab), tab.texts(css("[aria-label=Findings]"))) == limited
+}
+
+test "the limit holds on a narrow screen too" {
+  var shrinking = settled
+  shrinking.narrow.base = 24
+  shrinking.narrow.ratio = 1.25
+  expect previewed_at(open_limited("70", chosen: shrinking), [320, 880, 1440])
+    == ["70", "70", "67.14"]
+}
+
+test "it takes a size from 20 to 400, with up to two decimals" {
+  tab = open_with(settled)
+  expect tab.value("Largest H1") == ""
+  for taken in ["20", "400", "62.25"] {
+    enter(tab, "Largest H1", taken)
+    expect tab.value("Largest H1") == taken and tab.count(css(".number-field small")) == 0
+  }
+
+  out_of_range = "Enter a number from 20 to 400."
+  for (refused, why) in [
+    ("19.99", out_of_range),
+    ("400.01", out_of_range),
+    ("62.555", "Round it to the nearest 0.01."),
+    ("big", out_of_range),
+  ] {
+    enter(tab, "Largest H1", refused)
+    expect tab.texts(css(".number-field small")) == [why] and tab.value("Largest H1") == "62.25"
+  }
+}
+
+test "emptying it takes the limit off, and Undo brings that back" {
+  tab = open_limited("62")
+  enter(tab, "Largest H1", "")
+  expect previewed_at(tab, [1440]) == ["67.14"] and tab.count(css(".number-field small")) == 0
+  tab.click("Undo")
+  expect tab.value("Largest H1") == "62" and previewed_at(tab, [1440]) == ["62"]
+  tab.click("Undo")
+  expect tab.value("Largest H1") == "" and tab.is_disabled("Undo")
+}
+
+test "a preset empties it" {
+  tab = open_limited("62")
+  tab.click("Presets")
+  tab.click(each(Preset.all).label)
+  expect tab.value("Largest H1") == ""
+}
