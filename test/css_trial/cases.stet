@@ -26,10 +26,23 @@ data Case is Json {
 }
 
 const designs: List<Design> = [
-  // examples.js uses these first three.
+  // examples.js uses these first four.
   Design {},
   Design { rhythm: Rhythm { has_grid: false, below_paragraph: 0.5 } },
   Design { steps: Steps { body: 4, h6: -3, caption: -3 } },
+  Design {
+    narrow: Screen { width: 320, base: 17, ratio: 1.2 },
+    widest_column: 560,
+    largest_h1: 62,
+  },
+  // Every heading reaches Largest H1, and the body and the captions pass it.
+  Design {
+    steps: Steps { h5: 2, h6: 2, body: 5, caption: 3 },
+    rhythm: Rhythm { has_grid: false },
+    largest_h1: 21.37,
+  },
+  // The minimum outranks Largest H1.
+  Design { steps: Steps { h5: 2, h6: 2, body: 5, caption: 3 }, minimum: 24, largest_h1: 20 },
   Design { rhythm: Rhythm { has_grid: false, body_leading: 1.62 }, minimum: 19.5 },
   // Many of its lengths are exactly between two grid lines, and a float puts 40 × 1.15 just under.
   Design {
@@ -116,6 +129,7 @@ fn main() {
 
   var others = Preset.all.map(preset => preset.design())
   for _ in 0..300 { others.push(generated_designs.next(edit dice)) }
+  for _ in 0..60 { others.push(generated_designs.next_limited(edit dice)) }
   for chosen in others {
     cases.push(case_of(chosen, widths_for(chosen, 728, edit dice), 2))
   }

@@ -18,7 +18,7 @@ function tryEveryTag() {
     "<table><caption>a<tr><th>b<td>c</table>",
   ].join(" ");
 
-  cases.slice(0, 20).forEach(({ rules, minimum }, number) => {
+  cases.slice(0, 23).forEach(({ rules, minimum }, number) => {
     for (const element of draw(rules, 200, all + inside("figcaption", all)).querySelectorAll("*")) {
       const size = parseFloat(getComputedStyle(element).fontSize);
       const name = `${element.parentElement.localName} > ${element.localName}`;

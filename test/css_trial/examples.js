@@ -1,6 +1,6 @@
 // Small articles whose lengths were worked out by hand.
 function tryExamples() {
-  const [usual, gridless, largeBody] = cases.map(({ rules }) => rules);
+  const [usual, gridless, largeBody, limited] = cases.map(({ rules }) => rules);
 
   for (const [rules, line, space] of [[usual, 24, 16], [gridless, 25.5, 8.5]]) {
     for (const list of ["ul", "ol"]) {
@@ -24,6 +24,12 @@ function tryExamples() {
     const article = draw(largeBody, 1440, `<p>A</p><ol><li>${first}</ol>`);
     const [before, small] = article.querySelectorAll("p, h6, figcaption, caption");
     expectLength(`The gap to an item that begins with ${first}`, gap(before, small), 52);
+  }
+
+  // Largest H1 is 62 px, and follows a reader's own text size as the scale does.
+  for (const [text, width, size] of [[16, 1920, 62], [20, 1920, 77.5], [20, 320, 52.875]]) {
+    const { firstChild } = draw(`html { font-size: ${text}px } ${limited}`, width, "<h1>Hello</h1>");
+    expectLength(`At ${width} px with ${text} px text, the H1`, parseFloat(getComputedStyle(firstChild).fontSize), size);
   }
 
   const quoted = draw(usual, 320, "<blockquote><p>A</p></blockquote>").querySelector("p");

@@ -5,6 +5,7 @@ import /site/src/rules/roles { Role }
 import /site/src/rules/settings { Setting }
 import /site/src/rules/typefaces { Typeface }
 
+// It has no Largest H1, which would keep the largest headings from being tried.
 pub fn next(edit dice: random.Rng) -> Design {
   var chosen = Design {}
   chosen.wide.width = design.greatest_width
@@ -22,6 +23,10 @@ pub fn next(edit dice: random.Rng) -> Design {
   chosen.heading_face = Typeface.all[dice.below(Typeface.all.size)]
   chosen.body_face = Typeface.all[dice.below(Typeface.all.size)]
   chosen
+}
+
+pub fn next_limited(edit dice: random.Rng) -> Design {
+  with_any_value(:largest_h1, next(edit dice), edit dice)
 }
 
 fn with_any_value(setting: Setting, chosen: Design, edit dice: random.Rng) -> Design {

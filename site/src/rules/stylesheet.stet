@@ -2,7 +2,7 @@
 //
 // The usual `clamp(a, b + c * 1vw, d)` needs a rounded slope for each size, and two rounded lines
 // can cross. Here every size is an exact multiple of one shared `--fluid`, so none can.
-import ./design { Design, Rhythm }
+import ./design { Design, Rhythm, SizeLimit }
 import ./indents
 import ./pixels { Pixels, trimmed }
 import ./rhythm
@@ -53,19 +53,23 @@ fn column_rule(chosen: Design) -> Text {
 fn role_rule(chosen: Design, role: Role) -> Text {
   step = chosen.steps.step(role)
   (narrow, wide) = (scale.step_size(chosen.narrow, step), scale.step_size(chosen.wide, step))
+  limit = chosen.size_limit_of(role)
+  stop = if limit is some(most) { ", but at most {trimmed(most)}px" } else { "" }
   rule(selector_of(role), [
-    "/* {role.label} is step {step}, from {trimmed(narrow)}px to {trimmed(wide)}px. */",
-    "--size: {size_of(chosen, step)};",
+    "/* {role.label} is step {step}, from {trimmed(narrow)}px to {trimmed(wide)}px{stop}. */",
+    "--size: {size_of(chosen, step, limit)};",
     "--leading: {trimmed(rhythm.leading(chosen.rhythm, role))}em;",
     "--above: {trimmed(rhythm.gap_above(chosen.rhythm, role))}em;",
     "--below: {trimmed(rhythm.gap_below(chosen.rhythm, role))}em;",
   ])
 }
 
-fn size_of(chosen: Design, step: Step) -> Text {
+fn size_of(chosen: Design, step: Step, limit: SizeLimit?) -> Text {
   (narrow, wide) = (scale.step_size(chosen.narrow, step), scale.step_size(chosen.wide, step))
   sign = if wide < narrow { "-" } else { "+" }
-  "calc({in_rem(narrow)}rem {sign} {in_rem((wide - narrow).abs())} * var(--fluid))"
+  fluid = "{in_rem(narrow)}rem {sign} {in_rem((wide - narrow).abs())} * var(--fluid)"
+  most = limit else return "calc({fluid})"
+  "min({fluid}, {in_rem(pixels.exactly(most))}rem)"
 }
 
 // Paragraphs, lists and quotations inherit the body's values from the article.
@@ -97,7 +101,7 @@ fn shared_rules(chosen: Design) -> List<Text> {
 // These take the place of a browser's own.
 fn block_rules(chosen: Design) -> List<Text> {
   spacing = chosen.rhythm
-  smallest = size_of(chosen, min(chosen.steps.h6, chosen.steps.caption))
+  smallest = size_of(chosen, min(chosen.steps.h6, chosen.steps.caption), chosen.largest_h1)
   [
     rule(".article :where(ul, ol)", ["padding-inline-start: {indents.item};"]),
     rule(".article :where(li > ul, li > ol)", ["margin-top: {snapped(spacing, "var(--below)")};"]),

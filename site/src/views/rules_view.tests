@@ -39,3 +39,16 @@ test "the rules follow the settings, even to a size that shrinks as the screen g
   expect rules.contains("--size: calc(1rem - 0.125 * var(--fluid));")
   expect not rules.contains("round(")
 }
+
+test "the rules stop each heading at Largest H1, in rem, and no other text" {
+  tab = open_with(plain)
+  enter(tab, "Largest H1", "62.25")
+  rules = downloaded_rules(tab)
+  expect rules.contains("""
+    .article h1 \{
+      /* H1 is step 5, from 48.83px to 151.88px, but at most 62.25px. */
+      --size: min(3.051875rem + 6.440625 * var(--fluid), 3.890625rem);
+    """)
+  expect rules.lines().filter(it => it.contains("--size:")).map(it => it.contains("3.890625rem"))
+    == [true, true, true, true, true, true, false, false]
+}
