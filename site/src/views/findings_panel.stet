@@ -1,6 +1,6 @@
 // The ruler's marks in words, and the scale as it stands at the previewed width.
 import icons { Icon }
-import ../rules/design { HeadingCount }
+import ../rules/design { Design, HeadingCount }
 import ../rules/diagnosis { Diagnosis }
 import ../rules/lines
 import ../rules/pixels
@@ -48,7 +48,9 @@ view FindingCard(finding: Finding, on.visit: Diagnosis) {
     <p>{@found.detail}</p>
     <button class="link" on.click={on.visit(@found)}>"See it at {@found.worst} px"</button>
     for i, remedy in @offered key i { <Offer remedy={remedy}/> }
-    if @offered.is_empty() { <small class="muted">{advice(finding.trouble)}</small> }
+    if @offered.is_empty() {
+      <small class="muted">{advice(finding.trouble, studio.current)}</small>
+    }
   </div>
 }
 
@@ -101,7 +103,19 @@ view RemedyButton(label: Str, on.apply) {
   </button>
 }
 
-table advice(kind: Trouble) -> Str {
+fn advice(kind: Trouble, chosen: Design) -> Text {
+  usual = usual_advice(kind)
+  limit = chosen.largest_h1 else return usual
+  match kind {
+    :collapse => "{usual} Or raise Largest H1."
+    // No step would take a heading off the minimum.
+    :held if limit < chosen.minimum =>
+      "The minimum outranks Largest H1. Raise Largest H1, or lower the minimum."
+    else => usual
+  }
+}
+
+table usual_advice(kind: Trouble) -> Str {
   :collapse    => "Try steps that are further apart, or a lower minimum."
   :misfit      => "Try shorter words or headings, a narrower font, or a wider column."
   :long_lines  => "Try larger body text, or a wider font."

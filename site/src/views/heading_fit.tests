@@ -169,6 +169,31 @@ test "either remedy leaves just the mark that it warned of, and Undo takes it ba
   expect marks(tab) == misfits_at(["320–445", "1219–1440"]) and tab.is_disabled("Undo")
 }
 
+test "the marks, the remedies and their warnings go by Largest H1, and no remedy changes it" {
+  tab = open_article(troubleshooting)
+  enter(tab, "Largest H1", "62")
+  expect marks(tab) == misfits_at(["320–445"])
+  by_ratio = "Set the narrow ratio to 1.125"
+  by_steps = "Set H1 to step 3, H2 to 2, H3 to 1, H4 to 0, H5 to −1 and H6 to −2"
+  expect offers(tab)[..3] == [by_ratio, "Would bring on: Headings collapse at 320–468 px", by_steps]
+  apply(tab, by_ratio)
+  expect ratios(tab) == "1.125 1.25" and marks(tab) == ["Headings collapse at 320–468 px"]
+  expect tab.value("Largest H1") == "62"
+  tab.click("Undo")
+  apply(tab, by_steps)
+  expect tab.value("Largest H1") == "62"
+}
+
+test "where a limited H1 overruns by the same at many widths, See it goes to the narrowest" {
+  tab = open_article(troubleshooting)
+  enter(tab, "Largest H1", "62.25")
+  expect marks(tab) == misfits_at(["320–445", "1219–1440"])
+  expect tab.texts(css(".finding p"))[1]
+    == "At 1220 px, “Troubleshooting” in an H1 is 0.25 px wider than the column."
+  tab.click("See it at 1220 px")
+  expect tab.value("Ruler") == "1220"
+}
+
 test "a remedy leaves alone the screen, or the levels, that it needn't change" {
   tab = open_article("# Environmental Report")
   expect offers(tab) == [

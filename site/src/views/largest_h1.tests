@@ -3,6 +3,7 @@ import test_tabs { BrowserTab, css }
 import ../rules/design { Design }
 import ../rules/examples { settled }
 import ../rules/presets { Preset }
+import ../rules/roles { Steps }
 import ../state/fonts { Fonts }
 import ./driving { EvenFonts, enter, open_with }
 
@@ -100,4 +101,35 @@ test "a preset empties it" {
   tab.click("Presets")
   tab.click(each(Preset.all).label)
   expect tab.value("Largest H1") == ""
+}
+
+const for_collapse = "Try steps that are further apart, or a lower minimum."
+
+test "a collapse that it brings on has no remedy, and the advice names it" {
+  tab = open_limited("56")
+  expect tab.count(css(".mark")) == 1
+  expect tab.name_of(css(".mark")) == "Headings collapse at 1137–1440 px"
+  expect tab.count(css(".remedy")) == 0
+  expect tab.texts(css(".finding small")) == ["{for_collapse} Or raise Largest H1."]
+}
+
+test "the advice doesn't name it while it's empty" {
+  tab = open_with(Design { ..settled, steps: Steps { h1: 8, h2: 8 } })
+  expect tab.texts(css(".finding.collapse small")) == [for_collapse]
+}
+
+test "an H2 that reaches it stops there too, and that's a collapse" {
+  tab = open_limited("50")
+  expect tab.texts(css(".step-field small"))[..3] == ["42.3 → 50", "35.25 → 50", "29.38 → 42.97"]
+  expect tab.has_text(css(".finding.collapse"), "H1 is the same size as H2.")
+}
+
+test "the advice for held text says when the minimum outranks it" {
+  tab = open_limited("23.99", chosen: Design { ..settled, minimum: 24 })
+  expect tab.texts(css(".step-field small"))[0] == "24 → 24"
+  expect tab.texts(css(".finding.held small"))
+    == ["The minimum outranks Largest H1. Raise Largest H1, or lower the minimum."]
+  enter(tab, "Largest H1", "30")
+  expect tab.texts(css(".finding.held small"))
+    == ["That’s safe to leave. A higher step would put it back on the scale."]
 }
