@@ -46,7 +46,10 @@ fn remedy_by(method: Method, chosen: Design, measures: Measures) -> Remedy? {
     remedy.mended.limits == chosen.limits and remedy.mended.minimum == chosen.minimum
   }
 
-  // Nor does it move the range away from the trouble.
+  // Largest H1 stays as the designer left it.
+  claim if result is some(remedy) { remedy.mended.largest_h1 == chosen.largest_h1 }
+
+  // It doesn't move the range away from the trouble.
   claim if result is some(remedy) {
     remedy.mended.narrow.width == chosen.narrow.width
       and remedy.mended.wide.width == chosen.wide.width

@@ -18,11 +18,23 @@ pub fn size_at(design: Design, role: Role, width: Width) -> TextSize {
   // The minimum and Largest H1 are all that take a size off the scale, and the minimum comes last.
   claim result.units == max(limited_size(design, role, width).units, design.minimum.units * 10_000)
 
+  // No heading of any level is larger than Largest H1, unless the minimum is too.
+  claim if role is not :body | :caption and design.largest_h1 is some(limit) {
+    result <= pixels.exactly(max(limit, design.minimum))
+  }
+
   max(limited_size(design, role, width), pixels.exactly(design.minimum))
 }
 
 // The size on the scale, or Largest H1 for a heading that would be larger.
 pub fn limited_size(design: Design, role: Role, width: Width) -> TextSize {
+  spec wanted = fluid_size(design, role, width).units
+  claim if role is not :body | :caption and design.largest_h1 is some(limit) {
+    result.units == if wanted > limit.units * 10_000 { limit.units * 10_000 } else { wanted }
+  } else {
+    result.units == wanted
+  }
+
   size = fluid_size(design, role, width)
   limit = design.size_limit_of(role) else return size
   min(size, pixels.exactly(limit))

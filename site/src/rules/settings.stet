@@ -67,6 +67,13 @@ inline fn from_hundredths(number: Hundredths) -> Thousandths {
 
 // The design with this setting changed to what was typed.
 pub fn Setting.entered(self, chosen: Design, typed: Str) -> Design {
+  // Emptying Largest H1 takes the limit off, and nothing else does.
+  claim if self == :largest_h1 and typed.is_blank() {
+    succeeds and result == Design { ..chosen, largest_h1: none }
+  } else if succeeds and chosen.largest_h1 is not none {
+    result.largest_h1 is not none
+  }
+
   if self == :largest_h1 and typed.is_blank() { return Design { ..chosen, largest_h1: none } }
   digits = typed.trim().replace(",", ".")
   number = (digits.strip_suffix(@unit) else digits).trim()

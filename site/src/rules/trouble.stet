@@ -92,12 +92,25 @@ pub fn brought_on(before: Design, after: Design, measures: Measures) -> List<Fin
   }
 
   Trouble.all.flat_map(trouble => {
-    chosen_range(after)
-      .runs_where(
-        width => occurs(trouble, after, measures, width)
-          and not occurs(trouble, before, measures, width)
-      )
-      .map(span => Finding { trouble, span })
+    new_spans_with(trouble, before, after, measures).map(span => Finding { trouble, span })
+  })
+}
+
+fn new_spans_with(
+  trouble: Trouble,
+  before: Design,
+  after: Design,
+  measures: Measures,
+) -> List<Span> {
+  claim every width: Width {
+    result.any(span => span.has(width))
+      == (chosen_range(after).has(width)
+        and is_troubled(trouble, after, measures, width)
+        and not is_troubled(trouble, before, measures, width))
+  }
+
+  chosen_range(after).runs_where(width => {
+    occurs(trouble, after, measures, width) and not occurs(trouble, before, measures, width)
   })
 }
 
@@ -182,4 +195,16 @@ pub proof fn enough_ratio_never_collapses(design: Design, pair: Pair, width: Wid
   claim not is_collapsed(design, pair, width)
 
   scale.steps_keep_their_gap(design, pair.higher, pair.lower, width, design.limits.contrast)
+}
+
+// Reaching Largest H1 gets no mark of its own. It only changes the marks that are about headings.
+pub proof fn the_limit_is_no_trouble(design: Design, measures: Measures, width: Width) {
+  require if design.largest_h1 is some(limit) { limit >= design.minimum }
+
+  spec unlimited = Design { ..design, largest_h1: none }
+  claim every kind: Trouble {
+    if kind is not :collapse | :misfit {
+      occurs(kind, design, measures, width) == occurs(kind, unlimited, measures, width)
+    }
+  }
 }
