@@ -117,22 +117,18 @@ fn line_at(design: Design, character: CharacterWidth, worst: Width, limit: Str) 
 }
 
 fn smallest_text(design: Design, span: Span) -> Diagnosis {
-  worst = span.lowest(it => scale.limited_size(design, smallest_role(design, it), it).units)
-  role = smallest_role(design, worst)
+  var role = Role.all.min_by(it => design.steps.step(it)) else panic("there are roles")
+  var worst = span.lowest(width => scale.fluid_size(design, role, width).units)
+
+  // If Largest H1 asks for less still, it does so at every width.
+  if scale.limited_size(design, :h1, worst) < scale.fluid_size(design, role, worst) {
+    (role, worst) = (:h1, span.from)
+  }
+
   wanted = pixels.text(scale.limited_size(design, role, worst))
   minimum = pixels.trimmed(design.minimum)
   Diagnosis {
     worst,
     detail: "At {worst} px, {role.label} would be {wanted} px, so it’s held at {minimum}.",
-  }
-}
-
-// It's the one on the lowest step, unless Largest H1 asks for less still.
-fn smallest_role(design: Design, width: Width) -> Role {
-  lowest = Role.all.min_by(it => design.steps.step(it)) else panic("there are roles")
-  if scale.limited_size(design, :h1, width) < scale.fluid_size(design, lowest, width) {
-    :h1
-  } else {
-    lowest
   }
 }
