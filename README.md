@@ -25,35 +25,50 @@ These are **proved** of the lengths that the page works out, for every design an
 - A line height is never less than its text's size.
 - On each of the two screens, a step's size is the base times the ratio to the power of the step, to within 0.0053 px. Between them it follows a straight line, to within a millionth of a pixel, and beyond them it's level. Only the minimum and Largest H1 take a size off that line.
 - Each line height and space is its text's size times the leading or gap that you chose for it. On the grid it's the nearest unit to that, and a tie goes up, as does anything within 0.00105 px of one. A line that would then be no taller than its text gets the first unit that's taller.
-- A line's length is the most average characters that fit both between the margins and in the widest column. Measuring that character is only tested.
+- A line's length is the most average characters of body text that fit both between the margins and in the widest column. Measuring that character is only tested.
+
+These are proved of the findings. They take your article's headings, its words and their widths as given, since reading and measuring those is only tested. They also go by the full column, though a list or a quotation indents its text.
+
+- The findings cover every width in the chosen range that has their trouble, and no other:
+  - Lines are long where more characters of body text fit than your longest line, and short where your shortest doesn't fit. Captions and code aren't checked.
+  - Headings collapse where a compared one exceeds the next by less than your gap, allowing 0.01255 px for rounding.
+  - Headings don't fit where one of any level has a word wider than the column, or takes more than Heading lines when each line takes as many words as fit.
+  - Text is held where the minimum changes any size, after Largest H1 is applied.
+- Two compared headings of the same size always collapse. Two on different steps never do if both ratios give your gap, unless the minimum or Largest H1 changes one of them.
+- Largest H1 changes no mark for lines or for held text, unless it's under the minimum.
+- The headings that are picked for tinting are just those that don't fit at the previewed width.
+- The levels that are listed as not compared are just those that your article has below Levels compared.
+- "See it" names a width within its finding. That's where lines are longest or shortest, or where headings are closest, to a tenth of a percent. For held text and headings that don't fit, that it's the worst width is only tested.
+- A word that's named as a finding's worst overruns by the most pixels there. A heading is named for its lines only if no word overruns, and then none takes more. That one is always named, and how ties are settled, are only tested.
+
+These are proved of any remedy that's offered. That one is offered when it should be is only tested.
+
+- It changes only the column, or only the ratios and the headings' steps. It never changes Largest H1.
+- It clears its trouble across the whole range. That's checked on every call, and one that wouldn't isn't offered.
+- Its warnings give exactly the widths that it would newly mark, for each kind of trouble.
+- For a collapse, it raises each ratio only to the first step of 0.005, counted from your own ratio, that clears the collapse on that screen. Which headings it moves to other steps, and how far, is only tested.
+- For long lines, it narrows the column only to the widest multiple of 10 px that your longest line would fill, wherever lines run long.
+- For headings that don't fit, the remedy by ratio leaves the steps. It lowers each ratio only to the first step of 0.005 at which all headings fit on that screen.
+- The remedy by steps leaves the ratios. It gives each level the highest step that it may have and that its headings fit on.
 
 These are proved too:
 
-- The findings cover every width in the chosen range that has their trouble, and no other. Lines are long where more characters fit than your longest line, and short where your shortest doesn't fit. Headings collapse where a compared one exceeds the next by less than your gap, allowing 0.01255 px for rounding. So two of the same size always do, and two on different steps never do if both ratios give your gap and neither is held by the minimum or stopped by Largest H1. Text is held where the minimum changes any size, after Largest H1 is applied. Headings don't fit where one of any level has a word wider than the column, or takes more than Heading lines when each line takes as many words as fit. Finding the words, and measuring them, are only tested.
-- Largest H1 changes no mark for lines or for held text, unless it's under the minimum.
-- The headings that are listed for the preview to tint are just those that don't fit at its width.
-- The levels that are listed as not compared are just those that your article has below Levels compared. Reading its headings, and showing that list with other trouble or without, are only tested.
-- "See it" names a width within its finding, where lines are longest or shortest, or headings are closest to a tenth of a percent. That it's the worst one for held text is only tested.
-- A word that's picked as a finding's worst overruns by the most pixels in it. A heading is picked for its lines only if no word overruns there, and then none takes more. That one is always picked, that "See it" goes to it, and how ties are settled, are only tested.
-- **No design can cause a panic** in working out its lengths, findings, remedies, chart, table or CSS. Nor can anything that's typed into a setting, or decoding any link. The limits are on a design's type, and a link or a saved design is checked against them each time it's read.
-- A setting takes just the numbers that are within its limits and its precision, and that keep the narrow screen narrower than the wide one. It changes nothing else in the design. Emptying Largest H1 takes the limit off, and nothing else that's typed does. Reading the number from what you typed is only tested.
+- **No design can cause a panic** in working out its lengths, findings, remedies, chart, table or CSS, and the search for a remedy always ends. Nothing that's typed into a setting can cause one, and nor can decoding a link. A link or a saved design is checked against the settings' limits each time it's read.
+- A setting takes just the numbers that are within its limits and its precision, and that keep the narrow screen narrower than the wide one. It changes nothing else in the design. Reading the number from what you typed is only tested.
+- Emptying Largest H1 takes the limit off, and nothing else that's typed does.
 - Moving a heading to another step takes along just those that it would have passed.
-- A remedy changes only the column, or the ratios and the headings' steps, so never Largest H1, and the search for one ends. That it clears its trouble across the whole range is checked on every call, and one that wouldn't isn't offered. Finding one is only tested.
-- A remedy raises a ratio only to the first step of 0.005, counted from your own ratio, that clears the collapse on that ratio's screen. It narrows the column only to the widest ten of pixels that the longest line allowed would fill, wherever lines run long.
-- The remedy by ratio leaves the steps, and lowers each ratio only to the first step of 0.005 at which all headings fit on its screen. The remedy by steps leaves the ratios, and gives each level the highest step that it may have and that its headings fit on.
-- After a remedy, the widths that are newly marked for each kind of trouble are exactly those in its warnings.
 
 The proofs stop at the numbers. What's written or drawn from them is **only tested**, as is the rest:
 
-- That the exported CSS gives the same lengths as the page, and keeps the first three rules. test/css_in_browser.sh has Chromium work them out from 200 to 3840 px: for 19 chosen designs at every 8 px, and for the presets and 360 generated designs at about 20 widths each, which include the ends of the range. Three of the chosen ones and 60 of the generated have a Largest H1, and one is also tried with a reader's text size of 20 px.
+- That the exported CSS gives the same lengths as the page, and keeps the headings in order, the text at the minimum or above, and line heights on the grid. test/css_in_browser.sh has Chromium work them out from 200 to 3840 px: for 19 chosen designs at every 8 px, and for the presets and 360 generated designs at about 20 widths each, which include the ends of the range. Three of the chosen ones and 60 of the generated have a Largest H1, and one is also tried with a reader's text size of 20 px.
 - That the exported CSS alone draws an article with the table's lines and spacing, on the grid and no smaller than the minimum. The same script measures some 2,600 generated articles, and holds ruby, formulas and form controls to the minimum.
 - That the preview and the exported CSS put each line of a heading, paragraph, list, nested list, quotation, caption and block of code in the same place. The script compares them for the 19 designs, at six widths each.
 - That the marks and the tints for headings that don't fit are what the preview draws, unless a line is within 1% of the column's width. The script compares them for 13 English headlines, in all nine fonts at 31 widths, and in the default font at the ends of each one's marks. A slow model checks the marks, the worst heading and both remedies on generated designs.
-- What the preview, the ruler, the findings and the table show, and the advice.
+- What the preview, the ruler, the findings and the table show, what a remedy's button says, and the advice.
 - Reading an article, measuring its fonts, saving, Undo and links.
 - That the views and reading an article don't panic.
 
-A browser's lengths can differ from the table's in two known ways, neither of which breaks the first three rules. Chromium sets no text larger than 10,000 px, though the largest design asks for 10,240. And its floats have about seven digits, so a length that close to where snapping changes direction may go to the neighboring unit.
+A browser's lengths can differ from the table's in two known ways, neither of which breaks the headings' order, the minimum or the grid. Chromium sets no text larger than 10,000 px, though the largest design asks for 10,240. And its floats have about seven digits, so a length that close to where snapping changes direction may go to the neighboring unit.
 
 ## Largest H1
 
