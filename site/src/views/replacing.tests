@@ -1,4 +1,5 @@
 // Replacing the whole article in the editor, and getting it back.
+import json { Json }
 import test_tabs { BrowserTab, css }
 import ../rules/examples { plain }
 import ../state/fonts { Fonts }
@@ -79,4 +80,69 @@ test "a paste over a word adds no earlier article, and Ctrl+Z undoes a paste ove
   tab.paste(editor, "# Other")
   tab.press("ctrl+z")
   expect tab.value(editor) == "# My draft\n\nMy notes."
+}
+
+data Kept is Json { articles: List<Text> }
+
+// Pressing Earlier article would change the editor, so this reads what it goes through.
+fn kept(tab: BrowserTab) -> List<Text> {
+  json.decode<Kept>(tab.stored(:session, "earlier_articles") else return []).articles
+}
+
+// The drafts end with a blank line, which a selection may leave out.
+table Reach | keys: Str                            | is_whole: Bool {
+  whole     | "ctrl+a"                             | true
+  all_words | "ctrl+end left left ctrl+shift+home" | true
+  first     | "ctrl+home shift+end"                | false
+  last      | "ctrl+end left left left ctrl+shift+left shift+left" | false
+  caret     | "ctrl+home right"                    | false
+}
+
+test "an edit that takes all of the article keeps it, even through Undo and Redo, and no other does" {
+  set_time_limit(120s)
+  var round = 0
+  tab = open_draft()
+  for reach in Reach.all {
+    for edit_key in ["paste", "x", "enter", "ctrl+x", "backspace", "delete"] {
+      round += 1
+      mine = "# Draft {round}\n\nIts words.\n\n"
+      press_all(tab, "ctrl+a")
+      tab.paste(editor, mine)
+      before = kept(tab)
+      press_all(tab, reach.keys)
+      if edit_key == "paste" { tab.paste(editor, "Pasted {round}") } else { tab.press(edit_key) }
+      edited = tab.value(editor)
+      for key in ["shift", "ctrl+z", "ctrl+shift+z"] {
+        tab.press(key)
+        if reach.is_whole {
+          reachable = kept(tab) + [tab.value(editor)]
+          expect (before + [mine, edited]).all(it => it.is_blank() or reachable.has(it))
+          expect Set.of(reachable).size == reachable.size and not kept(tab).any(it => it.is_blank())
+        } else {
+          expect kept(tab) == before
+        }
+
+        // Cutting nothing leaves nothing to undo.
+        if edited == mine { break }
+      }
+    }
+  }
+}
+
+test "an article that one key takes away is kept, unless it was down to its last letter" {
+  set_time_limit(120s)
+  tab = open_draft()
+  for (word, keys, is_kept) in [
+    ("one", "ctrl+z", true),
+    ("two", "ctrl+backspace", true),
+    ("six", "backspace backspace backspace", false),
+  ] {
+    tab.click("Clear")
+    before = kept(tab)
+    tab.paste(editor, word)
+    press_all(tab, keys)
+    expect tab.value(editor).is_empty()
+    expect kept(tab) == if is_kept { before + ["{word}"] } else { before }
+    tab.paste(editor, draft)
+  }
 }
