@@ -13,7 +13,10 @@ data SetAside is Json { articles: List<Text> = [] }
 
 live set_aside = storage.slot("earlier_articles", SetAside {}, area: :session)
 
-pub live has_earlier = not @set_aside.value.articles.is_empty()
+// Ctrl+Z can bring one of them back to the editor. It stays set aside, in case of a Redo.
+live others = @set_aside.value.articles.filter(it => it != @source)
+
+pub live has_earlier = not @others.is_empty()
 pub live source = with_plain_breaks(@saved.value)
 pub live blocks = article.parse(@source)
 
@@ -25,6 +28,8 @@ pub fn revise(text: Str) {
   replace_with.stop()
   @saved.set(text)
 }
+
+pub fn set_article_aside() { keep(@others + [@source]) }
 
 // Replaces the whole article, and offers for a while to bring the earlier one back.
 pub action replace_with(
@@ -40,21 +45,21 @@ pub action replace_with(
 }
 
 fn switch_to(text: Str) {
-  keep((@set_aside.value.articles + [@source]).filter(it => it != text))
+  keep((@others + [@source]).filter(it => it != text))
   @saved.set(text)
 }
 
 // This article goes behind all the others, so it comes round again.
 pub fn show_earlier() {
-  var others = copy @set_aside.value.articles
-  latest = others.pop() else return
-  others.insert(0, @source)
-  keep(others)
+  var rest = copy @others
+  latest = rest.pop() else return
+  rest.insert(0, @source)
+  keep(rest)
   revise(latest)
 }
 
 fn keep(articles: [Text]) {
-  @set_aside.set(SetAside { articles: articles.filter(it => not it.is_empty()) })
+  @set_aside.set(SetAside { articles: articles.filter(it => not it.is_blank()) })
 }
 
 // A tab that's frozen, or kept for the Back button, doesn't hear what the others save.

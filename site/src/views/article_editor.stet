@@ -6,6 +6,9 @@ import ../state/rich_paste
 
 const breaks = ascii_set("\n")
 
+// Whether all of the article's words were selected as the edit that's under way began.
+var had_all_selected = false
+
 pub view ArticleEditor() {
   <div class="handout editor">
     <header>
@@ -37,7 +40,9 @@ pub view ArticleEditor() {
       aria-label="Your article"
       placeholder="Paste your article here."
       value={manuscript.source}
-      on.input={manuscript.revise(value)}
+      on.compositionstart={note_selection(event)}
+      on.beforeinput={if not event.is_composing { note_selection(event) }}
+      on.input={take_edit(event, value)}
       on.paste={paste_as_markdown(event)}
     ></textarea>
     <small id="contents" class="muted">{article.contents(manuscript.blocks)}</small>
@@ -49,7 +54,33 @@ fn clear() {
   Window.focus("source")
 }
 
+// An input method selects its own unfinished word at each key, so only its start is noted.
+fn note_selection(event: TextEvent) { @had_all_selected = selects_all(event, manuscript.source) }
+
+fn selects_all(event: TextEvent, text: Str) -> Bool {
+  event.selection is some((start, end))
+    and start < end
+    and text[..start].is_blank()
+    and text[end..].is_blank()
+}
+
+fn take_edit(event: TextEvent, text: Str) {
+  is_replaced = match event.input_type {
+    // Undo selects what it puts back. What a Redo replaces was set aside the first time.
+    "historyUndo" => selects_all(event, text)
+    "historyRedo" => false
+    else => @had_all_selected
+  }
+
+  // Deleting an article a letter at a time leaves nothing that's worth keeping.
+  is_removed = text.is_blank() and manuscript.source.trim().char_count() > 1
+  if is_replaced or is_removed { manuscript.set_article_aside() }
+  @had_all_selected = false
+  manuscript.revise(text)
+}
+
 fn paste_as_markdown(event: TextEvent) {
+  note_selection(event)
   markdown = rich_paste.as_markdown(event.html, event.text) else return
   (start, end) = event.selection else return
   if code_blocks.ends_inside_a_fence(manuscript.source[..start]) { return }

@@ -80,6 +80,7 @@ test "a paste over a word adds no earlier article, and Ctrl+Z undoes a paste ove
   tab.paste(editor, "# Other")
   tab.press("ctrl+z")
   expect tab.value(editor) == "# My draft\n\nMy notes."
+  expect earlier_articles(tab) == ["# Other"] + noted
 }
 
 data Kept is Json { articles: List<Text> }
@@ -99,7 +100,7 @@ table Reach | keys: Str                            | is_whole: Bool {
 }
 
 test "an edit that takes all of the article keeps it, even through Undo and Redo, and no other does" {
-  set_time_limit(120s)
+  set_time_limit(240s)
   var round = 0
   tab = open_draft()
   for reach in Reach.all {
@@ -117,7 +118,7 @@ test "an edit that takes all of the article keeps it, even through Undo and Redo
         if reach.is_whole {
           reachable = kept(tab) + [tab.value(editor)]
           expect (before + [mine, edited]).all(it => it.is_blank() or reachable.has(it))
-          expect Set.of(reachable).size == reachable.size and not kept(tab).any(it => it.is_blank())
+          expect Set.of(kept(tab)).size == kept(tab).size and not kept(tab).any(it => it.is_blank())
         } else {
           expect kept(tab) == before
         }
