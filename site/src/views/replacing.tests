@@ -147,3 +147,26 @@ test "an article that one key takes away is kept, unless it was down to its last
     tab.paste(editor, draft)
   }
 }
+
+test "Ctrl+Z after a web page is pasted into an emptied editor doesn't join the two articles" {
+  tab = open_draft()
+  press_all(tab, "ctrl+a backspace")
+  tab.paste(editor, "Other\nTheir words.", html: "<h1>Other</h1><p>Their words.</p>")
+  for _ in 0..3 {
+    tab.press("ctrl+z")
+    expect tab.value(editor) == "# Other\n\nTheir words.\n\n" and tab.is_focused(editor)
+  }
+
+  tab.click("Undo the paste")
+  expect tab.value(editor).is_empty() and earlier_articles(tab).has(draft)
+}
+
+test "Ctrl+Z after Use the sample doesn't give the sample twice" {
+  tab = open_with(plain)
+  tab.click("Article")
+  sample = tab.value(editor)
+  press_all(tab, "ctrl+a backspace")
+  tab.click("Use the sample")
+  press_all(tab, "ctrl+z")
+  expect tab.value(editor) == sample
+}
