@@ -170,3 +170,42 @@ test "Ctrl+Z after Use the sample doesn't give the sample twice" {
   press_all(tab, "ctrl+z")
   expect tab.value(editor) == sample
 }
+
+// The ways that the article changes without the browser editing it.
+type Swap = page | phrase | clear | sample | earlier | notice | other_tab
+
+test "whatever changed the article, Undo and Redo only give texts that the editor has had" {
+  set_time_limit(240s)
+  tab = open_draft()
+  var had = Set.of([tab.value(editor)])
+  for swap in Swap.all {
+    for edits in ["ctrl+a backspace", "ctrl+end x backspace backspace"] {
+      press_all(tab, "ctrl+a")
+      tab.paste(editor, "Before {swap.name}")
+      for key in "shift {edits}".words() {
+        tab.press(key)
+        had.add(tab.value(editor))
+      }
+
+      match swap {
+        :page => tab.paste(editor, "Page", html: "<h1>Page</h1>")
+        :phrase => tab.paste(editor, "code", html: "<code>code</code>")
+        :clear => if tab.is_enabled("Clear") { tab.click("Clear") }
+        :sample => tab.click("Use the sample")
+        :earlier => tab.click("Earlier article")
+        :notice => {
+          tab.click("Use the sample")
+          had.add(tab.value(editor))
+          tab.click("Bring it back")
+        }
+        :other_tab => tab.store(:local, "article", json.encode("Theirs, after {edits}"))
+      }
+
+      for key in "shift ctrl+z ctrl+z ctrl+shift+z y ctrl+z ctrl+z ctrl+shift+z".words() {
+        press_all(tab, key)
+        if key.ends_with("z") { expect had.has(tab.value(editor)) }
+        had.add(tab.value(editor))
+      }
+    }
+  }
+}
