@@ -6,7 +6,10 @@ import ../rules/article
 
 pub const sample: Str = embed "sample.md"
 
-live saved = storage.slot<Text>("article", sample, on.outside_change: replace_with.stop())
+live saved = storage.slot<Text>("article", sample, on.outside_change: follow_other_tab())
+
+// This goes up whenever the article changes in any way but `revise`.
+pub var edition = 0
 
 // The articles that were replaced, with the latest last. They're kept until the tab is closed.
 data SetAside is Json { articles: List<Text> = [] }
@@ -29,6 +32,11 @@ pub fn revise(text: Str) {
   @saved.set(text)
 }
 
+fn follow_other_tab() {
+  replace_with.stop()
+  @edition += 1
+}
+
 pub fn set_article_aside() { keep(@others + [@source]) }
 
 // Replaces the whole article, and offers for a while to bring the earlier one back.
@@ -41,12 +49,18 @@ pub action replace_with(
 
   earlier = copy @source
   switch_to(text)
-  if await toasts.show_with_button(notice, button) { switch_to(earlier) }
+  if await toasts.show_with_button(notice, button) {
+    switch_to(earlier)
+
+    // The notice would hand the focus back to the old editor, which is about to go.
+    Window.focus_match("#source", 0)
+  }
 }
 
 fn switch_to(text: Str) {
   keep((@others + [@source]).filter(it => it != text))
   @saved.set(text)
+  @edition += 1
 }
 
 // This article goes behind all the others, so it comes round again.
@@ -56,6 +70,7 @@ pub fn show_earlier() {
   rest.insert(0, @source)
   keep(rest)
   revise(latest)
+  @edition += 1
 }
 
 fn keep(articles: [Text]) {

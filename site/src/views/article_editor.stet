@@ -6,9 +6,6 @@ import ../state/rich_paste
 
 const breaks = ascii_set("\n")
 
-// Whether all of the article's words were selected as the edit that's under way began.
-var had_all_selected = false
-
 pub view ArticleEditor() {
   <div class="handout editor">
     <header>
@@ -35,19 +32,42 @@ pub view ArticleEditor() {
         "Use the sample"
       </button>
     </header>
-    <textarea
-      id="source"
-      aria-label="Your article"
-      placeholder="Paste your article here."
-      value={manuscript.source}
-      on.compositionstart={note_selection(event)}
-      on.beforeinput={if not event.is_composing { note_selection(event) }}
-      on.input={take_edit(event, value)}
-      on.paste={paste_as_markdown(event)}
-    ></textarea>
+    <SourceField/>
     <small id="contents" class="muted">{article.contents(manuscript.blocks)}</small>
   </div>
 }
+
+// Whether all of the article's words were selected as the edit that's under way began.
+var had_all_selected = false
+
+// A browser's Undo would replay old edits on a text that code has put in a field. So each edition
+// gets a new field, with no history, which takes over the old one's focus and scrolling.
+view SourceField() {
+  var has_focus = false
+  var scrolled = 0
+
+  <textarea
+    key={manuscript.edition}
+    id="source"
+    aria-label="Your article"
+    placeholder="Paste your article here."
+    value={manuscript.source}
+    on.mount={
+      if @has_focus { Window.focus("source") }
+      Window.scroll("source", 0, @scrolled)
+    }
+    on.focus={@has_focus = true}
+    on.blur={@has_focus = is_still_focused()}
+    on.scroll={@scrolled = event.top.round().to_int() else panic("a distance is finite")}
+    on.compositionstart={note_selection(event)}
+    on.beforeinput={if not event.is_composing { note_selection(event) }}
+    on.input={take_edit(event, value)}
+    on.paste={paste_as_markdown(event)}
+  ></textarea>
+}
+
+// Going to another window blurs a field too, though it keeps the page's focus.
+fn is_still_focused() -> Bool { Window.find("#source", "id").any(found => found.1) }
 
 fn clear() {
   manuscript.replace_with("")

@@ -158,7 +158,8 @@ test "Ctrl+Z after a web page is pasted into an emptied editor doesn't join the 
   }
 
   tab.click("Undo the paste")
-  expect tab.value(editor).is_empty() and earlier_articles(tab).has(draft)
+  expect tab.value(editor).is_empty() and tab.is_focused(editor)
+  expect earlier_articles(tab).has(draft)
 }
 
 test "Ctrl+Z after Use the sample doesn't give the sample twice" {
@@ -207,5 +208,14 @@ test "whatever changed the article, Undo and Redo only give texts that the edito
         had.add(tab.value(editor))
       }
     }
+  }
+}
+
+test "the editor keeps the focus when another tab changes the article, but doesn't take it" {
+  tab = open_draft()
+  for target in [editor, "Narrow base"] {
+    tab.focus(target)
+    tab.store(:local, "article", json.encode("Theirs, at {target}"))
+    expect tab.value(editor) == "Theirs, at {target}" and tab.is_focused(target)
   }
 }
