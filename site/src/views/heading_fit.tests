@@ -70,6 +70,33 @@ test "a line can end after a hyphen or a Chinese character, but not at a no-brea
   }
 }
 
+test "a web page's no-break space is marked as Markdown's is, wherever it's pasted" {
+  set_time_limit(120s)
+  (text, html) = ("Getting Started", "<h1>Getting&nbsp;Started</h1>")
+  expected = misfits_at(["320–445", "1219–1440"])
+  tab = open_with(settled)
+  tab.paste(css("h1"), text, html: html)
+  expect marks(tab) == expected
+  tab.reload()
+  expect marks(tab) == expected
+  tab.click("Article")
+  tab.click("Clear")
+  tab.paste("Your article", text, html: html)
+  expect marks(tab) == expected
+}
+
+test "a web page's ordinary spaces stay ordinary, and its blank paragraphs go" {
+  tab = open_with(settled)
+  for space in [" ", "<span>&nbsp;</span>"] {
+    tab.paste(css("h1"), "Getting Started", html: "<h1>Getting{space}<em>Started</em></h1>")
+    expect marks(tab).is_empty() and tab.count(css(".all-clear")) == 1
+  }
+
+  tab.paste(css("h1"), "Hi\n \n\nWords.", html: "<h1>Hi</h1><p>&nbsp;</p><p>Words.</p>")
+  tab.click("Article")
+  expect tab.value("Your article") == "# Hi\n\nWords."
+}
+
 test "headings are measured again in a new heading font, and not in the body's"
     with Fonts = EvenFonts {} {
   tab = open_article("# Environmental Report")
