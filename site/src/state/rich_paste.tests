@@ -158,3 +158,58 @@ test "an item is as deep as its list, whatever else the lists hold" (listings: L
     if block.kind is :item(_) { expect block.text.ends_with("At {block.depth}") }
   }
 }
+
+// What stands between two words. As a browser copies an ordinary space that's beside a tag, it may
+// write a no-break one in a span.
+table Gap       | typed: Str {
+  nothing       | ""
+  space         | " "
+  no_break      | "&nbsp;"
+  both          | "&nbsp; "
+  narrow        | "&#x202f;"
+  copied        | " "
+  copied_inside | " "
+  apple         | " "
+}
+
+type Wrapper = bare | em | span | code
+data Phrase { gap: Gap, wrapper: Wrapper }
+
+fn nodes_of(phrase: Phrase) -> List<ParsedNode> {
+  (word, glue) = (ParsedNode.text("Word"), ParsedNode.text("\u{a0}"))
+  wrapped = if phrase.wrapper == :bare { word } else { element(phrase.wrapper.name, [word]) }
+  match phrase.gap {
+    :copied => [element("span", [glue]), element("b", [wrapped])]
+    :copied_inside => [element("b", [element("span", [glue]), wrapped])]
+    :apple => [element("span", [glue], [("class", "Apple-converted-space")]), wrapped]
+    else => [:text(escapes.read(phrase.gap.typed)), wrapped]
+  }
+}
+
+test "a web page's heading has the same words and spaces as it would in Markdown" (
+  phrases: List<Phrase>,
+  last: Gap,
+) {
+  nodes = [ParsedNode.text("First")].map(it => it)
+    + phrases.flat_map(nodes_of)
+    + [:text(escapes.read(last.typed))]
+  typed = "# First{phrases.map(it => "{it.gap.typed}Word").join("")}{last.typed}"
+  expect pasted([element("h1", nodes)]) == article.parse(typed)
+}
+
+test "a no-break space is its author's if a span of it stands between two words" {
+  glue = element("span", [:text("\u{a0}")])
+  expect outline([element("h1", [:text("A"), glue, :text("B")])]) == ["H1: A\u{a0}B"]
+}
+
+test "no-break spaces make no block of their own, indent none, and hide no typed bullet" {
+  spaces = each("\u{a0}", "\u{a0}\u{a0} ", " \u{a0}")
+  for tag in ["h2", "p", "li", "blockquote", "figcaption", "code"] {
+    expect pasted([element(tag, [:text(spaces)])]).is_empty()
+  }
+
+  for (mark, shown) in [("•", "•"), ("-", "•"), ("7.", "7.")] {
+    expect pasted([element("p", [:text("{spaces}{mark}{spaces}10\u{a0}km{spaces}")])])
+      == [item(shown, "10\u{a0}km")]
+  }
+}

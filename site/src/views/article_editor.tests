@@ -301,3 +301,25 @@ test "Markdown is still read if it's copied from a code editor or a document" {
   tab.paste(css("h1"), "## Q&amp;A", html: "<p>## Q&amp;amp;A</p>")
   expect set_as(tab, "h2") == ["Q&A"]
 }
+
+test "a web page of plain paragraphs keeps the no-break spaces that its plain text has lost" {
+  set_time_limit(120s)
+  html = "<p>Getting&nbsp;Started<br>Getting Started.&nbsp;</p><img alt=Map><p>&nbsp;</p>"
+    + "<p>-&nbsp;It’s <b>10</b>&nbsp;km<span>&nbsp;</span><i>off</i>.</p>"
+  text = "Getting Started\nGetting Started. \nMap\n \n- It’s 10 km off."
+  expected = "Getting\u{a0}Started\nGetting Started. \nMap\n \n- It’s 10\u{a0}km off."
+  tab = open_with(plain)
+  tab.paste(css("h1"), text, html: html)
+  tab.click("Article")
+  expect tab.value("Your article") == expected
+  tab.click("Clear")
+  tab.paste("Your article", text, html: html)
+  expect tab.value("Your article") == expected
+}
+
+test "a code editor's no-break spaces are ordinary ones" {
+  tab = open_with(plain)
+  tab.paste(css("h1"), "Low tide", html: `<div style="white-space: pre;">Low&nbsp;tide</div>`)
+  tab.click("Article")
+  expect tab.value("Your article") == "Low tide"
+}

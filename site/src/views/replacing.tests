@@ -219,3 +219,16 @@ test "the editor keeps the focus when another tab changes the article, but doesn
     expect tab.value(editor) == "Theirs, at {target}" and tab.is_focused(target)
   }
 }
+
+test "a phrase with a no-break space is an ordinary edit, unless it takes all of the article" {
+  tab = open_draft()
+  before = kept(tab)
+  press_all(tab, "ctrl+end left ctrl+shift+left")
+  tab.paste(editor, "10 km", html: "<span>10&nbsp;km</span>")
+  expect tab.value(editor) == "# My draft\n\nMy 10\u{a0}km." and kept(tab) == before
+  tab.press("ctrl+z")
+  expect tab.value(editor) == draft
+  press_all(tab, "ctrl+a")
+  tab.paste(editor, "10 km", html: "<span>10&nbsp;km</span>")
+  expect tab.value(editor) == "10\u{a0}km" and earlier_articles(tab).has(draft)
+}
