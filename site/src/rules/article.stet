@@ -147,6 +147,9 @@ pub fn looks_like_markdown(source: Str) -> Bool {
 
 fn is_heading(line: Str) -> Bool { marked_block(line)?.kind is some(:heading(_)) }
 
+// Whether a line that began with this word and a space would be some other block than a paragraph.
+pub fn is_mark(word: Str) -> Bool { kind_marked_by(word) is not none }
+
 // What a line begins with to be read as the item with this number.
 pub fn mark_of_item(number: Int) -> Text {
   if 0 <= number <= largest_item_number { "{number}. " } else { "{number}.\t" }

@@ -1,4 +1,5 @@
 // Markdown's code within a line, which stands between two runs of backticks of the same length.
+import unicode
 import ./escapes
 
 // No line has a line break in it, so one can stand for each piece of code that was taken out.
@@ -31,7 +32,7 @@ pub fn is_all_code(line: Str) -> Bool { set_apart(line).prose.is_blank() }
 
 // Writes code between backticks, and leaves any space at its ends outside them.
 pub fn marked(code: Str) -> Text {
-  if code.is_blank() { return code }
+  if unicode.trim(code).is_empty() { return code }
   var marks = "`"
   while code.contains(marks) { marks.add("`") }
   pad = if marks.size > 1 { " " } else { "" }

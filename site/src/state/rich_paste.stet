@@ -5,26 +5,35 @@ import ../rules/article
 import ../rules/code_blocks
 import ../rules/escapes
 import ../rules/inline_code
+import ../rules/no_break
 
-// Returns none if the HTML has only plain paragraphs, and its plain text does as well.
-pub fn as_markdown(html: Str, text: Str) -> Text? {
-  if html.is_blank() { return none }
+// If the HTML has only plain paragraphs, and its plain text does as well, that text is used.
+pub type Pasted = markdown(Text) | plain(Text)
+
+pub fn read(html: Str, text: Str) -> Pasted {
+  if html.is_blank() { return :plain(text) }
   var writer = Writer {}
   writer.add_block("", parse_html(html))
-  if writer.needs_marks or would_be_misread(html, text) { writer.blocks.join("\n\n") } else { none }
-}
+  if not writer.needs_marks {
+    // Markdown comes with HTML too, if it's copied from a document, or from a code editor, which
+    // gives it this style.
+    if article.looks_like_markdown(text) or html.contains("white-space: pre;") {
+      return :plain(text)
+    }
 
-// A page's backslashes and ampersands mean themselves. But Markdown comes with HTML too, if it's
-// copied from a document, or from a code editor, which gives it this style.
-fn would_be_misread(html: Str, text: Str) -> Bool {
-  escapes.read(text) != text
-    and not (article.looks_like_markdown(text) or html.contains("white-space: pre;"))
+    // A page's backslashes and ampersands mean themselves.
+    if escapes.read(text) == text { return :plain(no_break.restored(text, writer.all_text)) }
+  }
+
+  :markdown(writer.blocks.join("\n\n"))
 }
 
 // `mark` and `words` are those of the block that's being gathered. Inline code waits in `code` for
 // the next words, since the backticks of two pieces in a row would run together.
 type Writer {
   blocks: List<Text> = [],
+  // The page's own characters, with nothing to mark them.
+  all_text: Text = "",
   mark: Text = "",
   words: Text = "",
   last_character: Char = ' ',
@@ -67,16 +76,28 @@ fn is_plain_block(tag: Str) -> Bool {
 fn Writer.add_block(edit self, mark: Str, nodes: [ParsedNode]) {
   @end_block()
   outer_mark = replace(edit @mark, mark)
-  for node in nodes { @add(node) }
+  @add_all(nodes)
   @end_block()
   @mark = outer_mark
 }
 
-fn Writer.add(edit self, node: ParsedNode) {
-  match node {
-    :text(text) => @add_text(text.replace("\u{a0}", " "))
-    :element(element) => @add_element(element)
+fn Writer.add_all(edit self, nodes: [ParsedNode]) {
+  for i, node in nodes {
+    match node {
+      :text(text) => @add_text(text)
+      :element(_) if is_copied_space(nodes, i) => @add_text(" ")
+      :element(element) => @add_element(element)
+    }
   }
+}
+
+// As a browser copies an ordinary space that's beside a tag, it may write a no-break one in a span.
+fn is_copied_space(nodes: [ParsedNode], at: Int) -> Bool {
+  :element(span) = nodes[at] else return false
+  if span.tag != "span" or span.children is not [:text("\u{a0}")] { return false }
+  is_within_text = nodes.get(at - 1) is some(:text(_)) and nodes.get(at + 1) is some(:text(_))
+  span.attributes.get("class") == "Apple-converted-space"
+    or (span.attributes.is_empty() and not is_within_text)
 }
 
 fn Writer.add_element(edit self, element: ParsedElement) {
@@ -96,7 +117,7 @@ fn Writer.add_element(edit self, element: ParsedElement) {
     "code" | "kbd" | "samp" | "tt" => @add_inline_code(children)
     else => {
       if tag is "br" | "td" | "th" { @add_text(" ") }
-      for child in children { @add(child) }
+      @add_all(children)
     }
   }
 }
@@ -136,6 +157,7 @@ fn Writer.add_numbered_item(edit self, number: Int, nodes: [ParsedNode]) {
 }
 
 fn Writer.add_text(edit self, text: Str) {
+  @all_text.add(text)
   if @is_in_code { return @code.add(text) }
 
   // What could be read as code, emphasis, an escape, a link or an entity is written as code, so
@@ -157,7 +179,7 @@ fn Writer.add_text(edit self, text: Str) {
 
 fn Writer.add_inline_code(edit self, nodes: [ParsedNode]) {
   was_in_code = replace(edit @is_in_code, true)
-  for node in nodes { @add(node) }
+  @add_all(nodes)
   @is_in_code = was_in_code
   @needs_marks = true
 }
@@ -203,7 +225,7 @@ fn is_unseen(tag: Str) -> Bool { tag is "script" | "style" | "title" | "svg" }
 
 fn Writer.end_block(edit self) {
   @end_inline_code()
-  line = @words.words().list().join(" ")
+  line = no_break.tidied(@mark, @words.words().list().join(" "))
   @words.clear()
   if line.is_empty() { return }
   margin = @start_block(is_item: @mark == "- " or (@mark.is_empty() and not @number.is_empty()))

@@ -1,4 +1,5 @@
 // Where the article is pasted and edited.
+import browser
 import ../rules/article
 import ../rules/code_blocks
 import ../state/manuscript
@@ -62,7 +63,7 @@ view SourceField() {
     on.compositionstart={note_selection(event)}
     on.beforeinput={if not event.is_composing { note_selection(event) }}
     on.input={take_edit(event, value)}
-    on.paste={paste_as_markdown(event)}
+    on.paste={paste(event)}
   ></textarea>
 }
 
@@ -99,12 +100,26 @@ fn take_edit(event: TextEvent, text: Str) {
   manuscript.revise(text)
 }
 
-fn paste_as_markdown(event: TextEvent) {
+fn paste(event: TextEvent) {
   note_selection(event)
-  markdown = rich_paste.as_markdown(event.html, event.text) else return
+  pasted = rich_paste.read(event.html, event.text)
+  if pasted is :plain(text) and text == event.text { return }
   (start, end) = event.selection else return
   if code_blocks.ends_inside_a_fence(manuscript.source[..start]) { return }
   event.prevent_default()
+  match pasted {
+    :markdown(markdown) => paste_markdown(event, markdown, start, end)
+    :plain(text) => paste_plain(manuscript.with_plain_breaks(text), start, end)
+  }
+}
+
+// One line is quick to put in as the browser would, so that Ctrl+Z can undo it.
+fn paste_plain(text: Str, start: Int, end: Int) {
+  if not text.has('\n') and document.exec_command(:insert_text, text) { return }
+  finish_paste("{manuscript.source[..start]}{text}", manuscript.source[end..])
+}
+
+fn paste_markdown(event: TextEvent, markdown: Str, start: Int, end: Int) {
   if article.is_phrase(markdown) {
     // The plain text still has any spaces that were copied round it.
     phrase = manuscript.with_plain_breaks(event.text.replace_first(event.text.trim(), markdown))

@@ -56,8 +56,10 @@ action preview_at(found: Diagnosis) {
 // A paste that no field takes is a new article.
 pub fn preview_paste(event: TextEvent) {
   if event.in_text_field { return }
-  pasted =
-    manuscript.with_plain_breaks(rich_paste.as_markdown(event.html, event.text) else event.text)
+  pasted = match rich_paste.read(event.html, event.text) {
+    :markdown(text) | :plain(text) => manuscript.with_plain_breaks(text)
+  }
+
   if pasted.is_blank() { return }
   if pasted != manuscript.source { manuscript.replace_with(pasted) }
   @chosen_tab = :preview

@@ -1,0 +1,54 @@
+// Which of a web page's no-break spaces are kept.
+import unicode
+import ./article
+
+const space = "\u{a0}"
+
+fn is_space(c: Char) -> Bool { c == '\u{a0}' or c.is_space() }
+
+// A block's words, to go after its Markdown `mark`. Pages also use no-break spaces to fill a blank
+// paragraph, to indent one, and after a typed bullet, and those go. A heading with any words keeps
+// them all, since they take up its room.
+pub fn tidied(mark: Str, words: Str) -> Text {
+  trimmed = unicode.trim_where(words, is_space)
+  if mark.starts_with("#") and not trimmed.is_empty() { return words }
+  (first, rest) = unicode.split_prefix_where(trimmed, c => not is_space(c))
+  if not mark.is_empty() or rest.is_empty() or not article.is_mark(first) { return trimmed }
+  "{first} {unicode.trim_where(rest, is_space)}"
+}
+
+// A browser makes them all ordinary in the plain `text` that it copies. This puts back those that
+// the `page` has between two words. The text may have more than the page, such as a picture's name.
+pub fn restored(text: Str, page: Str) -> Text {
+  if not page.contains(space) { return text }
+  var lines = List<Text>()
+  var (page_gap, rest) = unicode.split_prefix_where(page, is_space)
+  for given in text.split('\n') {
+    var line = "", gap = ""
+    for c in given.chars {
+      if is_space(c) {
+        gap.push_char(c)
+        continue
+      }
+
+      var after = rest
+      if after.next_char() == c {
+        if page_gap.contains(space) and page_gap.replace(space, " ") == gap and has_a_word(line) {
+          gap = page_gap
+        }
+
+        (page_gap, rest) = unicode.split_prefix_where(after, is_space)
+      }
+
+      line.add(gap)
+      line.push_char(c)
+      gap.clear()
+    }
+
+    lines.push(line + gap)
+  }
+
+  lines.join("\n")
+}
+
+fn has_a_word(line: Str) -> Bool { not line.is_empty() and not article.is_mark(line.trim()) }
