@@ -95,6 +95,28 @@ test "a paste into a setting, or of nothing, leaves the article alone" {
   expect set_as(tab, "h1") == [sample_title]
 }
 
+test "a paste after choosing from a drop-down list replaces the article, and not the design" {
+  tab = open_with(plain)
+  for (list, choice) in [
+    ("Narrow ratio by name", "Minor third"),
+    ("Wide ratio by name", "Major third"),
+    ("Heading font", "Monospace"),
+    ("Body font", "Monospace"),
+  ] {
+    tab.type(list, choice)
+    design = tab.stored(:local, "design")
+    tab.paste(list, "# Other {list}")
+    expect set_as(tab, "h1") == ["Other {list}"] and tab.stored(:local, "design") == design
+  }
+}
+
+test "a number that's pasted over a setting's goes there" {
+  tab = open_with(plain)
+  tab.press_in("Narrow base", "ctrl+a")
+  tab.paste("Narrow base", "18")
+  expect tab.value("Narrow base") == "18" and set_as(tab, "h1") == [sample_title]
+}
+
 test "a paste from a web page keeps its headings and captions" {
   tab = open_with(plain)
   html = "<style>x</style><h3>Low <i>tide</i></h3><ul><li><p>Mud</p></ul><p>A<br>B<figcaption>Mull"
