@@ -110,6 +110,27 @@ test "a paste after choosing from a drop-down list replaces the article, and not
   }
 }
 
+test "wherever Tab puts the focus, a paste goes into that field or else replaces the article" {
+  set_time_limit(120s)
+  tab = open_with(plain)
+  focused = css(":focus")
+  var lists = Set<Text>()
+  tab.focus("Presets")
+  for i in 0..80 {
+    if tab.count(focused) == 1 {
+      is_typed_in = tab.count(css("input:not([type]):focus")) == 1
+      if tab.count(css("select:focus")) == 1 { lists.add(tab.name_of(focused)) }
+      tab.paste(focused, "Paste {i}")
+      expect (set_as(tab, "h1") == ["Paste {i}"]) != is_typed_in
+      if is_typed_in { expect tab.value(focused).contains("Paste {i}") }
+    }
+
+    tab.press("tab")
+  }
+
+  expect lists.size == tab.count(css("select"))
+}
+
 test "a number that's pasted over a setting's goes there" {
   tab = open_with(plain)
   tab.press_in("Narrow base", "ctrl+a")
