@@ -97,6 +97,18 @@ test "a web page's ordinary spaces stay ordinary, and its blank paragraphs go" {
   expect tab.value("Your article") == "# Hi\n\nWords."
 }
 
+test "words that a web page's styles set apart are separate, and a word with emphasis is one" {
+  tab = open_with(settled)
+  block = `<span style="display:block">`
+  tab.paste(css("h1"), "", html: "<h1>{block}Review</span>{block}Summer Books</span></h1>")
+  expect tab.texts(css("[data-role=h1] p")) == ["Review Summer Books"] and marks(tab).is_empty()
+  byline = `<div style="display:flex"><span>Jane</span><span>May 5</span></div>`
+  tab.paste(css("h1"), "", html: "<h1>Hi</h1>{byline}")
+  expect tab.texts(css("[data-role=body] p")) == ["Jane May 5"]
+  tab.paste(css("h1"), "", html: "<h1>Trouble<em>shooting</em></h1>")
+  expect marks(tab) == misfits_at(["320–445", "1219–1440"])
+}
+
 test "headings are measured again in a new heading font, and not in the body's"
     with Fonts = EvenFonts {} {
   tab = open_article("# Environmental Report")
