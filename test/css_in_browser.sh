@@ -2,11 +2,12 @@
 # Gives the exported style rules to a real browser, at many widths, and checks that it works out the
 # same sizes, line heights and spacing as the page shows (trial.html), that it draws articles by
 # them (drawn.html), and that the built page's preview draws the same lines (preview.html).
-# It also checks that the page marks just the headings that it draws too large (fit.html).
+# It also checks that the page marks just the headings that it draws too large (fit.html), and that a
+# pasted page has the words that the browser draws (paste.html).
 set -eu
 
 chrome=${CHROME_PATH:-$(command -v chromium || command -v google-chrome)}
-pages="trial drawn preview fit"
+pages="trial drawn preview fit paste"
 work=$(mktemp -d)
 
 # The built page doesn't run from a file. The server picks a free port, and prints it.

@@ -213,3 +213,17 @@ test "no-break spaces make no block of their own, indent none, and hide no typed
       == [item(shown, "10\u{a0}km")]
   }
 }
+
+test "words that float or are placed by themselves are apart, but a drop cap or an ornament isn't" {
+  style = each("float: left", "float:right", "position: absolute", "position: fixed")
+  for (held, shown) in [("May 5", "Jane May 5 on"), ("“O", "Jane“Oon"), ("", "Janeon")] {
+    lifted = element("span", [element("b", [:text(held)])], [("style", style)])
+    expect outline([element("h1", [:text("Jane"), lifted, :text("on")])]) == ["H1: {shown}"]
+  }
+}
+
+test "a highlighter's lines end where its styles make them blocks" {
+  lines =
+    ["a", "b\n", "c"].map(line => element("span", [:text(line)], [("style", "display: block")]))
+  expect outline([element("pre", lines)]) == ["Body: a\nb\nc"]
+}
