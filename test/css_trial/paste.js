@@ -23,6 +23,7 @@ function phrase(depth) {
     () => styled(tag, "table-cell", piece()),
     () => piece() + oneOf(["<br>", '<img width="8" height="8" src="/icon.svg">', '<svg width="8" height="8"></svg>']) + piece(),
     () => inside("button", piece()),
+    () => styled(tag, "inline-block; width: 8px", "") + piece(),
   ];
   const nested = [
     () => inside(tag, within()),

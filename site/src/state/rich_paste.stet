@@ -6,6 +6,7 @@ import ../rules/code_blocks
 import ../rules/escapes
 import ../rules/inline_code
 import ../rules/no_break
+import ./page_styles
 
 // If the HTML has only plain paragraphs, and its plain text does as well, that text is used.
 pub type Pasted = markdown(Text) | plain(Text)
@@ -47,7 +48,12 @@ type Writer {
   code: Text = "",
   is_in_code: Bool = false,
   needs_marks: Bool = false,
+  is_in_row: Bool = false,
+  join: Join = :joined,
 }
+
+// How the next text stands to the text before it. Nothing parts it at the start of an inline box.
+type Join = joined | parted | box_start
 
 const indent = "  "
 
@@ -86,7 +92,7 @@ fn Writer.add_all(edit self, nodes: [ParsedNode]) {
     match node {
       :text(text) => @add_text(text)
       :element(_) if is_copied_space(nodes, i) => @add_text(" ")
-      :element(element) => @add_element(element)
+      :element(element) => @add_styled(element)
     }
   }
 }
@@ -98,6 +104,52 @@ fn is_copied_space(nodes: [ParsedNode], at: Int) -> Bool {
   is_within_text = nodes.get(at - 1) is some(:text(_)) and nodes.get(at + 1) is some(:text(_))
   span.attributes.get("class") == "Apple-converted-space"
     or (span.attributes.is_empty() and not is_within_text)
+}
+
+// A style can part an element's words from its neighbors', but it never begins another block.
+fn Writer.add_styled(edit self, element: ParsedElement) {
+  is_lifted = page_styles.is_lifted(element)
+  if is_lifted and letters_in(element) <= longest_drop_cap { return @add_element(element) }
+  display = page_styles.display_of(element)
+  is_item = @is_in_row and display != :contents
+  is_apart = is_lifted or is_item or display.is_block or is_set_off(element.tag)
+  if is_apart { @part() }
+  was_in_row = @is_in_row
+  if display != :contents { @is_in_row = display.is_row }
+  if display.is_box { @add_box(element) } else { @add_element(element) }
+  @is_in_row = was_in_row
+  if is_apart { @part() }
+}
+
+// A box with no text is an icon or a spacer.
+fn Writer.add_box(edit self, element: ParsedElement) {
+  (outer_join, size) = (@join, @all_text.size)
+  if @join == :joined { @join = :box_start }
+  @add_element(element)
+  @join = if @all_text.size > size {
+    :joined
+  } else if outer_join == :joined {
+    :parted
+  } else {
+    outer_join
+  }
+}
+
+fn Writer.part(edit self) {
+  if @join == :joined { @join = :parted }
+}
+
+// A browser draws these between words, or with room round them.
+fn is_set_off(tag: Str) -> Bool { tag is "img" | "svg" | "button" | "option" | "dialog" }
+
+// A drop cap may have a quotation mark before its letter.
+const longest_drop_cap = 2
+
+fn letters_in(element: ParsedElement) -> Int {
+  element.children.sum(node => match node {
+    :text(text) => text.trim().char_count()
+    :element(child) => letters_in(child)
+  })
 }
 
 fn Writer.add_element(edit self, element: ParsedElement) {
@@ -157,6 +209,8 @@ fn Writer.add_numbered_item(edit self, number: Int, nodes: [ParsedNode]) {
 }
 
 fn Writer.add_text(edit self, text: Str) {
+  if text.is_empty() { return }
+  if replace(edit @join, :joined) == :parted { @add_text(" ") }
   @all_text.add(text)
   if @is_in_code { return @code.add(text) }
 
@@ -207,7 +261,8 @@ fn add_as_typed(edit pieces: List<Text>, nodes: [ParsedNode]) {
     match node {
       :text(text) => pieces.push(text)
       :element(element) => if not is_unseen(element.tag) {
-        is_line = element.tag is "div" | "p" | "li" | "tr"
+        is_line =
+          element.tag is "div" | "p" | "li" | "tr" or page_styles.display_of(element).is_block
         if is_line { end_line(edit pieces) }
         if element.tag == "br" { pieces.push("\n") }
         add_as_typed(edit pieces, element.children)
