@@ -50,6 +50,21 @@ function tryExamples() {
     expectLength(`The height of ${html}`, box(draw(usual, 320, html).firstChild).height, height);
   }
 
+  for (const [width, line] of [[320, 24], [1440, 32]]) {
+    for (const items of ["<small>By Jane</small><small>May 5</small>", "<strong>Jane</strong><em>May 5</em>"]) {
+      const [, byline, next] = draw(usual, width, `<h1>A</h1><div style="display:flex">${items}</div><p>B</p>`).children;
+      const [name, { height }] = [`At ${width} px, a row of ${items}`, box(byline)];
+      expectMultiple(name, height, 4);
+      check(height >= parseFloat(getComputedStyle(byline.firstChild).fontSize), `${name} is only ${height} tall`);
+      check(textBox(byline).bottom <= box(next).top, `${name} overlaps the paragraph`);
+    }
+
+    for (const tag of ["small", "strong", "em"]) {
+      const paragraph = draw(usual, width, `<p>A ${inside(tag, "b")}</p>`).firstChild;
+      expectLength(`At ${width} px, a paragraph with ${tag}`, box(paragraph).height, line);
+    }
+  }
+
   const title = draw(usual, 320, "<table><caption>A<tr><td>Low tide</table>").querySelector("caption");
   expectLength("The size of a table's caption", parseFloat(getComputedStyle(title).fontSize), 15.45);
   expectLength("The line of a table's caption", box(title).height, 24);

@@ -21,6 +21,15 @@ function resize(width) {
 
 const box = element => element.getBoundingClientRect();
 
+// The box round the last piece of text in an element.
+function textBox(element) {
+  let text = element;
+  while (text.lastChild) text = text.lastChild;
+  const range = element.ownerDocument.createRange();
+  range.selectNode(text);
+  return box(range);
+}
+
 // Far down a page, a box's edges are rounded (see blurIn), so a gap is read where it's on screen.
 function gap(upper, lower) {
   const view = upper.ownerDocument.defaultView;
