@@ -5,9 +5,11 @@
 <script src="examples.js"></script>
 <script src="generated.js"></script>
 <script src="every_tag.js"></script>
+<script src="rows.js"></script>
 <script>
   tryExamples();
   tryGeneratedArticles();
   tryEveryTag();
+  tryRows();
   report();
 </script>
