@@ -44,6 +44,8 @@ function tryExamples() {
 
   for (const [html, height] of [
     ["<p>A <code>b</code></p>", 24],
+    ['<p>A <code style="display: inline-block">b</code></p>', 24],
+    ['<p style="display: flex; align-items: baseline">A <code>b</code><small>c</small><b>d</b></p>', 24],
     ["<p>A <small>b</small></p>", 24],
     ["<h2>A <small>b</small></h2>", 28],
   ]) {

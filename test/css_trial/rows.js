@@ -6,6 +6,7 @@ const rowShapes = [
   (tag, html) => `<h2 style="display: grid">${inside(tag, html).repeat(2)}</h2>`,
   (tag, html) => `<div><${tag} style="display: block">${html}</${tag}></div>`,
   (tag, html) => `<div><${tag} class="row">${inside("span", html).repeat(2)}</${tag}></div>`,
+  tag => `<div><${tag} class="row" style="align-items: center">Ag</${tag}></div>`,
   (tag, html) => inside(tag, `<div class="row">${inside("span", html).repeat(2)}</div>`),
 ];
 

@@ -18,6 +18,7 @@ const blocks =
 
 const pictures = "img, svg, video, canvas, iframe"
 const code = "code, kbd, samp, tt"
+const emphasis = "b, strong, i, em, cite, dfn, var"
 
 const small_math =
   ":is(msub, msup, msubsup, mmultiscripts, munder, mover, munderover, mroot) > * + *"
@@ -142,6 +143,7 @@ fn block_rules(chosen: Design) -> List<Text> {
 
 // A browser's own rules would take these under the minimum, and make their lines taller.
 fn inline_rules(chosen: Design) -> List<Text> {
+  tightened = ".article :where(small, sub, sup, {code}, {emphasis})"
   [
     shrunk(chosen, "small, sub, sup, button, input, select, textarea", "0.8em"),
     shrunk(chosen, "rt", "0.5em"),
@@ -151,9 +153,21 @@ fn inline_rules(chosen: Design) -> List<Text> {
       "/* The block alone sets a line's height. This needs <!doctype html>. */",
       "line-height: 0;",
     ]),
-    rule(".article :where(b, strong, i, em, cite, dfn, var)", [
+    rule(".article :where({emphasis})", [
       "/* In some fonts, the bold or the italic sits a little higher in its line. */",
       "line-height: calc(1lh - 0.1em - 2px);",
+    ]),
+    rule("{tightened}::first-line,\n{tightened} ::first-line", [
+      "/* In a flex row or a grid they're blocks, and need a line of their own. */",
+      "line-height: {line_height(chosen.rhythm)};",
+    ]),
+    rule(tightened, [
+      "/* One that's a row itself has no first line. */",
+      "min-height: {line_height(chosen.rhythm)};",
+    ]),
+    rule(".article :where(:is({code}):not(pre *))", [
+      "/* Beside another font, a full line of code would stick out. */",
+      "--leading: 1em;",
     ]),
     rule(".article :where(sub, sup)", ["position: relative;", "vertical-align: baseline;"]),
     rule(".article :where(sub)", ["top: 0.3em;"]),

@@ -21,7 +21,10 @@ pub fn display_of(element: ParsedElement) -> Display {
   value = declared(element, "display") else return :inline
   words = value.split_in(word_ends)
   is_inline = words.has("inline")
-  if words.any(it => it is "flex" | "grid") { return if is_inline { :inline_row } else { :row } }
+  if words.any(it => it is "flex" | "grid") {
+    return if is_inline { :inline_row } else { :row }
+  }
+
   if words.any(it => it is "block" | "root" | "table" | "item" | "box") {
     return if is_inline { :inline_block } else { :block }
   }
