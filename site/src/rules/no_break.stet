@@ -24,7 +24,7 @@ pub fn restored(text: Str, page: Str) -> Text {
   var lines = List<Text>()
   var (page_gap, rest) = unicode.split_prefix_where(page, is_space)
   for given in text.split('\n') {
-    var line = "", gap = ""
+    var line = "", gap = "", words = 0
     for c in given.chars {
       if is_space(c) {
         gap.push_char(c)
@@ -33,13 +33,15 @@ pub fn restored(text: Str, page: Str) -> Text {
 
       var after = rest
       if after.next_char() == c {
-        if page_gap.contains(space) and page_gap.replace(space, " ") == gap and has_a_word(line) {
+        was_lost = page_gap.contains(space) and page_gap.replace(space, " ") == gap
+        if was_lost and (words > 1 or (words == 1 and not article.is_mark(line.trim()))) {
           gap = page_gap
         }
 
         (page_gap, rest) = unicode.split_prefix_where(after, is_space)
       }
 
+      if words == 0 or not gap.is_empty() { words += 1 }
       line.add(gap)
       line.push_char(c)
       gap.clear()
@@ -50,5 +52,3 @@ pub fn restored(text: Str, page: Str) -> Text {
 
   lines.join("\n")
 }
-
-fn has_a_word(line: Str) -> Bool { not line.is_empty() and not article.is_mark(line.trim()) }
