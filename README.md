@@ -7,7 +7,9 @@ A web page for designing a type scale. It previews your article at any screen wi
 3. Drag the ruler, or press Sweep. Each mark on the ruler has a finding that says where it's worst. For headings and long lines, there's usually a button that mends it, with a warning of any trouble that it would bring on.
 4. Take away the Table, as Markdown or CSV, and the CSS.
 
-Your design and your article stay in your browser. Copy link shares the design alone. An article that you replace or clear is kept until you close the tab, and Earlier article brings it back. It also undoes a paste from a web page into the editor, which Ctrl+Z can't.
+Your design and your article stay in your browser. Copy link shares the design alone. An article that you replace or remove in one go is kept until you close the tab, and Earlier article brings it back. That includes selecting all of it in the editor and then pasting, typing, cutting or deleting. Ordinary edits to a part of it add no earlier article.
+
+In the editor, Ctrl+Z only gives a text that the editor has had. It goes back no further than the last change that the page made itself, such as Clear, or a web page that was "Pasted as Markdown". Earlier article undoes those.
 
     stet run --watch                  # serves the page, and needs Node 22.15 or later
     stet prove --thorough
@@ -65,6 +67,9 @@ The proofs stop at the numbers. What's written or drawn from them is **only test
 - That the preview and the exported CSS put each line of a heading, paragraph, list, nested list, quotation, caption and block of code in the same place. The script compares them for the 19 designs, at six widths each.
 - That the marks and the tints for headings that don't fit are what the preview draws, unless a line is within 1% of the column's width. The script compares them for 13 English headlines, in all nine fonts at 31 widths, and in the default font at the ends of each one's marks. A slow model checks the marks, the worst heading and both remedies on generated designs.
 - What the preview, the ruler, the findings and the table show, what a remedy's button says, and the advice.
+- That a row of one line, of small print, code, bold or italics, is on the grid and as tall as its text. The script tries each inline tag in eight kinds of row, for 23 designs at three widths.
+- That a web page's heading has the words and spaces that it would have in Markdown. The script also holds the words of 600 generated blocks to those that Chromium draws apart.
+- That a replaced article can be brought back, and that Ctrl+Z in the editor only gives texts that it has had.
 - Reading an article, measuring its fonts, saving, Undo and links.
 - That the views and reading an article don't panic.
 
@@ -99,6 +104,38 @@ These details of a word follow the browser. A no-break hyphen ends no word, and 
 - Thai, Lao, Khmer and Burmese have no spaces between words, so a whole phrase counts as one. Korean words end only at spaces, though a browser may end a line at any syllable. Emoji count as letters. In Chinese and Japanese, a browser may set adjacent punctuation closer.
 - Words are measured at 40 px and scaled. A font that changes its shapes with its size, as Apple's system font does, may be off by more than 1% in small headings. A device with other fonts gets other marks.
 
+## Known limits
+
+These can give a false "No trouble":
+
+- In plain text, a headline runs into the line right under it, and becomes body text, if it has 60 characters or more, or if that line begins in lower case. Put a blank line between them.
+- Headings that were guessed in plain text become body text once the article has a `#` heading, as after you paste a web page into it.
+- A web page's heading is split into a heading for each `<div>` or `<p>` in it. A caption is split in the same way.
+- A `<br>` becomes a space, and so does a line break that a style makes. A heading may then take fewer lines than on your site.
+- A heading is measured in the heading font, as it was typed, in the full column. That's so even if it has inline code, your site shows it in capitals, or it's in a list or a quotation.
+- Captions aren't checked for long lines.
+- The sizes assume that your site leaves the root's text at 16 px.
+
+These can cost you work:
+
+- An article or a design that you replace in a second tab is replaced in the first too. Only the second tab can bring it back, until it's closed.
+- A preset replaces your design without asking, and after a reload Undo can't bring it back.
+- Outside the editor, Ctrl+Z takes back your last change to the design, even just after a paste. In a number field that you haven't typed in, it may take back your typing in the editor.
+- Dragging a heading's step past others and back leaves them moved, until you press Undo.
+
+These can change a web page's words, and so give a false finding or miss one:
+
+- Words are parted by the tags and the `style` attributes in what's pasted: at a block, an item of a flex row or a grid, a picture, a button, and anything of over two characters that floats or is placed absolutely. Words that only a margin, padding or generated content sets apart are joined. So are those whose style the browser didn't copy, as when your selection is all inside the row. A word that's made of several items of a row is parted. A page of only plain paragraphs has the words of the browser's plain text.
+- A no-break space that's alone in a bare `<span>`, beside another tag, is taken for an ordinary one, since some browsers copy an ordinary space like that. Markdown that's copied from a page, a document or a code editor has only the spaces of its plain text.
+- A heading's `<wbr>` is dropped, and text that's only for screen readers is kept.
+- A bulleted item gets a bullet for each of its paragraphs.
+- Pasting a web page's headline over the words of your own leaves your `#` as a paragraph.
+
+In the CSS:
+
+- **A flex row or a grid keeps the grid only while its small print, code, bold and italics don't wrap.** CSS can't tell that a row has made blocks of them, so only their first lines get a full height. Later lines of small print or code overprint, and those of bold or italics are off the grid. Give such an item `line-height: inherit`. Do the same if one of those tags is itself the row, and holds bare text.
+- A row that aligns different fonts or sizes by their baselines may be a pixel off the grid.
+
 ## What was decided
 
 - The minimum holds even with the grid off. The brief could be read either way.
@@ -110,6 +147,7 @@ These details of a word follow the browser. A no-break hyphen ends no word, and 
 - The presets keep their sizes, and all have Heading lines at 4. So in some fonts, Poster's H1 doesn't fit the sample article on the widest screens.
 - The allowance of 0.01255 px for rounding stands, and no design is refused for Chromium's cap of 10,000 px.
 - Replaced articles go when the tab closes.
+- On every question in REVIEWS.md, the owner has decided that the page stays as it is.
 - A line's length is how many of your article's average characters fit in the column, in the body font as this browser draws it. The average is over the first 8,000 bytes of body text, leaving out blocks of code. A device with other fonts gets other numbers.
 - The ruler and the findings cover the chosen range. You can preview beyond it, where the sizes stay level.
 - In text that isn't Markdown, a short line with no closing punctuation, or with a question mark, is taken for a heading. Emphasis and links become plain words. A caption, or a Markdown picture on a line of its own, gets a placeholder. A web page's other pictures are left out.
@@ -120,6 +158,7 @@ These details of a word follow the browser. A no-break hyphen ends no word, and 
 - A backslash before ASCII punctuation gives that character, as itself. Numeric entities are read, and so are amp, lt, gt, quot, nbsp, ndash, mdash, hellip and copy. Other names, and numbers that are no printable character, stay as typed. Controls and invisible marks such as the soft hyphen aren't printable, but spaces are.
 - **Markdown's tables, and marks inside a quotation, aren't read.** A table's rows run together as a paragraph, and a `#` or a `-` after `>` is shown as typed, though a quotation's emphasis, links and escapes are read. Markdown that's copied from a web page's `<pre>` is one block of code.
 - A web page's words are never read as Markdown, apart from a list's typed bullets and `1.`s. In the editor, a character that could be has backticks round it. The exception is a paste that has only plain paragraphs, which may be Markdown from a document or a code editor, and is read as text. Even then its backslashes and entities stay, unless it has a `#` heading or front matter, or a code editor's style.
+- A web page's no-break spaces stay between its words, and anywhere in a heading. They go from a blank block, from the ends of any other, and after a typed bullet or number.
 - A block of code shows at the body's size, in the browser's monospace font as under the CSS, with its characters, indents and line breaks as typed. It's a web page's `<pre>`, or what's between fences of backticks or tildes. Fences and their labels aren't shown, and an unclosed fence runs to the end. In text that has front matter or a line marked as a Markdown heading, a block that's indented by four spaces is code too, unless that only nests it in a list. Inline code keeps its characters as well, but the preview leaves it in its line's font.
 - The preview indents nested items as the CSS does. In text, an item is nested in the nearest item above it in its list that's indented less, and any other block ends the items that aren't indented less than it is. An item's later paragraphs, and any heading, quotation or code in it, are still drawn at the column's full width.
 - A numbered list from a web page keeps its numbers, wherever it starts and even if it counts down. Letters and Roman numerals become plain numbers. In typed text, `1)` marks an item as `1.` does, and is shown as `1.`, as the CSS has it. A number over 999 marks one only if a tab follows its mark, since it's likelier to be a year.
@@ -128,7 +167,7 @@ These details of a word follow the browser. A no-break hyphen ends no word, and 
 - The CSS sets a table's caption as a caption, as the preview does. It's as wide as its table, so its lines match the preview's only if the table fills the column.
 - If a list's item holds a heading or a figure's caption, the CSS keeps its marker to twice the size of the smallest heading or caption. A larger one could push the item off the grid.
 - Nested lists, blocks of code and horizontal rules keep the grid, with a paragraph's space below them. A block of code has the body's size, and its long lines wrap.
-- Inline code, small print, bold, italics, subscripts and superscripts don't make a line taller. For that, your page has to begin with `<!doctype html>`, and if you display one of them as a block, give it a line height.
+- Inline code, small print, bold, italics, subscripts and superscripts don't make a line taller. For that, your page has to begin with `<!doctype html>`. As a block, or in a flex row or a grid, one of them gets a line for its own size, which is on the grid.
 - Ruby and formulas keep the minimum, and may make a line taller.
 - **The heights of your pictures and tables are up to you.** The CSS doesn't snap them, so the text after one is on the grid only if its height is a whole number of units.
 

@@ -8,7 +8,7 @@ pub const sample: Str = embed "sample.md"
 
 live saved = storage.slot<Text>("article", sample, on.outside_change: follow_other_tab())
 
-// This goes up whenever the article changes in any way but `revise`.
+// This goes up whenever the article changes by anything but an edit in the editor's field.
 pub var edition = 0
 
 // The articles that were replaced, with the latest last. They're kept until the tab is closed.

@@ -48,6 +48,7 @@ type Writer {
   code: Text = "",
   is_in_code: Bool = false,
   needs_marks: Bool = false,
+  // Whether what holds this text is a flex row or a grid.
   is_in_row: Bool = false,
   join: Join = :joined,
 }
