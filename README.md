@@ -121,6 +121,7 @@ These can cost you work:
 - An article or a design that you replace in a second tab is replaced in the first too. Only the second tab can bring it back, until it's closed.
 - A preset replaces your design without asking, and after a reload Undo can't bring it back.
 - Outside the editor, Ctrl+Z takes back your last change to the design, even just after a paste. In a number field that you haven't typed in, it may take back your typing in the editor.
+- If you paste over all of an article that ends in a line break, as the sample does, and press Ctrl+Z and then Redo, Chromium leaves the editor empty, as it does any text box. Earlier article has both texts.
 - Dragging a heading's step past others and back leaves them moved, until you press Undo.
 
 These can change a web page's words, and so give a false finding or miss one:
