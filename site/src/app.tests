@@ -1,6 +1,6 @@
 import test_tabs { css, open_blank_tab, open_tab }
 import ./rules/examples { largest, smallest }
-import ./views/driving { EvenFonts, open_with }
+import ./views/driving { EvenFonts, open_with, table_rows }
 
 with test_tabs, Fonts = EvenFonts {}
 
@@ -43,7 +43,7 @@ test "the largest and the smallest designs show in every tab" {
   expect tab.count(css("polyline[data-role]")) == 8
   tab.click("Table")
   tab.click("This width")
-  expect tab.texts(css("tbody td, tbody th"))[2..4] == [size, line_height]
+  expect table_rows(tab)[0].split_text(" | ").list()[2..4] == [size, line_height]
   tab.click("CSS")
   expect tab.has_text(css(".handout"), "from {size}px to {size}px.")
 }

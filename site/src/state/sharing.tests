@@ -1,4 +1,4 @@
-import test_tabs { open_blank_tab, open_tab }
+import test_tabs { BrowserTab, open_blank_tab, open_tab }
 import ../rules/examples { largest, plain, smallest }
 import ../views/driving { EvenFonts, enter, open_with }
 import ./fonts { Fonts }
@@ -7,11 +7,15 @@ with test_tabs, Fonts = EvenFonts {}
 
 fn link_to(text: Str) -> Text { "/#design={codec.base64(text)}" }
 
-test "a link brings the design to someone else, and their later work outlasts a reload" {
-  tab = open_with(plain)
+// Copies the link, and opens it in someone else's browser.
+fn send_link(tab: BrowserTab) -> BrowserTab {
   tab.click("Copy link")
   link = tab.copied() else ""
-  friend = open_tab("/#{link.cut('#').1 else ""}", browser: "friend")
+  open_tab("/#{link.cut('#').1 else ""}", browser: "friend")
+}
+
+test "a link brings the design to someone else, and their later work outlasts a reload" {
+  friend = send_link(open_with(plain))
   expect friend.stored(:local, "design") == json.encode(plain)
   enter(friend, "Wide base", "21")
   friend.reload()
@@ -61,58 +65,56 @@ test "a link can hold the largest and the smallest designs, and nothing past the
   }
 }
 
-test "Heading lines outlasts a reload, and a link carries it" {
+test "Heading lines and Largest H1 outlast a reload, and a link carries them" {
+  (field, value) = each(("Heading lines", "2"), ("Largest H1", "62"))
   tab = open_with(plain)
-  enter(tab, "Heading lines", "2")
+  enter(tab, field, value)
   tab.reload()
-  expect tab.value("Heading lines") == "2"
-  tab.click("Copy link")
-  link = tab.copied() else ""
-  expect open_tab("/#{link.cut('#').1 else ""}", browser: "friend").value("Heading lines") == "2"
+  expect tab.value(field) == value and send_link(tab).value(field) == value
 }
 
-test "a design from before Heading lines opens whole, with 4" {
-  earlier = `{"narrow":{"width":320,"base":18,"ratio":1.1},`
-    + `"wide":{"width":1440,"base":22,"ratio":1.25},`
-    + `"steps":{"h1":6,"h2":4,"h3":3,"h4":2,"h5":1,"h6":0,"body":0,"caption":-1},"minimum":13,`
-    + `"rhythm":{"body_leading":1.5,"heading_leading":1.15,"above_heading":1.25,`
-    + `"below_heading":0.5,"below_paragraph":1,"has_grid":true,"grid_unit":4},`
-    + `"heading_face":"grotesque","body_face":"book","widest_column":660,"margin":20,`
-    + `"limits":{"contrast":12,"headings":5,"longest_line":70,"shortest_line":35}}`
-  is_linked = each(false, true)
-  tab = open_blank_tab()
-  if not is_linked { tab.store(:local, "design", earlier) }
-  tab.visit(if is_linked { link_to(earlier) } else { "/" })
+// These are as earlier versions of the page wrote them.
+const before_heading_lines = `{"narrow":{"width":320,"base":18,"ratio":1.1},`
+  + `"wide":{"width":1440,"base":22,"ratio":1.25},`
+  + `"steps":{"h1":6,"h2":4,"h3":3,"h4":2,"h5":1,"h6":0,"body":0,"caption":-1},"minimum":13,`
+  + `"rhythm":{"body_leading":1.5,"heading_leading":1.15,"above_heading":1.25,`
+  + `"below_heading":0.5,"below_paragraph":1,"has_grid":true,"grid_unit":4},`
+  + `"heading_face":"grotesque","body_face":"book","widest_column":660,"margin":20,`
+  + `"limits":{"contrast":12,"headings":5,"longest_line":70,"shortest_line":35}}`
+
+const before_largest_h1 = `{"narrow":{"width":320,"base":18,"ratio":1.1},`
+  + `"wide":{"width":1440,"base":22,"ratio":1.25},`
+  + `"steps":{"h1":5,"h2":4,"h3":3,"h4":2,"h5":1,"h6":0,"body":0,"caption":-1},"minimum":14,`
+  + `"rhythm":{"body_leading":1.5,"heading_leading":1.15,"above_heading":1.25,`
+  + `"below_heading":0.5,"below_paragraph":1,"has_grid":true,"grid_unit":4},`
+  + `"heading_face":"grotesque","body_face":"book","widest_column":660,"margin":20,`
+  + `"limits":{"contrast":15,"headings":4,"heading_lines":3,"longest_line":80,`
+  + `"shortest_line":30}}`
+
+type Source = storage | link | link_over_own_design
+
+test "an older design opens whole, with Heading lines at 4 and no Largest H1 if it has none" {
   fields = [
-    "Narrow base", "H1 step", "Heading gap", "Levels compared", "Heading lines", "Longest line",
+    "Narrow base", "H1 step", "Minimum size", "Largest H1", "Heading gap", "Levels compared",
+    "Heading lines", "Longest line",
   ]
-  expect fields.map(field => tab.value(field)) == ["18", "6", "12", "5", "4", "70"]
-}
-
-test "Largest H1 outlasts a reload, and a link carries it" {
-  tab = open_with(plain)
-  enter(tab, "Largest H1", "62")
-  tab.reload()
-  expect tab.value("Largest H1") == "62"
-  tab.click("Copy link")
-  link = tab.copied() else ""
-  expect open_tab("/#{link.cut('#').1 else ""}", browser: "friend").value("Largest H1") == "62"
-}
-
-test "a design from before Largest H1 opens whole, with no limit" {
-  earlier = `{"narrow":{"width":320,"base":18,"ratio":1.1},`
-    + `"wide":{"width":1440,"base":22,"ratio":1.25},`
-    + `"steps":{"h1":5,"h2":4,"h3":3,"h4":2,"h5":1,"h6":0,"body":0,"caption":-1},"minimum":14,`
-    + `"rhythm":{"body_leading":1.5,"heading_leading":1.15,"above_heading":1.25,`
-    + `"below_heading":0.5,"below_paragraph":1,"has_grid":true,"grid_unit":4},`
-    + `"heading_face":"grotesque","body_face":"book","widest_column":660,"margin":20,`
-    + `"limits":{"contrast":15,"headings":4,"heading_lines":3,"longest_line":80,`
-    + `"shortest_line":30}}`
-  is_linked = each(false, true)
+  (earlier, values) = each(
+    (before_heading_lines, ["18", "6", "13", "", "12", "5", "4", "70"]),
+    (before_largest_h1, ["18", "5", "14", "", "15", "4", "3", "80"]),
+  )
   tab = open_blank_tab()
-  tab.store(:local, "design", if is_linked { `{"largest_h1":62}` } else { earlier })
-  tab.visit(if is_linked { link_to(earlier) } else { "/" })
-  if is_linked { tab.click("Open it") }
-  fields = ["Narrow base", "Minimum size", "Largest H1", "Heading lines"]
-  expect fields.map(field => tab.value(field)) == ["18", "14", "", "3"]
+  match each(Source.all) {
+    :storage => {
+      tab.store(:local, "design", earlier)
+      tab.visit("/")
+    }
+    :link => tab.visit(link_to(earlier))
+    :link_over_own_design => {
+      tab.store(:local, "design", `{"largest_h1":62,"limits":{"heading_lines":2}}`)
+      tab.visit(link_to(earlier))
+      tab.click("Open it")
+    }
+  }
+
+  expect fields.map(field => tab.value(field)) == values.map(value => Text(value))
 }

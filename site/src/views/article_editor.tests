@@ -3,13 +3,11 @@ import random
 import test_tabs { BrowserTab, css, wait }
 import ../rules/examples { plain }
 import ../state/fonts { Fonts }
-import ./driving { EvenFonts, open_with }
+import ./driving { EvenFonts, open_with, paste_anywhere, set_as }
 
 with test_tabs, Fonts = EvenFonts {}
 
 const sample_title = "The Long Way Back to the Margin"
-
-fn set_as(tab: BrowserTab, role: Str) -> List<Text> { tab.texts(css("[data-role={role}] p")) }
 
 test "an article that's typed is counted, previewed and kept" {
   tab = open_with(plain)
@@ -24,7 +22,7 @@ test "an article that's typed is counted, previewed and kept" {
 test "a paste anywhere replaces the article, which can be brought back even after a second paste" {
   tab = open_with(plain)
   tab.click("Table")
-  for _ in 0..2 { tab.paste(css("h1"), "Tides\r\nThey rise.") }
+  for _ in 0..2 { paste_anywhere(tab, "Tides\r\nThey rise.") }
   expect set_as(tab, "h1") == ["Tides"]
   tab.click("Bring it back")
   expect set_as(tab, "h1") == [sample_title]
@@ -34,7 +32,7 @@ test "an article outlasts two stray pastes, their notice and a reload" {
   tab = open_with(plain)
   tab.click("Article")
   tab.type("Your article", "# Mine")
-  for stray in ["16", "1.25"] { tab.paste(css("h1"), stray) }
+  for stray in ["16", "1.25"] { paste_anywhere(tab, stray) }
   wait(1m)
   tab.reload()
   tab.click("Article")
@@ -55,7 +53,7 @@ test "whatever replaced an article, it can be had again" {
   for i, move in moves {
     before = tab.value("Your article")
     match move {
-      :paste => tab.paste(css("h1"), "Pasted {i}")
+      :paste => paste_anywhere(tab, "Pasted {i}")
       :paste_over => {
         tab.press_in("Your article", "ctrl+a")
         tab.paste("Your article", "Page {i}", html: "<h1>Page {i}</h1>")
@@ -91,7 +89,7 @@ fn press_if_offered(tab: BrowserTab, button: Str) {
 test "a paste into a setting, or of nothing, leaves the article alone" {
   tab = open_with(plain)
   tab.paste("Minimum size", "1")
-  tab.paste(css("h1"), " ")
+  paste_anywhere(tab, " ")
   expect set_as(tab, "h1") == [sample_title]
 }
 
@@ -141,7 +139,7 @@ test "a number that's pasted over a setting's goes there" {
 test "a paste from a web page keeps its headings and captions" {
   tab = open_with(plain)
   html = "<style>x</style><h3>Low <i>tide</i></h3><ul><li><p>Mud</p></ul><p>A<br>B<figcaption>Mull"
-  tab.paste(css("h1"), "Low tide", html: html)
+  paste_anywhere(tab, "Low tide", html: html)
   expect set_as(tab, "h3") == ["Low tide"]
   tab.click("Article")
   expect tab.value("Your article") == "### Low tide\n\n- Mud\n\nA B\n\nCaption: Mull"
@@ -149,7 +147,7 @@ test "a paste from a web page keeps its headings and captions" {
 
 test "a paste from a web page goes in at the caret" {
   tab = open_with(plain)
-  tab.paste(css("h1"), "One\r\ncafé")
+  paste_anywhere(tab, "One\r\ncafé")
   tab.click("Article")
   tab.press_in("Your article", "ctrl+end")
   tab.paste("Your article", "Next", html: "<h2>Next</h2>")
@@ -172,31 +170,31 @@ test "an empty article says what to do, and an edit withdraws the offer to bring
 test "the page still works when nothing can be saved" {
   tab = open_with(plain)
   tab.set_storage_full(true)
-  tab.paste(css("h1"), "# Tides")
+  paste_anywhere(tab, "# Tides")
   tab.type("H1 step", "-1")
   expect set_as(tab, "h1") == ["Tides"] and tab.value("H2 step") == "-1"
 }
 
 test "a block of code in Markdown is body text, without its fences or their label" {
   tab = open_with(plain)
-  tab.paste(css("h1"), "# Setup\n\n```sh\n# install it\nnpm i\n```\n\nDone.")
+  paste_anywhere(tab, "# Setup\n\n```sh\n# install it\nnpm i\n```\n\nDone.")
   expect set_as(tab, "h1") == ["Setup"]
   expect set_as(tab, "body") == ["# install it npm i", "Done."]
 }
 
 test "a block of code from a web page is body text, even if the page has no heading" {
   tab = open_with(plain)
-  tab.paste(css("h1"), "Setup\n# install it", html: "<h1>Setup</h1><pre># install it</pre>")
+  paste_anywhere(tab, "Setup\n# install it", html: "<h1>Setup</h1><pre># install it</pre>")
   expect set_as(tab, "h1") == ["Setup"] and set_as(tab, "body") == ["# install it"]
-  tab.paste(css("h1"), "# run it", html: "<pre># run it</pre>")
+  paste_anywhere(tab, "# run it", html: "<pre># run it</pre>")
   expect set_as(tab, "h1").is_empty() and set_as(tab, "body") == ["# run it"]
 }
 
 test "highlighted code keeps its lines and indents, and the preview draws them" {
   tab = open_with(plain)
   tab.type("Ruler", "400")
-  tab.paste(
-    css("h1"),
+  paste_anywhere(
+    tab,
     "",
     html: "<pre>a<br>  <b>b</b><div>c</div><div>d\n</div><style>e</style></pre>",
   )
@@ -207,7 +205,7 @@ test "highlighted code keeps its lines and indents, and the preview draws them" 
 
 test "code that's pasted inside a fence gets no fence of its own" {
   tab = open_with(plain)
-  tab.paste(css("h1"), "```\n")
+  paste_anywhere(tab, "```\n")
   tab.click("Article")
   tab.press_in("Your article", "ctrl+end")
   tab.paste("Your article", "# a", html: "<pre># a</pre>")
@@ -216,13 +214,13 @@ test "code that's pasted inside a fence gets no fence of its own" {
 
 test "inline code from a web page isn't taken for a mark" {
   tab = open_with(plain)
-  tab.paste(css("h1"), "# a is a comment.", html: "<p><code># a</code> is a comment.</p>")
+  paste_anywhere(tab, "# a is a comment.", html: "<p><code># a</code> is a comment.</p>")
   expect set_as(tab, "body") == ["# a is a comment."]
 }
 
 test "a phrase with inline code doesn't break the line that it's pasted into" {
   tab = open_with(plain)
-  tab.paste(css("h1"), "Now")
+  paste_anywhere(tab, "Now")
   tab.click("Article")
   tab.press_in("Your article", "ctrl+end")
   tab.paste("Your article", " call _a", html: " call <code>_a</code>")
@@ -232,10 +230,10 @@ test "a phrase with inline code doesn't break the line that it's pasted into" {
 test "a numbered list from a web page keeps its numbers, even if the page has no heading" {
   tab = open_with(plain)
   list = `<ol start="3"><li>Open it.</li><li>Run it.</li></ol>`
-  tab.paste(css("h1"), "Setup", html: "<h1>Setup</h1>{list}<pre># install it</pre>")
+  paste_anywhere(tab, "Setup", html: "<h1>Setup</h1>{list}<pre># install it</pre>")
   expect set_as(tab, "h1") == ["Setup"] and tab.texts(css(".item span")) == ["3.", "4."]
   expect set_as(tab, "body")[2..] == ["# install it"]
-  tab.paste(css("h1"), "Mud", html: "<ol><li>Mud</ol>")
+  paste_anywhere(tab, "Mud", html: "<ol><li>Mud</ol>")
   expect tab.texts(css(".item span")) == ["1."]
 }
 
@@ -257,7 +255,7 @@ test "a paste from a web page over the whole article can be undone" {
 
 test "a carriage return in the article doesn't misplace a later paste" {
   tab = open_with(plain)
-  tab.paste(css("h1"), "One\r\r\ncafé")
+  paste_anywhere(tab, "One\r\r\ncafé")
   tab.click("Article")
   tab.press_in("Your article", "ctrl+end")
   tab.paste("Your article", "Next", html: "<h2>Next</h2>")
@@ -270,9 +268,9 @@ test "whatever ends its lines, and however it came, the article is what the edit
   tab = open_with(plain)
   match each("saved", "text", "page") {
     "saved" => tab.store(:local, "article", json.encode(source))
-    "text" => tab.paste(css("h1"), source)
+    "text" => paste_anywhere(tab, source)
     else =>
-      tab.paste(css("h1"), "", html: "<h1>One</h1><pre>a{ending.replace("\r", "&#13;")}b</pre>café")
+      paste_anywhere(tab, "", html: "<h1>One</h1><pre>a{ending.replace("\r", "&#13;")}b</pre>café")
   }
 
   expect set_as(tab, "h1") == ["One"]
@@ -285,14 +283,14 @@ test "whatever ends its lines, and however it came, the article is what the edit
 
 test "a web page's words aren't taken for Markdown" {
   tab = open_with(plain)
-  tab.paste(css("h1"), "", html: "<h1>Stay</h1><p># of guests: 2</p><p>A 5* hotel, __new__</p>")
+  paste_anywhere(tab, "", html: "<h1>Stay</h1><p># of guests: 2</p><p>A 5* hotel, __new__</p>")
   expect set_as(tab, "h1") == ["Stay"]
   expect set_as(tab, "body") == ["# of guests: 2", "A 5* hotel, __new__"]
 }
 
 test "a web page's bullets and captions are kept, even if it has no heading" {
   tab = open_with(plain)
-  tab.paste(css("h1"), "Milk\nEggs\nA stall", html: "<ul><li>Milk<li>Eggs</ul><figcaption>A stall")
+  paste_anywhere(tab, "Milk\nEggs\nA stall", html: "<ul><li>Milk<li>Eggs</ul><figcaption>A stall")
   expect tab.texts(css(".item span")) == ["•", "•"] and set_as(tab, "caption") == ["A stall"]
 }
 
@@ -301,9 +299,9 @@ test "each kind of block is read the same with a heading before it or without" {
   for opening in [
     "<ul><li>", "<ol><li>", "<blockquote>", "<figcaption>", "<table><caption>", "<pre>", "<h6>",
   ] {
-    tab.paste(css("h1"), "Top\nMilk", html: "<h1>Top</h1>{opening}Milk")
+    paste_anywhere(tab, "Top\nMilk", html: "<h1>Top</h1>{opening}Milk")
     expected = tab.texts(css(".block"))
-    tab.paste(css("h1"), "Milk", html: "{opening}Milk")
+    paste_anywhere(tab, "Milk", html: "{opening}Milk")
     expect tab.texts(css(".block")) == expected[1..]
   }
 }
@@ -314,7 +312,7 @@ test "words that a browser puts on separate lines are separate blocks, and no ot
   inlines = "a abbr b cite del em font i ins label mark my-widget q s small span sub sup time u"
   tab = open_with(plain)
   for tag in "{blocks} {inlines}".words() {
-    tab.paste(css("h1"), "", html: "<h1>{tag}</h1>a<{tag}>b</{tag}>c<hr>d")
+    paste_anywhere(tab, "", html: "<h1>{tag}</h1>a<{tag}>b</{tag}>c<hr>d")
     expected = if blocks.words().list().has(tag) { "a, b, c, d" } else { "abc, d" }
     expect tab.texts(css(".block p")).join(", ") == "{tag}, {expected}"
   }
@@ -322,7 +320,7 @@ test "words that a browser puts on separate lines are separate blocks, and no ot
 
 test "a paste from a web page leaves the indent of the code after it" {
   tab = open_with(plain)
-  tab.paste(css("h1"), "    # install it\n\n## Done")
+  paste_anywhere(tab, "    # install it\n\n## Done")
   tab.click("Article")
   tab.press_in("Your article", "ctrl+home")
   tab.paste("Your article", "Setup", html: "<h1>Setup</h1>")
@@ -332,16 +330,16 @@ test "a paste from a web page leaves the indent of the code after it" {
 test "a web page's backslashes and ampersands stay, even if it has only paragraphs" {
   tab = open_with(plain)
   for heading in ["<h1>T</h1>", ""] {
-    tab.paste(css("h1"), `a \* b &amp; c.`, html: "{heading}<p>a \\* b &amp;amp; c.</p>")
+    paste_anywhere(tab, `a \* b &amp; c.`, html: "{heading}<p>a \\* b &amp;amp; c.</p>")
     expect set_as(tab, "body") == [`a \* b &amp; c.`]
   }
 }
 
 test "Markdown is still read if it's copied from a code editor or a document" {
   tab = open_with(plain)
-  tab.paste(css("h1"), "*Q*&amp;A.", html: `<div style="white-space: pre;">*Q*&amp;amp;A.</div>`)
+  paste_anywhere(tab, "*Q*&amp;A.", html: `<div style="white-space: pre;">*Q*&amp;amp;A.</div>`)
   expect set_as(tab, "body") == ["Q&A."]
-  tab.paste(css("h1"), "## Q&amp;A", html: "<p>## Q&amp;amp;A</p>")
+  paste_anywhere(tab, "## Q&amp;A", html: "<p>## Q&amp;amp;A</p>")
   expect set_as(tab, "h2") == ["Q&A"]
 }
 
@@ -352,7 +350,7 @@ test "a web page of plain paragraphs keeps the no-break spaces that its plain te
   text = "Getting Started\nGetting Started. \nMap\n \n- It’s 10 km off."
   expected = "Getting\u{a0}Started\nGetting Started. \nMap\n \n- It’s 10\u{a0}km off."
   tab = open_with(plain)
-  tab.paste(css("h1"), text, html: html)
+  paste_anywhere(tab, text, html: html)
   tab.click("Article")
   expect tab.value("Your article") == expected
   tab.click("Clear")
@@ -362,7 +360,7 @@ test "a web page of plain paragraphs keeps the no-break spaces that its plain te
 
 test "a code editor's no-break spaces are ordinary ones" {
   tab = open_with(plain)
-  tab.paste(css("h1"), "Low tide", html: `<div style="white-space: pre;">Low&nbsp;tide</div>`)
+  paste_anywhere(tab, "Low tide", html: `<div style="white-space: pre;">Low&nbsp;tide</div>`)
   tab.click("Article")
   expect tab.value("Your article") == "Low tide"
 }

@@ -1,7 +1,8 @@
 // What the page tests share.
 import json
-import test_tabs { BrowserTab, open_blank_tab }
+import test_tabs { BrowserTab, css, open_blank_tab }
 import ../rules/design { Design }
+import ../rules/examples { settled }
 import ../state/fonts { Fonts }
 
 // Every character is this share of its font's size, or 0.6 in the monospace font.
@@ -27,7 +28,28 @@ pub fn open_with(saved: Design) -> BrowserTab {
   tab
 }
 
+pub fn open_article(text: Str, chosen: Design = settled) -> BrowserTab {
+  tab = open_with(chosen)
+  paste_anywhere(tab, text)
+  tab
+}
+
+// Pastes with no field to take it, which makes it the new article. A paste needs a target, and the
+// page's title is one that's always there and can't have the focus.
+pub fn paste_anywhere(tab: BrowserTab, text: Str, html: Str = "") {
+  tab.paste(css("h1"), text, html: html)
+}
+
 pub fn enter(tab: BrowserTab, field: Str, text: Str) {
   tab.type(field, text)
   tab.press("enter")
+}
+
+// The words of each block that the preview sets in this role, such as "h1" or "body".
+pub fn set_as(tab: BrowserTab, role: Str) -> List<Text> { tab.texts(css("[data-role={role}] p")) }
+
+// Each row of the table, with bars between its cells. It goes to the table if that isn't showing.
+pub fn table_rows(tab: BrowserTab) -> List<Text> {
+  if tab.count(css("tbody")) == 0 { tab.click("Table") }
+  tab.texts(css("tbody td, tbody th")).chunks(6).map(cells => cells.join(" | "))
 }

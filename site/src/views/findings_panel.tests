@@ -3,7 +3,7 @@ import ../rules/design { Design, Limits, Screen }
 import ../rules/examples { plain }
 import ../rules/roles { Steps }
 import ../state/fonts { Fonts }
-import ./driving { EvenFonts, enter, open_with }
+import ./driving { EvenFonts, enter, open_with, paste_anywhere }
 
 with test_tabs, Fonts = EvenFonts {}
 
@@ -66,7 +66,7 @@ test "each remedy does what it says, and a double click applies only one" {
 }
 
 fn paste_headings(tab: BrowserTab, levels: [Int]) {
-  tab.paste(css("h1"), levels.map(level => "{"#".repeat(level)} Tides").join("\n"))
+  paste_anywhere(tab, levels.map(level => "{"#".repeat(level)} Tides").join("\n"))
 }
 
 test "the all-clear owns up to the headings that it didn't compare, and a button compares them" {
@@ -98,7 +98,7 @@ test "each of the article's levels is compared or named, with other trouble or w
   minimum = each(plain.minimum, 13)
   tab = open_with(Design { ..plain, minimum })
   for levels in [List<Int>(), [1], [3, 2], [6, 1], [4, 5, 4, 3], [6, 5, 4, 3, 2, 1]] {
-    tab.paste(css("h1"), "Words.")
+    paste_anywhere(tab, "Words.")
     paste_headings(tab, levels)
     for compared in 2..=6 {
       enter(tab, "Levels compared", "{compared}")

@@ -6,18 +6,12 @@ import ../rules/examples { settled }
 import ../rules/roles { Steps }
 import ../rules/trouble { Trouble }
 import ../state/fonts { Fonts }
-import ./driving { EvenFonts, enter, open_with }
+import ./driving { EvenFonts, enter, open_article, open_with, paste_anywhere, set_as }
 
 with test_tabs, Fonts = EvenFonts { regular: 0.4, bold: 0.6 }
 
 const troubleshooting = "# Troubleshooting Your Connection"
 const council = "# Council Approves New Plan for the Old Waterfront"
-
-fn open_article(text: Str, chosen: Design = settled) -> BrowserTab {
-  tab = open_with(chosen)
-  tab.paste(css("h1"), text)
-  tab
-}
 
 // What each of the ruler's marks is called.
 fn marks(tab: BrowserTab) -> List<Text> {
@@ -65,7 +59,7 @@ test "a line can end after a hyphen or a Chinese character, but not at a no-brea
     "# 流动字号让标题在每一种屏幕上都合适",
     "Antidisestablishmentarianismantidisestablishmentarianism is no heading.",
   ] {
-    tab.paste(css("h1"), text)
+    paste_anywhere(tab, text)
     expect marks(tab).is_empty() and tab.count(css(".all-clear")) == 1
   }
 }
@@ -75,7 +69,7 @@ test "a web page's no-break space is marked as Markdown's is, wherever it's past
   (text, html) = ("Getting Started", "<h1>Getting&nbsp;Started</h1>")
   expected = misfits_at(["320–445", "1219–1440"])
   tab = open_with(settled)
-  tab.paste(css("h1"), text, html: html)
+  paste_anywhere(tab, text, html: html)
   expect marks(tab) == expected
   tab.reload()
   expect marks(tab) == expected
@@ -88,11 +82,11 @@ test "a web page's no-break space is marked as Markdown's is, wherever it's past
 test "a web page's ordinary spaces stay ordinary, and its blank paragraphs go" {
   tab = open_with(settled)
   for space in [" ", "<span>&nbsp;</span>"] {
-    tab.paste(css("h1"), "Getting Started", html: "<h1>Getting{space}<em>Started</em></h1>")
+    paste_anywhere(tab, "Getting Started", html: "<h1>Getting{space}<em>Started</em></h1>")
     expect marks(tab).is_empty() and tab.count(css(".all-clear")) == 1
   }
 
-  tab.paste(css("h1"), "Hi\n \n\nWords.", html: "<h1>Hi</h1><p>&nbsp;</p><p>Words.</p>")
+  paste_anywhere(tab, "Hi\n \n\nWords.", html: "<h1>Hi</h1><p>&nbsp;</p><p>Words.</p>")
   tab.click("Article")
   expect tab.value("Your article") == "# Hi\n\nWords."
 }
@@ -100,12 +94,12 @@ test "a web page's ordinary spaces stay ordinary, and its blank paragraphs go" {
 test "words that a web page's styles set apart are separate, and a word with emphasis is one" {
   tab = open_with(settled)
   block = `<span style="display:block">`
-  tab.paste(css("h1"), "", html: "<h1>{block}Review</span>{block}Summer Books</span></h1>")
-  expect tab.texts(css("[data-role=h1] p")) == ["Review Summer Books"] and marks(tab).is_empty()
+  paste_anywhere(tab, "", html: "<h1>{block}Review</span>{block}Summer Books</span></h1>")
+  expect set_as(tab, "h1") == ["Review Summer Books"] and marks(tab).is_empty()
   byline = `<div style="display:flex"><span>Jane</span><span>May 5</span></div>`
-  tab.paste(css("h1"), "", html: "<h1>Hi</h1>{byline}")
-  expect tab.texts(css("[data-role=body] p")) == ["Jane May 5"]
-  tab.paste(css("h1"), "", html: "<h1>Trouble<em>shooting</em></h1>")
+  paste_anywhere(tab, "", html: "<h1>Hi</h1>{byline}")
+  expect set_as(tab, "body") == ["Jane May 5"]
+  paste_anywhere(tab, "", html: "<h1>Trouble<em>shooting</em></h1>")
   expect marks(tab) == misfits_at(["320–445", "1219–1440"])
 }
 
@@ -137,7 +131,7 @@ test "the preview tints just the headings that don't fit at its width, even beyo
   expect tinted_at(tab, 380) == ["Environmental Report"]
   expect tinted_at(tab, 381).is_empty()
   expect tinted_at(tab, 250) == ["Environmental Report", "Environmental"]
-  tab.paste(css("h1"), "Words.\n\n{council}\n\n# Hello")
+  paste_anywhere(tab, "Words.\n\n{council}\n\n# Hello")
   expect tinted_at(tab, 412) == [council[2..]] and tinted_at(tab, 413).is_empty()
 }
 
@@ -270,7 +264,7 @@ test "the remedies for a collapse and for long lines warn of headings that would
     tab.click("Undo")
   }
 
-  tab.paste(css("h1"), "# Hello")
+  paste_anywhere(tab, "# Hello")
   expect offers(tab, kind: :collapse) == [by_ratio]
     and offers(tab, kind: :long_lines) == [by_column]
 }

@@ -5,13 +5,12 @@ import ../rules/examples { settled }
 import ../rules/presets { Preset }
 import ../rules/roles { Steps }
 import ../state/fonts { Fonts }
-import ./driving { EvenFonts, enter, open_with }
+import ./driving { EvenFonts, enter, open_article, open_with, table_rows }
 
 with test_tabs, Fonts = EvenFonts { regular: 0.4, bold: 0.6 }
 
 fn open_limited(limit: Str, text: Str = "# Hello", chosen: Design = settled) -> BrowserTab {
-  tab = open_with(chosen)
-  tab.paste(css("h1"), text)
+  tab = open_article(text, chosen: chosen)
   enter(tab, "Largest H1", limit)
   tab
 }
@@ -24,21 +23,16 @@ fn previewed_at(tab: BrowserTab, widths: [Int]) -> List<Text> {
   })
 }
 
-fn table_cells(tab: BrowserTab) -> List<Text> {
-  tab.click("Table")
-  tab.texts(css("tbody td, tbody th"))
-}
-
 test "the preview, the steps and the table all show the limited H1, and it's no trouble" {
   tab = open_limited("62")
   expect previewed_at(tab, [320, 880, 1208, 1209, 1440, 3840])
     == ["42.3", "54.72", "61.99", "62", "62", "62"]
   expect tab.texts(css(".measures"))[0] == "62 / 72"
   expect tab.texts(css(".step-field small"))[..2] == ["42.3 → 62", "35.25 → 53.71"]
-  expect table_cells(tab)[..6] == ["H1", "5", "42.3 → 62", "48 → 72", "52 → 76", "20 → 32"]
+  expect table_rows(tab)[0] == "H1 | 5 | 42.3 → 62 | 48 → 72 | 52 → 76 | 20 → 32"
   expect tab.count(css(".mark")) == 0 and tab.count(css(".all-clear")) == 1
   tab.click("Baseline grid")
-  expect table_cells(tab)[3..6] == ["48.65 → 71.3", "52.88 → 77.5", "21.15 → 31"]
+  expect table_rows(tab)[0] == "H1 | 5 | 42.3 → 62 | 48.65 → 71.3 | 52.88 → 77.5 | 21.15 → 31"
 }
 
 test "the H1's curve is level from where it reaches the limit" {
@@ -53,9 +47,9 @@ test "a limit that's never reached changes nothing" {
   text = each("# Hello", "# Troubleshooting Your Connection")
   tab = open_limited("100", text: text)
   expect previewed_at(tab, [1440]) == ["67.14"]
-  limited = (table_cells(tab), tab.texts(css("[aria-label=Findings]")))
+  limited = (table_rows(tab), tab.texts(css("[aria-label=Findings]")))
   enter(tab, "Largest H1", "")
-  expect (table_cells(tab), tab.texts(css("[aria-label=Findings]"))) == limited
+  expect (table_rows(tab), tab.texts(css("[aria-label=Findings]"))) == limited
 }
 
 test "the limit holds on a narrow screen too" {

@@ -1,7 +1,7 @@
 import test_tabs { BrowserTab, css, open_tab }
 import ../rules/design { Design }
 import ../rules/examples
-import ./driving
+import ./driving { open_with, paste_anywhere }
 
 with test_tabs
 
@@ -54,7 +54,7 @@ test "the sheet's edge can be dragged, and Escape takes the drag back" {
 }
 
 test "each block gets its own role's font, size and spacing" {
-  tab = driving.open_with(examples.plain)
+  tab = open_with(examples.plain)
   tab.type("Ruler", "600")
   heading = tab.attribute(css("article > :nth-child(5)"), "style") else ""
   for part in [
@@ -74,11 +74,11 @@ test "each block gets its own role's font, size and spacing" {
 }
 
 test "the length that's given for a line is the length that the browser sets" {
-  tab = driving.open_with(examples.plain)
+  tab = open_with(examples.plain)
   tab.type("Ruler", "800")
   tab.click("Actual size")
   for word in ["i ", "W "] {
-    tab.paste(css("h1"), word.repeat(3000))
+    paste_anywhere(tab, word.repeat(3000))
     stated = tab.texts(css(".line-length"))[0].words().list()[1].to_float() else 0.0
     line_count = tab.bounding_box(css(".block")).height / 28.0
 
@@ -88,11 +88,11 @@ test "the length that's given for a line is the length that the browser sets" {
 }
 
 test "nested items are indented, from text or from a web page" {
-  tab = driving.open_with(Design {})
+  tab = open_with(Design {})
   tab.type("Ruler", "320")
   page = "<h1>Shopping</h1><ul><li>Fruit<ul><li>Apples<ul><li>Cox</ul></ul><li>Bread</ul>"
   for html in ["", page] {
-    tab.paste(css("h1"), "# Shopping\n\n- Fruit\n  - Apples\n    - Cox\n- Bread", html: html)
+    paste_anywhere(tab, "# Shopping\n\n- Fruit\n  - Apples\n    - Cox\n- Bread", html: html)
 
     // An item's box holds its marker too, which takes 27.2 px.
     expect tab.bounding_boxes(css(".item")).map(box => (box.width - 27.2).to_fixed(1))

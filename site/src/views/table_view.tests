@@ -1,7 +1,7 @@
-import test_tabs { BrowserTab, css }
+import test_tabs { BrowserTab }
 import ../rules/examples { plain }
 import ../state/fonts { Fonts }
-import ./driving { EvenFonts, open_with }
+import ./driving { EvenFonts, open_with, table_rows }
 
 with test_tabs, Fonts = EvenFonts {}
 
@@ -22,13 +22,9 @@ fn open_table() -> BrowserTab {
   tab
 }
 
-fn shown_rows(tab: BrowserTab) -> List<Text> {
-  tab.texts(css("tbody td, tbody th")).chunks(6).map(cells => cells.join(" | "))
-}
-
 test "the table has every role at both ends of the range, and so does its copy" {
-  tab = open_table()
-  expect shown_rows(tab) == from_end_to_end
+  tab = open_with(plain)
+  expect table_rows(tab) == from_end_to_end
   tab.click("Copy as Markdown")
   markdown = tab.copied() else ""
   copied = markdown.lines()
@@ -41,7 +37,7 @@ test "the table can follow the ruler" {
   tab = open_table()
   tab.click("This width")
   tab.type("Ruler", "600")
-  expect shown_rows(tab)[3] == "H4 | 2 | 30 | 36 | 36 | 16"
+  expect table_rows(tab)[3] == "H4 | 2 | 30 | 36 | 36 | 16"
 }
 
 test "the download has a row for each role at each end" {
