@@ -3,7 +3,10 @@ import json
 import test_tabs { BrowserTab, css, open_blank_tab }
 import ../rules/design { Design }
 import ../rules/examples { settled }
+import ../rules/trouble { Trouble }
 import ../state/fonts { Fonts }
+
+pub const sample_title = "The Long Way Back to the Margin"
 
 // Every character is this share of its font's size, or 0.6 in the monospace font.
 pub data EvenFonts { regular: F64 = 0.5, bold: F64 = 0.5 }
@@ -53,3 +56,33 @@ pub fn table_rows(tab: BrowserTab) -> List<Text> {
   if tab.count(css("tbody")) == 0 { tab.click("Table") }
   tab.texts(css("tbody td, tbody th")).chunks(6).map(cells => cells.join(" | "))
 }
+
+// What each of the ruler's marks is called.
+pub fn marks(tab: BrowserTab) -> List<Text> {
+  Trouble.all.flat_map(kind => {
+    lane = ".lane.{kind.name}"
+    List.filled_by(
+      tab.count(css("{lane} .mark")),
+      i => tab.name_of(css("{lane} :nth-child({i + 2})")),
+    )
+  })
+}
+
+pub fn misfits_at(spans: [Str]) -> List<Text> {
+  spans.map(span => "Headings don’t fit at {span} px")
+}
+
+// The remedies in the first finding of this kind, each followed by its warnings.
+pub fn offers(tab: BrowserTab, kind: Trouble = :misfit) -> List<Text> {
+  tab.texts(css(".finding.{kind.name}:not(.{kind.name} + *) :is(.remedy, .caution)"))
+}
+
+// Presses the remedy with this label in the first finding.
+pub fn apply(tab: BrowserTab, label: Str) {
+  tab.click(css(".finding:not(.finding + *) .remedy", text: label))
+}
+
+pub fn ratios(tab: BrowserTab) -> Text { "{tab.value("Narrow ratio")} {tab.value("Wide ratio")}" }
+
+// From H1 to H6, and then the body's and the captions'.
+pub fn steps(tab: BrowserTab) -> Text { tab.texts(css(".step-field b")).join(" ") }

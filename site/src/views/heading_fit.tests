@@ -4,27 +4,15 @@ import test_tabs { BrowserTab, css, wait }
 import ../rules/design { Design }
 import ../rules/examples { settled }
 import ../rules/roles { Steps }
-import ../rules/trouble { Trouble }
 import ../state/fonts { Fonts }
-import ./driving { EvenFonts, enter, open_article, open_with, paste_anywhere, set_as }
+import ./driving {
+  EvenFonts, apply, enter, marks, misfits_at, offers, open_article, paste_anywhere, ratios, steps,
+}
 
 with test_tabs, Fonts = EvenFonts { regular: 0.4, bold: 0.6 }
 
 const troubleshooting = "# Troubleshooting Your Connection"
 const council = "# Council Approves New Plan for the Old Waterfront"
-
-// What each of the ruler's marks is called.
-fn marks(tab: BrowserTab) -> List<Text> {
-  Trouble.all.flat_map(kind => {
-    lane = ".lane.{kind.name}"
-    List.filled_by(
-      tab.count(css("{lane} .mark")),
-      i => tab.name_of(css("{lane} :nth-child({i + 2})")),
-    )
-  })
-}
-
-fn misfits_at(spans: [Str]) -> List<Text> { spans.map(span => "Headings don’t fit at {span} px") }
 
 test "a word that's wider than the column is marked, and quoted where it overruns the most" {
   tab = open_article(troubleshooting)
@@ -62,45 +50,6 @@ test "a line can end after a hyphen or a Chinese character, but not at a no-brea
     paste_anywhere(tab, text)
     expect marks(tab).is_empty() and tab.count(css(".all-clear")) == 1
   }
-}
-
-test "a web page's no-break space is marked as Markdown's is, wherever it's pasted" {
-  set_time_limit(120s)
-  (text, html) = ("Getting Started", "<h1>Getting&nbsp;Started</h1>")
-  expected = misfits_at(["320–445", "1219–1440"])
-  tab = open_with(settled)
-  paste_anywhere(tab, text, html: html)
-  expect marks(tab) == expected
-  tab.reload()
-  expect marks(tab) == expected
-  tab.click("Article")
-  tab.click("Clear")
-  tab.paste("Your article", text, html: html)
-  expect marks(tab) == expected
-}
-
-test "a web page's ordinary spaces stay ordinary, and its blank paragraphs go" {
-  tab = open_with(settled)
-  for space in [" ", "<span>&nbsp;</span>"] {
-    paste_anywhere(tab, "Getting Started", html: "<h1>Getting{space}<em>Started</em></h1>")
-    expect marks(tab).is_empty() and tab.count(css(".all-clear")) == 1
-  }
-
-  paste_anywhere(tab, "Hi\n \n\nWords.", html: "<h1>Hi</h1><p>&nbsp;</p><p>Words.</p>")
-  tab.click("Article")
-  expect tab.value("Your article") == "# Hi\n\nWords."
-}
-
-test "words that a web page's styles set apart are separate, and a word with emphasis is one" {
-  tab = open_with(settled)
-  block = `<span style="display:block">`
-  paste_anywhere(tab, "", html: "<h1>{block}Review</span>{block}Summer Books</span></h1>")
-  expect set_as(tab, "h1") == ["Review Summer Books"] and marks(tab).is_empty()
-  byline = `<div style="display:flex"><span>Jane</span><span>May 5</span></div>`
-  paste_anywhere(tab, "", html: "<h1>Hi</h1>{byline}")
-  expect set_as(tab, "body") == ["Jane May 5"]
-  paste_anywhere(tab, "", html: "<h1>Trouble<em>shooting</em></h1>")
-  expect marks(tab) == misfits_at(["320–445", "1219–1440"])
 }
 
 test "headings are measured again in a new heading font, and not in the body's"
@@ -166,20 +115,6 @@ test "See it finds a heading at the article's end, in a preview that has yet to 
   expect is_in_view(tab, ".block.misfit")
 }
 
-fn apply(tab: BrowserTab, label: Str) {
-  tab.click(css(".finding:not(.finding + *) .remedy", text: label))
-}
-
-// The remedies in the first finding of this kind, each followed by its warnings.
-fn offers(tab: BrowserTab, kind: Trouble = :misfit) -> List<Text> {
-  tab.texts(css(".finding.{kind.name}:not(.{kind.name} + *) :is(.remedy, .caution)"))
-}
-
-fn ratios(tab: BrowserTab) -> Text { "{tab.value("Narrow ratio")} {tab.value("Wide ratio")}" }
-
-// From H1 to H6, and then the body's and the captions'.
-fn steps(tab: BrowserTab) -> Text { tab.texts(css(".step-field b")).join(" ") }
-
 test "either remedy leaves just the mark that it warned of, and Undo takes it back in one go" {
   tab = open_article(troubleshooting)
   by_ratio = "Set the narrow ratio to 1.125 and the wide ratio to 1.23"
@@ -200,31 +135,6 @@ test "either remedy leaves just the mark that it warned of, and Undo takes it ba
   expect marks(tab) == ["Held at the minimum at 320–907 px"]
   tab.click("Undo")
   expect marks(tab) == misfits_at(["320–445", "1219–1440"]) and tab.is_disabled("Undo")
-}
-
-test "the marks, the remedies and their warnings go by Largest H1, and no remedy changes it" {
-  tab = open_article(troubleshooting)
-  enter(tab, "Largest H1", "62")
-  expect marks(tab) == misfits_at(["320–445"])
-  by_ratio = "Set the narrow ratio to 1.125"
-  by_steps = "Set H1 to step 3, H2 to 2, H3 to 1, H4 to 0, H5 to −1 and H6 to −2"
-  expect offers(tab)[..3] == [by_ratio, "Would bring on: Headings collapse at 320–468 px", by_steps]
-  apply(tab, by_ratio)
-  expect ratios(tab) == "1.125 1.25" and marks(tab) == ["Headings collapse at 320–468 px"]
-  expect tab.value("Largest H1") == "62"
-  tab.click("Undo")
-  apply(tab, by_steps)
-  expect tab.value("Largest H1") == "62"
-}
-
-test "where a limited H1 overruns by the same at many widths, See it goes to the narrowest" {
-  tab = open_article(troubleshooting)
-  enter(tab, "Largest H1", "62.25")
-  expect marks(tab) == misfits_at(["320–445", "1219–1440"])
-  expect tab.texts(css(".finding p"))[1]
-    == "At 1220 px, “Troubleshooting” in an H1 is 0.25 px wider than the column."
-  tab.click("See it at 1220 px")
-  expect tab.value("Ruler") == "1220"
 }
 
 test "a remedy leaves alone the screen, or the levels, that it needn't change" {

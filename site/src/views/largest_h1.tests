@@ -5,9 +5,13 @@ import ../rules/examples { settled }
 import ../rules/presets { Preset }
 import ../rules/roles { Steps }
 import ../state/fonts { Fonts }
-import ./driving { EvenFonts, enter, open_article, open_with, table_rows }
+import ./driving {
+  EvenFonts, apply, enter, marks, misfits_at, offers, open_article, open_with, ratios, table_rows,
+}
 
 with test_tabs, Fonts = EvenFonts { regular: 0.4, bold: 0.6 }
+
+const troubleshooting = "# Troubleshooting Your Connection"
 
 fn open_limited(limit: Str, text: Str = "# Hello", chosen: Design = settled) -> BrowserTab {
   tab = open_article(text, chosen: chosen)
@@ -44,7 +48,7 @@ test "the H1's curve is level from where it reaches the limit" {
 }
 
 test "a limit that's never reached changes nothing" {
-  text = each("# Hello", "# Troubleshooting Your Connection")
+  text = each("# Hello", troubleshooting)
   tab = open_limited("100", text: text)
   expect previewed_at(tab, [1440]) == ["67.14"]
   limited = (table_rows(tab), tab.texts(css("[aria-label=Findings]")))
@@ -126,4 +130,27 @@ test "the advice for held text says when the minimum outranks it" {
   enter(tab, "Largest H1", "30")
   expect tab.texts(css(".finding.held small"))
     == ["That’s safe to leave. A higher step would put it back on the scale."]
+}
+
+test "the marks, the remedies and their warnings go by Largest H1, and no remedy changes it" {
+  tab = open_limited("62", text: troubleshooting)
+  expect marks(tab) == misfits_at(["320–445"])
+  by_ratio = "Set the narrow ratio to 1.125"
+  by_steps = "Set H1 to step 3, H2 to 2, H3 to 1, H4 to 0, H5 to −1 and H6 to −2"
+  expect offers(tab)[..3] == [by_ratio, "Would bring on: Headings collapse at 320–468 px", by_steps]
+  apply(tab, by_ratio)
+  expect ratios(tab) == "1.125 1.25" and marks(tab) == ["Headings collapse at 320–468 px"]
+  expect tab.value("Largest H1") == "62"
+  tab.click("Undo")
+  apply(tab, by_steps)
+  expect tab.value("Largest H1") == "62"
+}
+
+test "where a limited H1 overruns by the same at many widths, See it goes to the narrowest" {
+  tab = open_limited("62.25", text: troubleshooting)
+  expect marks(tab) == misfits_at(["320–445", "1219–1440"])
+  expect tab.texts(css(".finding p"))[1]
+    == "At 1220 px, “Troubleshooting” in an H1 is 0.25 px wider than the column."
+  tab.click("See it at 1220 px")
+  expect tab.value("Ruler") == "1220"
 }

@@ -1,9 +1,10 @@
-// Replacing the whole article in the editor, and getting it back.
+// Replacing the whole article, in the editor or outside it, and getting it back.
 import json { Json }
-import test_tabs { BrowserTab, css }
+import random
+import test_tabs { BrowserTab, wait }
 import ../rules/examples { plain }
 import ../state/fonts { Fonts }
-import ./driving { EvenFonts, open_with }
+import ./driving { EvenFonts, open_with, paste_anywhere, sample_title, set_as }
 
 with test_tabs, Fonts = EvenFonts {}
 
@@ -32,6 +33,89 @@ fn earlier_articles(tab: BrowserTab) -> List<Text> {
   }
 
   found
+}
+
+test "a paste anywhere replaces the article, which can be brought back even after a second paste" {
+  tab = open_with(plain)
+  tab.click("Table")
+  for _ in 0..2 { paste_anywhere(tab, "Tides\r\nThey rise.") }
+  expect set_as(tab, "h1") == ["Tides"]
+  tab.click("Bring it back")
+  expect set_as(tab, "h1") == [sample_title]
+}
+
+test "an article outlasts two stray pastes, their notice and a reload" {
+  tab = open_with(plain)
+  tab.click("Article")
+  tab.type(editor, "# Mine")
+  for stray in ["16", "1.25"] { paste_anywhere(tab, stray) }
+  wait(1m)
+  tab.reload()
+  tab.click("Article")
+  for _ in 0..2 { tab.click("Earlier article") }
+  expect tab.value(editor) == "# Mine"
+}
+
+type Move = paste | paste_over | add_words | clear | use_sample | bring_back | earlier | reload
+
+// This runs in Chromium, where one long run costs much less than many short ones.
+test "whatever replaced an article, it can be had again" {
+  set_time_limit(120s)
+  var dice = random.new(1)
+  moves = List.filled_by(70, _ => Move.all[dice.below(Move.all.size)])
+  tab = open_with(plain)
+  tab.click("Article")
+  var made = Set.of([tab.value(editor)])
+  for i, move in moves {
+    before = tab.value(editor)
+    match move {
+      :paste => paste_anywhere(tab, "Pasted {i}")
+      :paste_over => {
+        tab.press_in(editor, "ctrl+a")
+        tab.paste(editor, "Page {i}", html: "<h1>Page {i}</h1>")
+      }
+      :add_words => {
+        tab.paste(editor, "Added {i}")
+        _ = made.swap_remove(before)
+      }
+      :clear => press_if_offered(tab, "Clear")
+      :use_sample => press_if_offered(tab, "Use the sample")
+      :bring_back => press_if_offered(tab, "Bring it back")
+      :earlier => press_if_offered(tab, "Earlier article")
+      :reload => tab.reload()
+    }
+
+    if move is :paste | :reload { tab.click("Article") }
+    made.add(tab.value(editor))
+  }
+
+  var found = Set<Text>()
+  for _ in 0..made.size {
+    found.add(tab.value(editor))
+    press_if_offered(tab, "Earlier article")
+  }
+
+  for text in made { expect text.is_empty() or found.has(text) }
+}
+
+fn press_if_offered(tab: BrowserTab, button: Str) {
+  if tab.count(button) == 1 and tab.is_enabled(button) { tab.click(button) }
+}
+
+test "a paste from a web page over the whole article can be undone" {
+  tab = open_with(plain)
+  tab.click("Article")
+  tab.type(editor, "# Mine")
+  for (html, markdown) in [("<h2>Next</h2>", "## Next\n\n"), ("<code>Next</code>", "`Next`")] {
+    tab.press_in(editor, "ctrl+a")
+    tab.paste(editor, "Next", html: html)
+    expect tab.value(editor) == markdown
+    tab.click("Undo the paste")
+    expect tab.value(editor) == "# Mine"
+  }
+
+  tab.reload()
+  expect set_as(tab, "h1") == ["Mine"]
 }
 
 test "a draft that's pasted over comes back, and so does what was pasted" {
