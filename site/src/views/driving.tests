@@ -23,6 +23,14 @@ fn even_width(text: Str, stack: Str, share: F64) -> F64 {
   F64(text.char_count()) * if stack.contains("monospace") { 0.6 } else { share }
 }
 
+// As on a first visit, with nothing saved.
+pub fn open_fresh() -> BrowserTab {
+  tab = open_blank_tab()
+  tab.resize(1600, 900)
+  tab.visit("/")
+  tab
+}
+
 pub fn open_with(saved: Design) -> BrowserTab {
   tab = open_blank_tab()
   tab.resize(1600, 900)

@@ -3,7 +3,7 @@ import ../rules/design { Design, Limits, Screen }
 import ../rules/examples { plain }
 import ../rules/roles { Steps }
 import ../state/fonts { Fonts }
-import ./driving { EvenFonts, enter, open_with, paste_anywhere }
+import ./driving { EvenFonts, enter, open_fresh, open_with, paste_anywhere, steps }
 
 with test_tabs, Fonts = EvenFonts {}
 
@@ -63,6 +63,15 @@ test "each remedy does what it says, and a double click applies only one" {
   expect tab.value("Widest column") == "650" and tab.is_visible(all_clear)
   tab.click("Undo")
   expect tab.texts(css(".finding header span")) == ["707–989 px"]
+}
+
+test "the remedy for two headings on one step moves them apart, and raises the ratio too" {
+  tab = open_fresh()
+  tab.type("H4 step", "3")
+  label = "Set the headings on separate steps and the narrow ratio to 1.15"
+  expect tab.texts(css(".finding.collapse .remedy")) == [label]
+  tab.click(label)
+  expect steps(tab) == "6 5 4 3 1 0 0 -1" and tab.count(css(".lane.collapse .mark")) == 0
 }
 
 fn paste_headings(tab: BrowserTab, levels: [Int]) {

@@ -3,7 +3,7 @@ import json
 import test_tabs { css }
 import ../rules/examples { plain }
 import ../state/fonts { Fonts }
-import ./driving { EvenFonts, open_with, paste_anywhere, sample_title, set_as }
+import ./driving { EvenFonts, open_fresh, open_with, paste_anywhere, sample_title, set_as }
 
 with test_tabs, Fonts = EvenFonts {}
 
@@ -66,6 +66,19 @@ test "a paste from a web page goes in at the caret" {
   expect tab.value("Your article") == "One\ncafé\n\n## Next\n\n"
 }
 
+test "a web page's heading parts the paragraph that it's pasted into, and the caret follows it" {
+  tab = open_fresh()
+  tab.click("Article")
+  tab.type("Your article", "# T\n\nWe run it here.")
+  tab.press_in("Your article", "ctrl+end")
+  for _ in "here.".chars { tab.press("left") }
+  for _ in "it ".chars { tab.press("shift+left") }
+  tab.paste("Your article", "More", html: "<h2>More</h2>")
+  expect tab.value("Your article") == "# T\n\nWe run\n\n## More\n\nhere."
+  tab.press("!")
+  expect tab.value("Your article") == "# T\n\nWe run\n\n## More!\n\nhere."
+}
+
 test "a paste from a web page leaves the indent of the code after it" {
   tab = open_with(plain)
   paste_anywhere(tab, "    # install it\n\n## Done")
@@ -126,4 +139,15 @@ test "a block of code in Markdown is body text, without its fences or their labe
   paste_anywhere(tab, "# Setup\n\n```sh\n# install it\nnpm i\n```\n\nDone.")
   expect set_as(tab, "h1") == ["Setup"]
   expect set_as(tab, "body") == ["# install it npm i", "Done."]
+}
+
+test "four spaces under any bullet are a paragraph, and under a paragraph they're code" {
+  tab = open_fresh()
+  for bullet in ["+", "-", "*", "•"] {
+    paste_anywhere(tab, "# A\n\n{bullet} One\n\n    Two\n\nEnd.\n\n    Three")
+    expect tab.texts(css(".block p")) == ["A", "• One", "Two", "End.", "Three"]
+    expect tab.texts(css(".block .item")) == ["• One"]
+      and tab.texts(css(".block .code")) == ["Three"]
+    expect set_as(tab, "body").size == 4
+  }
 }

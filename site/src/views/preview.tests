@@ -1,18 +1,12 @@
-import test_tabs { BrowserTab, css, open_tab }
+import test_tabs { css }
 import ../rules/design { Design }
 import ../rules/examples
-import ./driving { open_with, paste_anywhere }
+import ./driving { open_fresh, open_with, paste_anywhere }
 
 with test_tabs
 
-fn open_preview() -> BrowserTab {
-  tab = open_tab("/")
-  tab.resize(1600, 900)
-  tab
-}
-
 test "the article is set at the chosen width" {
-  tab = open_preview()
+  tab = open_fresh()
   tab.type("Screen width in pixels", "320")
   tab.press("enter")
   expect tab.texts(css(".tag"))[..5] == ["H1 27.38", "H2 24.89", "Body 17", "H3 22.63", "H4 20.57"]
@@ -24,7 +18,7 @@ test "the article is set at the chosen width" {
 }
 
 test "a width that's too small or too large goes to the nearest that can be shown" {
-  tab = open_preview()
+  tab = open_fresh()
   for (typed, shown) in [("5", "200"), ("99999", "3840")] {
     tab.type("Screen width in pixels", typed)
     tab.press("enter")
@@ -33,7 +27,7 @@ test "a width that's too small or too large goes to the nearest that can be show
 }
 
 test "a wide screen is scaled to fit, unless its actual size is asked for" {
-  tab = open_preview()
+  tab = open_fresh()
   tab.click("Desktop")
   expect tab.bounding_box(css(".sheet")).width < tab.bounding_box(css("#stage")).width
   tab.click("Actual size")
@@ -42,7 +36,7 @@ test "a wide screen is scaled to fit, unless its actual size is asked for" {
 }
 
 test "the sheet's edge can be dragged, and Escape takes the drag back" {
-  tab = open_preview()
+  tab = open_fresh()
   tab.click("Phone")
   tab.point_at("Edge of the screen", 8.0, 100.0)
   tab.pointer_down()
@@ -98,4 +92,16 @@ test "nested items are indented, from text or from a web page" {
     expect tab.bounding_boxes(css(".item")).map(box => (box.width - 27.2).to_fixed(1))
       == ["252.8", "225.6", "198.4", "252.8"]
   }
+}
+
+test "Grid lines rules the preview only while the grid is on, and stays ticked meanwhile" {
+  tab = open_fresh()
+  ruled = css(".sheet.ruled")
+  expect tab.count(ruled) == 0
+  tab.click("Grid lines")
+  expect tab.count(ruled) == 1
+  tab.click("Baseline grid")
+  expect tab.count(ruled) == 0 and tab.is_disabled("Grid lines")
+  tab.click("Baseline grid")
+  expect tab.count(ruled) == 1 and tab.is_enabled("Grid lines")
 }

@@ -4,7 +4,8 @@ import random
 import test_tabs { BrowserTab, wait }
 import ../rules/examples { plain }
 import ../state/fonts { Fonts }
-import ./driving { EvenFonts, open_with, paste_anywhere, sample_title, set_as }
+import ../state/manuscript
+import ./driving { EvenFonts, open_fresh, open_with, paste_anywhere, sample_title, set_as }
 
 with test_tabs, Fonts = EvenFonts {}
 
@@ -54,6 +55,16 @@ test "an article outlasts two stray pastes, their notice and a reload" {
   tab.click("Article")
   for _ in 0..2 { tab.click("Earlier article") }
   expect tab.value(editor) == "# Mine"
+}
+
+test "Earlier article goes back from the latest, and comes round again" {
+  tab = open_fresh()
+  for text in ["# A", "# B", "# C"] { paste_anywhere(tab, text) }
+  tab.click("Article")
+  for expected in ["# B", "# A", manuscript.sample, "# C", "# B"] {
+    tab.click("Earlier article")
+    expect tab.value(editor) == expected
+  }
 }
 
 type Move = paste | paste_over | add_words | clear | use_sample | bring_back | earlier | reload

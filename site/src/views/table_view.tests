@@ -1,7 +1,7 @@
 import test_tabs { BrowserTab }
 import ../rules/examples { plain }
 import ../state/fonts { Fonts }
-import ./driving { EvenFonts, open_with, table_rows }
+import ./driving { EvenFonts, open_fresh, open_with, table_rows }
 
 with test_tabs, Fonts = EvenFonts {}
 
@@ -47,4 +47,33 @@ test "the download has a row for each role at each end" {
   rows = text.lines()
   expect rows.size == 17
   expect rows[1] == "400,H1,5,48.83,56,60,24" and rows[15] == "1200,Body,0,20,32,0,20"
+}
+
+test "the download for this width has a row for each role" {
+  tab = open_fresh()
+  for button in ["Laptop", "Table", "This width", "Download CSV"] { tab.click(button) }
+  text = tab.downloads()[0].text()
+  rows = text.lines()
+  expect rows.size == 9
+  expect rows[1] == "1280,H1,5,61.46,72,76,32" and rows[7] == "1280,Body,0,21.29,32,0,20"
+}
+
+test "a preset fills the table with its own lengths" {
+  (preset, h1, body) = each(
+    (
+      "Long read",
+      "H1 | 5 | 37.81 → 67.14 | 44 → 76 | 48 → 84 | 20 → 32",
+      "Body | 0 | 18 → 22 | 28 → 32 | 0 → 0 | 20 → 24",
+    ),
+    (
+      "Handbook",
+      "H1 | 5 | 27.03 → 42.3 | 32 → 52 | 32 → 52 | 12 → 20",
+      "Body | 0 | 15 → 17 | 24 → 28 | 0 → 0 | 16 → 16",
+    ),
+  )
+  tab = open_fresh()
+  tab.click("Presets")
+  tab.click(preset)
+  rows = table_rows(tab)
+  expect rows[0] == h1 and rows[6] == body
 }

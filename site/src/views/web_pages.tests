@@ -2,7 +2,7 @@
 import test_tabs { css }
 import ../rules/examples { plain, settled }
 import ../state/fonts { Fonts }
-import ./driving { EvenFonts, marks, misfits_at, open_with, paste_anywhere, set_as }
+import ./driving { EvenFonts, marks, misfits_at, open_fresh, open_with, paste_anywhere, set_as }
 
 with test_tabs, Fonts = EvenFonts { regular: 0.4, bold: 0.6 }
 
@@ -29,6 +29,15 @@ test "a numbered list from a web page keeps its numbers, even if the page has no
   expect set_as(tab, "body")[2..] == ["# install it"]
   paste_anywhere(tab, "Mud", html: "<ol><li>Mud</ol>")
   expect tab.texts(css(".item span")) == ["1."]
+}
+
+test "a table gives its caption, and a paragraph for each row" {
+  tab = open_fresh()
+  rows = "<tr><th>Port</th><th>High</th></tr><tr><td>Oban</td><td>6:10</td></tr>"
+  html = "<h1>Tides</h1><table><caption>May</caption>{rows}</table>"
+  paste_anywhere(tab, "Tides\nMay\nPort\tHigh\nOban\t6:10", html: html)
+  expect set_as(tab, "h1") == ["Tides"] and set_as(tab, "caption") == ["May"]
+  expect set_as(tab, "body") == ["Port High", "Oban 6:10"]
 }
 
 test "each kind of block is read the same with a heading before it or without" {
