@@ -1,19 +1,15 @@
 // Reads a pasted article, which may be Markdown or plain text, into blocks.
 import unicode
+import ./block { Block, Kind }
 import ./code_blocks { Part }
 import ./emphasis
-import ./escapes
 import ./front_matter
 import ./inline_code
-import ./plain_words { address_size, plain_words }
+import ./line_marks {
+  is_break, is_heading, largest_item_number, marked_block, without_closing_hashes,
+}
+import ./plain_words { plain_words }
 import ./roles { Role }
-
-// A figure is a picture with a caption. An item's marker is its bullet or its number. Only code has
-// line breaks in its text.
-pub type Kind = heading(Role) | paragraph | item(marker: Text) | quote | figure | code
-
-// An item's `depth` is how many others it's nested in.
-pub data Block { kind: Kind, text: Text, depth: Int = 0 }
 
 // The indents of the items that a later line could be nested in, from the outermost.
 type OpenItems { indents: List<Int> = [] }
@@ -21,23 +17,10 @@ type OpenItems { indents: List<Int> = [] }
 // In plain text, a longer line isn't taken for a heading.
 const longest_heading = 80
 
-// A larger number is likelier to be a year that ends a sentence, unless a tab follows it.
-const largest_item_number = 999
-
-const hashes = ascii_set("#")
-
 // The first and last code points of each range of them.
 const closing_marks = ["Terminal_Punctuation", "Quotation_Mark"].flat_map(
   name => unicode.property_ranges(name) else panic("Unicode has this property")
 )
-
-pub fn Block.role(self) -> Role {
-  match @kind {
-    :heading(role) => role
-    :figure => :caption
-    else => :body
-  }
-}
 
 pub fn parse(source: Str) -> List<Block> {
   lines = source.lines()
@@ -97,7 +80,7 @@ fn underlined_heading(parts: [Part], at: Int) -> Block? {
 
 fn add_code(edit blocks: List<Block>, edit open: OpenItems, lead: Str, text: Str) {
   block = marked_block(lead.trim_start()) else Block { kind: :code, text: "" }
-  depth = open.place(code_blocks.indent_of(lead), block.kind is :item(_))
+  depth = open.place(line_marks.indent_of(lead), block.kind is :item(_))
 
   // An item that begins with code keeps its number, on a line of its own.
   if block.kind is :item(marker) and marker != "•" { blocks.push(Block { ..block, depth }) }
@@ -137,18 +120,13 @@ fn OpenItems.place(edit self, indent: Int, is_item: Bool) -> Int {
 // Plain text indents its paragraphs and lists, and a whole article may have been indented.
 fn indents_mean_code(lines: [Str]) -> Bool {
   lines.any(line => is_heading(line.trim()))
-    and not lines.all(line => line.is_blank() or code_blocks.is_indented(line))
+    and not lines.all(line => line.is_blank() or line_marks.is_indented(line))
 }
 
 pub fn looks_like_markdown(source: Str) -> Bool {
   lines = source.lines()
   front_matter.read(lines) is not none or lines.any(is_heading)
 }
-
-fn is_heading(line: Str) -> Bool { marked_block(line)?.kind is some(:heading(_)) }
-
-// Whether a line that began with this word and a space would be some other block than a paragraph.
-pub fn is_mark(word: Str) -> Bool { kind_marked_by(word) is not none }
 
 // What a line begins with to be read as the item with this number.
 pub fn mark_of_item(number: Int) -> Text {
@@ -200,54 +178,10 @@ pub fn sample_of_prose(blocks: [Block]) -> Text {
   prose.first_bytes(8000)
 }
 
-// A line with nothing to show: a blank one, a rule or a gap in a quotation.
-fn is_break(line: Str) -> Bool {
-  line.bytes.all(c => c is '-' | '*' | '_' | '=' | '`' | '>' | ' ')
-    and inline_code.set_apart(line).codes.is_empty()
-}
-
 table can_run_on(earlier: Kind, later: Kind) -> Bool {
   :paragraph or :item(_) or :quote | :paragraph => true
   :quote                           | :quote     => true
   _                                | _          => false
-}
-
-fn marked_block(line: Str) -> Block? {
-  if line.strip_prefix("![") is some(picture)
-      and escapes.find(picture, "](") is some(end)
-      and address_size(picture[end + 1..]) == picture.size - end - 1 {
-    return Block { kind: :figure, text: picture[..end] }
-  }
-
-  if line.cut('\t') is (label, some(text)) and code_blocks.item_number(label) is some(number) {
-    return Block { kind: :item("{number}."), text: text.trim() }
-  }
-
-  (mark, rest) = line.cut_in(code_blocks.spaces)
-  (kind, text) = (try kind_marked_by(mark), (try rest).trim())
-  Block { kind, text: if kind is :heading(_) { without_closing_hashes(text) } else { text } }
-}
-
-fn without_closing_hashes(heading: Str) -> Str {
-  open = heading.trim_end_chars(hashes)
-  if open.is_empty() or code_blocks.spaces.has(open[open.size - 1]) {
-    open.trim_end()
-  } else {
-    heading
-  }
-}
-
-fn kind_marked_by(mark: Str) -> Kind? {
-  if 1 <= mark.size <= 6 and mark.bytes.all(c => c == '#') {
-    return :heading(Role.all[mark.size - 1])
-  }
-
-  if mark is "-" | "*" | "+" | "•" { return :item("•") }
-  if mark == ">" { return :quote }
-  if mark == "Caption:" { return :figure }
-
-  number = try code_blocks.item_number(mark)
-  if (try number.parse_digits(10)) <= largest_item_number { :item("{number}.") } else { none }
 }
 
 // Plain text has either a line for each paragraph, or lines that were broken at some 70 columns.

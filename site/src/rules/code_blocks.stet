@@ -1,5 +1,6 @@
 // Sets Markdown's blocks of code apart from its other lines, before anything looks for marks in
 // them.
+import ./line_marks { code_indent, could_mark_an_item, indent_of, is_indented, spaces }
 
 // A line is trimmed, and its `indent` is in columns. A block's `lead` is its indent, or what came
 // before its opening fence, such as "> " or "3. ".
@@ -7,9 +8,7 @@ pub type Part = line(text: Str, indent: Int) | code(lead: Str, text: Text)
 
 type Fence { lead: Str, margin: Text, marks: Str }
 
-pub const spaces = ascii_set(" \t")
 const spaces_and_quotes = ascii_set(" \t>")
-const code_indent = 4
 
 // With `reads_indents`, lines that are indented further than a list accounts for are code too.
 pub fn split(lines: [Str], reads_indents: Bool) -> List<Part> {
@@ -95,20 +94,6 @@ fn indented_lines(lines: [Str], depth: Int) -> List<Str> {
   code
 }
 
-pub fn is_indented(line: Str, by: Int = code_indent) -> Bool {
-  not line.is_blank() and indent_of(line) >= by
-}
-
-// A tab goes on to the next multiple of four columns.
-pub fn indent_of(line: Str) -> Int {
-  var columns = 0
-  for c in line.bytes[..line.bytes.skip(0, spaces)] {
-    columns += if c == '\t' { 4 - columns % 4 } else { 1 }
-  }
-
-  columns
-}
-
 fn can_go_on(line: Str) -> Bool { not line.is_blank() and not line.starts_with("#") }
 
 fn unquoted(line: Str) -> Str {
@@ -120,21 +105,11 @@ fn unquoted(line: Str) -> Str {
 // The indent that a line begins with, and any marks of lists and quotations.
 fn lead_of(line: Str) -> Str {
   var rest = line.trim_start_chars(spaces_and_quotes)
-  while rest.cut_in(spaces) is (mark, some(after)) and begins_an_item(mark) {
+  while rest.cut_in(spaces) is (mark, some(after)) and could_mark_an_item(mark) {
     rest = after.trim_start_chars(spaces_and_quotes)
   }
 
   line[..line.size - rest.size]
-}
-
-fn begins_an_item(mark: Str) -> Bool {
-  mark is "-" | "*" | "+" | "•" or item_number(mark) is not none
-}
-
-// The number in a mark such as "3." or "3)".
-pub fn item_number(mark: Str) -> Str? {
-  number = mark.strip_suffix(".") else try mark.strip_suffix(")")
-  if number.to_int() is none { none } else { number }
 }
 
 // What the later lines of a block begin with, if its first begins with this lead.

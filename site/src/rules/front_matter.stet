@@ -1,6 +1,6 @@
 // The settings that a blog post begins with, between two lines of ---.
 import unicode
-import ./code_blocks
+import ./line_marks
 
 // Its `size` is in lines, and counts those two. Its `title` is empty if it has none.
 pub data FrontMatter { size: Int, title: Text }
@@ -27,7 +27,7 @@ fn title_in(settings: [Str]) -> Text {
   first = settings[at].trim_prefix("title:").trim()
   var title: Text = if first is ">" | ">-" | "|" | "|-" { "" } else { first }
   for line in settings[at + 1..] {
-    if not code_blocks.is_indented(line, by: 1) { break }
+    if not line_marks.is_indented(line, by: 1) { break }
     title.add(" {line.trim()}")
   }
 

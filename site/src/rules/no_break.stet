@@ -1,6 +1,6 @@
 // Which of a web page's no-break spaces are kept.
 import unicode
-import ./article
+import ./line_marks
 
 const space = "\u{a0}"
 
@@ -13,7 +13,7 @@ pub fn tidied(mark: Str, words: Str) -> Text {
   trimmed = unicode.trim_where(words, is_space)
   if mark.starts_with("#") and not trimmed.is_empty() { return words }
   (first, rest) = unicode.split_prefix_where(trimmed, c => not is_space(c))
-  if not mark.is_empty() or rest.is_empty() or not article.is_mark(first) { return trimmed }
+  if not mark.is_empty() or rest.is_empty() or not line_marks.is_mark(first) { return trimmed }
   "{first} {unicode.trim_where(rest, is_space)}"
 }
 
@@ -34,7 +34,7 @@ pub fn restored(text: Str, page: Str) -> Text {
       var after = rest
       if after.next_char() == c {
         was_lost = page_gap.contains(space) and page_gap.replace(space, " ") == gap
-        if was_lost and (words > 1 or (words == 1 and not article.is_mark(line.trim()))) {
+        if was_lost and (words > 1 or (words == 1 and not line_marks.is_mark(line.trim()))) {
           gap = page_gap
         }
 

@@ -1,5 +1,5 @@
 // Measures an article's headings, word by word.
-import ../rules/article { Block }
+import ../rules/block { Block }
 import ../rules/headings { Ems, Heading, Word }
 import ../rules/typefaces { Typeface }
 import ../rules/words

@@ -1,4 +1,5 @@
-import ../rules/article { Block }
+import ../rules/article
+import ../rules/block { Block }
 import ../rules/examples { Token, code_of }
 
 fn element(

@@ -1,5 +1,5 @@
 // The article, set as it would be on a screen of the previewed width.
-import ../rules/article { Block }
+import ../rules/block { Block }
 import ../rules/indents
 import ../rules/lines
 import ../rules/pixels
