@@ -1,33 +1,24 @@
 // Reads a pasted article, which may be Markdown or plain text, into blocks.
-import unicode
 import ./block { Block, Kind }
 import ./code_blocks { Part }
-import ./emphasis
 import ./front_matter
 import ./inline_code
 import ./line_marks {
   is_break, is_heading, largest_item_number, marked_block, without_closing_hashes,
 }
+import ./markdown_signs
+import ./plain_text
 import ./plain_words { plain_words }
-import ./roles { Role }
 
 // The indents of the items that a later line could be nested in, from the outermost.
 type OpenItems { indents: List<Int> = [] }
 
-// In plain text, a longer line isn't taken for a heading.
-const longest_heading = 80
-
-// The first and last code points of each range of them.
-const closing_marks = ["Terminal_Punctuation", "Quotation_Mark"].flat_map(
-  name => unicode.property_ranges(name) else panic("Unicode has this property")
-)
-
 pub fn parse(source: Str) -> List<Block> {
   lines = source.lines()
   front = front_matter.read(lines)
-  reads_indents = front is not none or indents_mean_code(lines)
+  reads_indents = markdown_signs.indents_mean_code(front, lines)
   parts = code_blocks.split(lines[(front?.size else 0)..], reads_indents)
-  is_markdown = front is not none or parts.any(part => part is :line(line, _) and is_heading(line))
+  is_markdown = markdown_signs.is_markdown(front, parts)
   var blocks = List<Block>(), open = OpenItems {}
   for i, part in parts {
     match part {
@@ -41,7 +32,7 @@ pub fn parse(source: Str) -> List<Block> {
         is_wrapped = parts.get(i - 1) is some(:line(earlier, _))
           and not is_break(earlier)
           and not is_break(line)
-          and (is_markdown or looks_wrapped(earlier, line))
+          and (is_markdown or plain_text.looks_wrapped(earlier, line))
         add_line(edit blocks, edit open, line, indent, is_wrapped)
       }
     }
@@ -57,7 +48,7 @@ pub fn parse(source: Str) -> List<Block> {
     if block.kind is :code { continue }
     may_be_heading = not is_markdown and not inline_code.is_all_code(block.text)
     block.text = plain_words(block.text)
-    if may_be_heading and looks_like_a_heading(block) {
+    if may_be_heading and plain_text.looks_like_a_heading(block) {
       block.kind = :heading(if i == 0 { :h1 } else { :h2 })
     }
   }
@@ -117,17 +108,6 @@ fn OpenItems.place(edit self, indent: Int, is_item: Bool) -> Int {
   @indents.size - 1
 }
 
-// Plain text indents its paragraphs and lists, and a whole article may have been indented.
-fn indents_mean_code(lines: [Str]) -> Bool {
-  lines.any(line => is_heading(line.trim()))
-    and not lines.all(line => line.is_blank() or line_marks.is_indented(line))
-}
-
-pub fn looks_like_markdown(source: Str) -> Bool {
-  lines = source.lines()
-  front_matter.read(lines) is not none or lines.any(is_heading)
-}
-
 // What a line begins with to be read as the item with this number.
 pub fn mark_of_item(number: Int) -> Text {
   if 0 <= number <= largest_item_number { "{number}. " } else { "{number}.\t" }
@@ -154,55 +134,8 @@ pub fn write_line(marks: Str, words: Str) -> Text {
 // Whether this is just some words, which could go in the middle of a line.
 pub fn is_phrase(source: Str) -> Bool { not source.has('\n') and marked_block(source) is none }
 
-// Says what an article was read as, such as "7 words: 1 × H1, 2 × Body".
-pub fn contents(blocks: [Block]) -> Text {
-  words = blocks.sum(block => block.text.words().list().size).with_noun("word", "words")
-  counts = Role.all.filter_map(role => {
-    count = blocks.count(block => block.role() == role)
-    if count > 0 { "{count} × {role.label}" } else { none }
-  })
-
-  if counts.is_empty() { words } else { "{words}: {counts.join(", ")}" }
-}
-
-// Enough of the body text to find the width of its average character. Code has its own font.
-pub fn sample_of_prose(blocks: [Block]) -> Text {
-  prose = blocks
-    .filter(block => block.role() == :body and block.kind is not :code)
-    .map(block => block.text)
-    .join(" ")
-  if prose.is_blank() {
-    return "An article with no paragraphs is measured by this sentence instead."
-  }
-
-  prose.first_bytes(8000)
-}
-
 table can_run_on(earlier: Kind, later: Kind) -> Bool {
   :paragraph or :item(_) or :quote | :paragraph => true
   :quote                           | :quote     => true
   _                                | _          => false
-}
-
-// Plain text has either a line for each paragraph, or lines that were broken at some 70 columns.
-fn looks_wrapped(earlier: Str, line: Str) -> Bool {
-  line[0] is 'a'..='z'
-    or (earlier.char_count() >= 60 and line.char_count() <= 100 and not ends_a_phrase(earlier))
-}
-
-fn ends_a_phrase(text: Str) -> Bool {
-  var rest = text
-  match rest.next_back() else return false {
-    // A heading is often a question.
-    '?' | '？' | '؟' => false
-    '…' | ')' | '）' => true
-    last => closing_marks.chunks(2).any(range => range[0] <= Int(last) <= range[1])
-  }
-}
-
-fn looks_like_a_heading(block: Block) -> Bool {
-  block.kind is :paragraph
-    and block.text.char_count() <= longest_heading
-    // A footnote's star comes after the full stop.
-    and not ends_a_phrase(block.text.trim_end_chars(emphasis.marks))
 }

@@ -154,15 +154,6 @@ test "an indent isn't code in a list, a paragraph, plain text or a wholly indent
   }
 }
 
-expect sample_of_prose(parse("A b.\n```\n    c\n\td")) == "A b."
-
-test "no block of code changes the average character" (tokens: List<Token>) {
-  code = code_blocks.fenced(code_of(tokens), lead: "")
-  for prose in ["", "A b.\n\n- c\n\n> d"] {
-    expect sample_of_prose(parse("{code}\n{prose}\n{code}")) == sample_of_prose(parse(prose))
-  }
-}
-
 test "inline code keeps its characters, and isn't taken for a heading" {
   expect outline("Call `__init__` with `*args`.\n\n`npm i`")
     == ["Body: Call __init__ with *args.", "Body: npm i"]

@@ -5,6 +5,7 @@ import ../rules/article
 import ../rules/code_blocks
 import ../rules/escapes
 import ../rules/inline_code
+import ../rules/markdown_signs
 import ../rules/no_break
 import ./page_styles
 
@@ -18,7 +19,7 @@ pub fn read(html: Str, text: Str) -> Pasted {
   if not writer.needs_marks {
     // Markdown comes with HTML too, if it's copied from a document, or from a code editor, which
     // gives it this style.
-    if article.looks_like_markdown(text) or html.contains("white-space: pre;") {
+    if markdown_signs.looks_like_source(text) or html.contains("white-space: pre;") {
       return :plain(text)
     }
 

@@ -1,9 +1,9 @@
 // What's wrong with the design, for this article in this font.
-import ../rules/article
 import ../rules/design { Thousandths }
 import ../rules/headings { Headings }
 import ../rules/lines { CharacterWidth }
 import ../rules/remedies { remedies_for }
+import ../rules/tally
 import ../rules/trouble { Measures, Trouble }
 import ../rules/typefaces { Typeface }
 import ./fonts { Fonts }
@@ -28,7 +28,7 @@ pub live remedies = Trouble.all.map(kind => {
 
 live roles = manuscript.blocks.map(block => block.role())
 live face = studio.current.body_face
-live prose = article.sample_of_prose(manuscript.blocks)
+live prose = tally.sample_of_prose(manuscript.blocks)
 live heading_face = studio.current.heading_face
 live unmeasured = measuring.headings_in(manuscript.blocks)
 

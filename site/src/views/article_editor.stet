@@ -2,6 +2,7 @@
 import browser
 import ../rules/article
 import ../rules/code_blocks
+import ../rules/tally
 import ../state/manuscript
 import ../state/rich_paste
 
@@ -34,7 +35,7 @@ pub view ArticleEditor() {
       </button>
     </header>
     <SourceField/>
-    <small id="contents" class="muted">{article.contents(manuscript.blocks)}</small>
+    <small id="contents" class="muted">{tally.contents(manuscript.blocks)}</small>
   </div>
 }
 
