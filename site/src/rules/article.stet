@@ -3,9 +3,7 @@ import ./block { Block, Kind }
 import ./code_blocks { Part }
 import ./front_matter
 import ./inline_code
-import ./line_marks {
-  is_break, is_heading, largest_item_number, marked_block, without_closing_hashes,
-}
+import ./line_marks { is_break, is_heading, marked_block }
 import ./markdown_signs
 import ./plain_text
 import ./plain_words { plain_words }
@@ -107,32 +105,6 @@ fn OpenItems.place(edit self, indent: Int, is_item: Bool) -> Int {
   @indents.push(indent)
   @indents.size - 1
 }
-
-// What a line begins with to be read as the item with this number.
-pub fn mark_of_item(number: Int) -> Text {
-  if 0 <= number <= largest_item_number { "{number}. " } else { "{number}.\t" }
-}
-
-// Puts words after a block's marks. If they'd be read as a rule, a fence or another mark, their
-// first character is written as code. An item's mark is left, since word processors type theirs,
-// but "1)" would be shown as "1.".
-pub fn write_line(marks: Str, words: Str) -> Text {
-  // So is the last of the #s that would close a heading.
-  if marks.starts_with("#") and without_closing_hashes(words) != words {
-    return "{marks}{words.trim_suffix("#")}{inline_code.marked("#")}"
-  }
-
-  line = "{marks}{words}"
-  gains_a_mark = marks.is_empty()
-    and marked_block(line) is some(block)
-    and (block.kind is not :item(_) or words.cut(' ').0.ends_with(")"))
-  if not (gains_a_mark or is_break(line) or code_blocks.opens_a_fence(line)) { return line }
-  first = words.first_chars(1)
-  "{marks}{inline_code.marked(first)}{words[first.size..]}"
-}
-
-// Whether this is just some words, which could go in the middle of a line.
-pub fn is_phrase(source: Str) -> Bool { not source.has('\n') and marked_block(source) is none }
 
 table can_run_on(earlier: Kind, later: Kind) -> Bool {
   :paragraph or :item(_) or :quote | :paragraph => true

@@ -6,6 +6,8 @@ const punctuation = ascii_set_where(c => c is '!'..='/' | ':'..='@' | '['..='`' 
 // What may stand between an entity's & and its semicolon.
 const entity_name = ascii_set_where(c => c is '#' | '0'..='9' | 'a'..='z' | 'A'..='Z')
 
+pub fn can_be_in_a_name(c: Char) -> Bool { u8.of(Int(c)) is some(byte) and entity_name.has(byte) }
+
 // Whatever looks for marks goes on by this many bytes, so that it never sees an escaped one.
 pub fn step_at(text: Str, at: Int) -> Int {
   if text[at] == '\\' and text.get(at + 1) is some(next) and punctuation.has(next) { 2 } else { 1 }

@@ -51,6 +51,9 @@ pub fn marked_block(line: Str) -> Block? {
 
 pub fn is_heading(line: Str) -> Bool { marked_block(line)?.kind is some(:heading(_)) }
 
+// Whether this is just some words, which could go in the middle of a line.
+pub fn is_phrase(source: Str) -> Bool { not source.has('\n') and marked_block(source) is none }
+
 pub fn without_closing_hashes(heading: Str) -> Str {
   open = heading.trim_end_chars(hashes)
   if open.is_empty() or spaces.has(open[open.size - 1]) { open.trim_end() } else { heading }

@@ -1,19 +1,19 @@
 // Which of a web page's no-break spaces are kept.
 import unicode
+import ./block { Kind }
 import ./line_marks
 
 const space = "\u{a0}"
 
 fn is_space(c: Char) -> Bool { c == '\u{a0}' or c.is_space() }
 
-// A block's words, to go after its Markdown `mark`. Pages also use no-break spaces to fill a blank
-// paragraph, to indent one, and after a typed bullet, and those go. A heading with any words keeps
-// them all, since they take up its room.
-pub fn tidied(mark: Str, words: Str) -> Text {
+// Pages also use no-break spaces to fill a blank paragraph, to indent one, and after a typed
+// bullet, and those go. A heading with any words keeps them all, since they take up its room.
+pub fn tidied(kind: Kind, words: Str) -> Text {
   trimmed = unicode.trim_where(words, is_space)
-  if mark.starts_with("#") and not trimmed.is_empty() { return words }
+  if kind is :heading(_) and not trimmed.is_empty() { return words }
   (first, rest) = unicode.split_prefix_where(trimmed, c => not is_space(c))
-  if not mark.is_empty() or rest.is_empty() or not line_marks.is_mark(first) { return trimmed }
+  if kind is not :paragraph or rest.is_empty() or not line_marks.is_mark(first) { return trimmed }
   "{first} {unicode.trim_where(rest, is_space)}"
 }
 

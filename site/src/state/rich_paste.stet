@@ -1,10 +1,10 @@
 // An article that's copied from a web page or a word processor comes with HTML, which says what
 // its headings and captions are. This writes that as Markdown, so that it can be edited.
 import browser
-import ../rules/article
+import ../rules/block { Kind }
 import ../rules/code_blocks
 import ../rules/escapes
-import ../rules/inline_code
+import ../rules/line_writer { LineWriter }
 import ../rules/markdown_signs
 import ../rules/no_break
 import ./page_styles
@@ -15,7 +15,7 @@ pub type Pasted = markdown(Text) | plain(Text)
 pub fn read(html: Str, text: Str) -> Pasted {
   if html.is_blank() { return :plain(text) }
   var writer = Writer {}
-  writer.add_block("", parse_html(html))
+  writer.add_block(:paragraph, parse_html(html))
   if not writer.needs_marks {
     // Markdown comes with HTML too, if it's copied from a document, or from a code editor, which
     // gives it this style.
@@ -30,23 +30,19 @@ pub fn read(html: Str, text: Str) -> Pasted {
   :markdown(writer.blocks.join("\n\n"))
 }
 
-// `mark` and `words` are those of the block that's being gathered. Inline code waits in `code` for
-// the next words, since the backticks of two pieces in a row would run together.
+// `kind` and `line` are those of the block that's being gathered.
 type Writer {
   blocks: List<Text> = [],
   // The page's own characters, with nothing to mark them.
   all_text: Text = "",
-  mark: Text = "",
-  words: Text = "",
-  last_character: Char = ' ',
-  is_in_entity: Bool = false,
+  kind: Kind = :paragraph,
+  line: LineWriter = LineWriter(),
   // An item's number waits here for the first block in it.
-  number: Text = "",
+  numbers: List<Int> = [],
   numbering: Numbering? = none,
   // How many lists hold this block, and how many of those have had an item written.
   lists: Int = 0,
   open_items: Int = 0,
-  code: Text = "",
   is_in_code: Bool = false,
   needs_marks: Bool = false,
   // Whether what holds this text is a flex row or a grid.
@@ -61,32 +57,32 @@ const indent = "  "
 
 type Numbering { next: Int, step: Int }
 
-table mark_for(tag: Str) -> Str? {
-  "h1"                      => "# "
-  "h2"                      => "## "
-  "h3"                      => "### "
-  "h4"                      => "#### "
-  "h5"                      => "##### "
-  "h6"                      => "###### "
-  "li"                      => "- "
-  "blockquote"              => "> "
-  "figcaption" or "caption" => "Caption: "
+table kind_of(tag: Str) -> Kind? {
+  "h1"                      => :heading(:h1)
+  "h2"                      => :heading(:h2)
+  "h3"                      => :heading(:h3)
+  "h4"                      => :heading(:h4)
+  "h5"                      => :heading(:h5)
+  "h6"                      => :heading(:h6)
+  "li"                      => :item("•")
+  "blockquote"              => :quote
+  "figcaption" or "caption" => :figure
   else                      => none
 }
 
-// A browser gives these lines of their own, and they take the mark of whatever holds them.
+// A browser gives these lines of their own, and they take the kind of whatever holds them.
 fn is_plain_block(tag: Str) -> Bool {
   tag is "p" | "div" | "tr" | "dl" | "dt" | "dd" | "hr" | "figure" | "address" | "center"
     or tag is "main" | "article" | "section" | "aside" | "nav" | "header" | "footer" | "hgroup"
     or tag is "details" | "summary" | "form" | "fieldset" | "legend" | "search"
 }
 
-fn Writer.add_block(edit self, mark: Str, nodes: [ParsedNode]) {
+fn Writer.add_block(edit self, kind: Kind, nodes: [ParsedNode]) {
   @end_block()
-  outer_mark = replace(edit @mark, mark)
+  outer_kind = replace(edit @kind, kind)
   @add_all(nodes)
   @end_block()
-  @mark = outer_mark
+  @kind = outer_kind
 }
 
 fn Writer.add_all(edit self, nodes: [ParsedNode]) {
@@ -163,8 +159,8 @@ fn Writer.add_element(edit self, element: ParsedElement) {
     return @add_numbered_item(number, children)
   }
 
-  if mark_for(tag) is some(mark) { return @add_block(mark, children) }
-  if is_plain_block(tag) { return @add_block(copy @mark, children) }
+  if kind_of(tag) is some(kind) { return @add_block(kind, children) }
+  if is_plain_block(tag) { return @add_block(copy @kind, children) }
   match tag {
     "ol" | "ul" | "menu" => @add_list(element)
     "pre" => @add_code_block(children)
@@ -180,7 +176,7 @@ fn Writer.add_list(edit self, list: ParsedElement) {
   @end_block()
   outer_numbering = replace(edit @numbering, numbering_of(list))
   @lists += 1
-  @add_block(copy @mark, list.children)
+  @add_block(copy @kind, list.children)
   @lists -= 1
   @numbering = outer_numbering
 }
@@ -201,12 +197,11 @@ fn number_in(element: ParsedElement, attribute: Str) -> Int? {
 
 fn Writer.add_numbered_item(edit self, number: Int, nodes: [ParsedNode]) {
   @end_block()
-  mark = article.mark_of_item(number)
-  @number.add(mark)
-  @add_block("", nodes)
+  @numbers.push(number)
+  @add_block(:paragraph, nodes)
 
   // An empty item's number isn't passed on.
-  @number = @number.trim_suffix(mark)
+  _ = @numbers.pop()
   @needs_marks = true
 }
 
@@ -214,23 +209,7 @@ fn Writer.add_text(edit self, text: Str) {
   if text.is_empty() { return }
   if replace(edit @join, :joined) == :parted { @add_text(" ") }
   @all_text.add(text)
-  if @is_in_code { return @code.add(text) }
-
-  // What could be read as code, emphasis, an escape, a link or an entity is written as code, so
-  // that it stays as it is.
-  for c in text.chars {
-    if c is '`' | '*' | '_' | '\\'
-        or (c == '(' and @last_character == ']')
-        or (c == ';' and @is_in_entity) {
-      @code.push_char(c)
-    } else {
-      if not @code.is_empty() { @end_inline_code() }
-      @words.push_char(c)
-    }
-
-    @last_character = c
-    @is_in_entity = c == '&' or (@is_in_entity and c is '#' | '0'..='9' | 'a'..='z' | 'A'..='Z')
-  }
+  if @is_in_code { @line.add_code(text) } else { @line.add_words(text) }
 }
 
 fn Writer.add_inline_code(edit self, nodes: [ParsedNode]) {
@@ -240,20 +219,16 @@ fn Writer.add_inline_code(edit self, nodes: [ParsedNode]) {
   @needs_marks = true
 }
 
-fn Writer.end_inline_code(edit self) {
-  @words.add(inline_code.marked(@code))
-  @code.clear()
-}
-
 fn Writer.add_code_block(edit self, nodes: [ParsedNode]) {
   @end_block()
   var pieces = List<Text>()
   add_as_typed(edit pieces, nodes)
   code = pieces.join("")
   if code.is_blank() { return }
-  margin = @start_block(is_item: not @number.is_empty())
-  @blocks.push(code_blocks.fenced(code.trim_suffix("\n"), lead: "{margin}{@number}"))
-  @number.clear()
+  margin = @start_block(is_item: not @numbers.is_empty())
+  lead = margin + line_writer.marks_of_items(@numbers)
+  @blocks.push(code_blocks.fenced(code.trim_suffix("\n"), lead: lead))
+  @numbers.clear()
   @needs_marks = true
 }
 
@@ -281,14 +256,12 @@ fn end_line(edit pieces: List<Text>) {
 fn is_unseen(tag: Str) -> Bool { tag is "script" | "style" | "title" | "svg" }
 
 fn Writer.end_block(edit self) {
-  @end_inline_code()
-  line = no_break.tidied(@mark, @words.words().list().join(" "))
-  @words.clear()
-  if line.is_empty() { return }
-  margin = @start_block(is_item: @mark == "- " or (@mark.is_empty() and not @number.is_empty()))
-  @blocks.push(margin + article.write_line("{@mark}{@number}", line))
-  @number.clear()
-  if not @mark.is_empty() { @needs_marks = true }
+  line = @line.finish(@kind, @numbers) else return
+  is_item = @kind is :item(_) or (@kind is :paragraph and not @numbers.is_empty())
+  margin = @start_block(is_item)
+  @blocks.push(margin + line)
+  @numbers.clear()
+  if @kind is not :paragraph { @needs_marks = true }
 }
 
 // Returns the indent that keeps the next block in its lists. If it's an item, and some of them have

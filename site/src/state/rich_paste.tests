@@ -12,7 +12,7 @@ fn element(
 
 fn pasted(nodes: [ParsedNode]) -> List<Block> {
   var writer = Writer {}
-  writer.add_block("", nodes)
+  writer.add_block(:paragraph, nodes)
   article.parse(writer.blocks.join("\n\n"))
 }
 

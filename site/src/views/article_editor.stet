@@ -1,7 +1,7 @@
 // Where the article is pasted and edited.
 import browser
-import ../rules/article
 import ../rules/code_blocks
+import ../rules/line_marks
 import ../rules/tally
 import ../state/manuscript
 import ../state/rich_paste
@@ -121,7 +121,7 @@ fn paste_plain(text: Str, start: Int, end: Int) {
 }
 
 fn paste_markdown(event: TextEvent, markdown: Str, start: Int, end: Int) {
-  if article.is_phrase(markdown) {
+  if line_marks.is_phrase(markdown) {
     // The plain text still has any spaces that were copied round it.
     phrase = manuscript.with_plain_breaks(event.text.replace_first(event.text.trim(), markdown))
     return finish_paste("{manuscript.source[..start]}{phrase}", manuscript.source[end..])
