@@ -2,9 +2,9 @@
 // its headings and captions are. This writes that as Markdown, so that it can be edited.
 import browser
 import ../rules/block { Kind }
-import ../rules/code_blocks
+import ../rules/block_writer { BlockWriter }
 import ../rules/escapes
-import ../rules/line_writer { LineWriter }
+import ../rules/list_writer { Numbering }
 import ../rules/markdown_signs
 import ../rules/no_break
 import ./page_styles
@@ -14,9 +14,8 @@ pub type Pasted = markdown(Text) | plain(Text)
 
 pub fn read(html: Str, text: Str) -> Pasted {
   if html.is_blank() { return :plain(text) }
-  var writer = Writer {}
-  writer.add_block(:paragraph, parse_html(html))
-  if not writer.needs_marks {
+  page = walk(parse_html(html))
+  if not page.writer.needs_marks {
     // Markdown comes with HTML too, if it's copied from a document, or from a code editor, which
     // gives it this style.
     if markdown_signs.looks_like_source(text) or html.contains("white-space: pre;") {
@@ -24,38 +23,31 @@ pub fn read(html: Str, text: Str) -> Pasted {
     }
 
     // A page's backslashes and ampersands mean themselves.
-    if escapes.read(text) == text { return :plain(no_break.restored(text, writer.all_text)) }
+    if escapes.read(text) == text { return :plain(no_break.restored(text, page.all_text)) }
   }
 
-  :markdown(writer.blocks.join("\n\n"))
+  :markdown(page.writer.markdown())
 }
 
-// `kind` and `line` are those of the block that's being gathered.
-type Writer {
-  blocks: List<Text> = [],
+// Goes through a page's nodes in order, and tells the writer what each one is.
+type PageWalk {
+  writer: BlockWriter = BlockWriter(),
   // The page's own characters, with nothing to mark them.
   all_text: Text = "",
-  kind: Kind = :paragraph,
-  line: LineWriter = LineWriter(),
-  // An item's number waits here for the first block in it.
-  numbers: List<Int> = [],
-  numbering: Numbering? = none,
-  // How many lists hold this block, and how many of those have had an item written.
-  lists: Int = 0,
-  open_items: Int = 0,
   is_in_code: Bool = false,
-  needs_marks: Bool = false,
   // Whether what holds this text is a flex row or a grid.
   is_in_row: Bool = false,
   join: Join = :joined,
 }
 
+fn walk(nodes: [ParsedNode]) -> PageWalk {
+  var page = PageWalk {}
+  page.add_block(:paragraph, nodes)
+  page
+}
+
 // How the next text stands to the text before it. Nothing parts it at the start of an inline box.
 type Join = joined | parted | box_start
-
-const indent = "  "
-
-type Numbering { next: Int, step: Int }
 
 table kind_of(tag: Str) -> Kind? {
   "h1"                      => :heading(:h1)
@@ -77,15 +69,14 @@ fn is_plain_block(tag: Str) -> Bool {
     or tag is "details" | "summary" | "form" | "fieldset" | "legend" | "search"
 }
 
-fn Writer.add_block(edit self, kind: Kind, nodes: [ParsedNode]) {
-  @end_block()
-  outer_kind = replace(edit @kind, kind)
+fn PageWalk.add_block(edit self, kind: Kind, nodes: [ParsedNode]) {
+  outer_kind = copy @writer.kind
+  @writer.begin_block(kind)
   @add_all(nodes)
-  @end_block()
-  @kind = outer_kind
+  @writer.begin_block(outer_kind)
 }
 
-fn Writer.add_all(edit self, nodes: [ParsedNode]) {
+fn PageWalk.add_all(edit self, nodes: [ParsedNode]) {
   for i, node in nodes {
     match node {
       :text(text) => @add_text(text)
@@ -105,7 +96,7 @@ fn is_copied_space(nodes: [ParsedNode], at: Int) -> Bool {
 }
 
 // A style can part an element's words from its neighbors', but it never begins another block.
-fn Writer.add_styled(edit self, element: ParsedElement) {
+fn PageWalk.add_styled(edit self, element: ParsedElement) {
   is_lifted = page_styles.is_lifted(element)
   if is_lifted and letters_in(element) <= longest_drop_cap { return @add_element(element) }
   display = page_styles.display_of(element)
@@ -120,7 +111,7 @@ fn Writer.add_styled(edit self, element: ParsedElement) {
 }
 
 // A box with no text is an icon or a spacer.
-fn Writer.add_box(edit self, element: ParsedElement) {
+fn PageWalk.add_box(edit self, element: ParsedElement) {
   (outer_join, size) = (@join, @all_text.size)
   if @join == :joined { @join = :box_start }
   @add_element(element)
@@ -133,7 +124,7 @@ fn Writer.add_box(edit self, element: ParsedElement) {
   }
 }
 
-fn Writer.part(edit self) {
+fn PageWalk.part(edit self) {
   if @join == :joined { @join = :parted }
 }
 
@@ -150,20 +141,15 @@ fn letters_in(element: ParsedElement) -> Int {
   })
 }
 
-fn Writer.add_element(edit self, element: ParsedElement) {
+fn PageWalk.add_element(edit self, element: ParsedElement) {
   ParsedElement { tag, children, .. } = element
   if is_unseen(tag) { return }
-  if tag == "li" and edit @numbering is some(numbering) {
-    number = number_in(element, "value") else numbering.next
-    numbering.next = number + numbering.step
-    return @add_numbered_item(number, children)
-  }
-
+  if tag == "li" and @writer.is_in_numbered_list() { return @add_numbered_item(element) }
   if kind_of(tag) is some(kind) { return @add_block(kind, children) }
-  if is_plain_block(tag) { return @add_block(copy @kind, children) }
+  if is_plain_block(tag) { return @add_block(copy @writer.kind, children) }
   match tag {
     "ol" | "ul" | "menu" => @add_list(element)
-    "pre" => @add_code_block(children)
+    "pre" => @writer.add_code_block(as_typed(children))
     "code" | "kbd" | "samp" | "tt" => @add_inline_code(children)
     else => {
       if tag is "br" | "td" | "th" { @add_text(" ") }
@@ -172,13 +158,16 @@ fn Writer.add_element(edit self, element: ParsedElement) {
   }
 }
 
-fn Writer.add_list(edit self, list: ParsedElement) {
-  @end_block()
-  outer_numbering = replace(edit @numbering, numbering_of(list))
-  @lists += 1
-  @add_block(copy @kind, list.children)
-  @lists -= 1
-  @numbering = outer_numbering
+fn PageWalk.add_list(edit self, list: ParsedElement) {
+  @writer.begin_list(numbering_of(list))
+  @add_all(list.children)
+  @writer.end_list()
+}
+
+fn PageWalk.add_numbered_item(edit self, item: ParsedElement) {
+  @writer.begin_numbered_item(number_in(item, "value"))
+  @add_block(:paragraph, item.children)
+  @writer.end_numbered_item()
 }
 
 fn numbering_of(list: ParsedElement) -> Numbering? {
@@ -195,41 +184,24 @@ fn number_in(element: ParsedElement, attribute: Str) -> Int? {
   Int(try i32.of(number))
 }
 
-fn Writer.add_numbered_item(edit self, number: Int, nodes: [ParsedNode]) {
-  @end_block()
-  @numbers.push(number)
-  @add_block(:paragraph, nodes)
-
-  // An empty item's number isn't passed on.
-  _ = @numbers.pop()
-  @needs_marks = true
-}
-
-fn Writer.add_text(edit self, text: Str) {
+fn PageWalk.add_text(edit self, text: Str) {
   if text.is_empty() { return }
   if replace(edit @join, :joined) == :parted { @add_text(" ") }
   @all_text.add(text)
-  if @is_in_code { @line.add_code(text) } else { @line.add_words(text) }
+  if @is_in_code { @writer.line.add_code(text) } else { @writer.line.add_words(text) }
 }
 
-fn Writer.add_inline_code(edit self, nodes: [ParsedNode]) {
+fn PageWalk.add_inline_code(edit self, nodes: [ParsedNode]) {
   was_in_code = replace(edit @is_in_code, true)
   @add_all(nodes)
   @is_in_code = was_in_code
-  @needs_marks = true
+  @writer.note_inline_code()
 }
 
-fn Writer.add_code_block(edit self, nodes: [ParsedNode]) {
-  @end_block()
+fn as_typed(nodes: [ParsedNode]) -> Text {
   var pieces = List<Text>()
   add_as_typed(edit pieces, nodes)
-  code = pieces.join("")
-  if code.is_blank() { return }
-  margin = @start_block(is_item: not @numbers.is_empty())
-  lead = margin + line_writer.marks_of_items(@numbers)
-  @blocks.push(code_blocks.fenced(code.trim_suffix("\n"), lead: lead))
-  @numbers.clear()
-  @needs_marks = true
+  pieces.join("")
 }
 
 // A highlighter may end its lines with <br>, or put each in an element of its own.
@@ -254,26 +226,3 @@ fn end_line(edit pieces: List<Text>) {
 }
 
 fn is_unseen(tag: Str) -> Bool { tag is "script" | "style" | "title" | "svg" }
-
-fn Writer.end_block(edit self) {
-  line = @line.finish(@kind, @numbers) else return
-  is_item = @kind is :item(_) or (@kind is :paragraph and not @numbers.is_empty())
-  margin = @start_block(is_item)
-  @blocks.push(margin + line)
-  @numbers.clear()
-  if @kind is not :paragraph { @needs_marks = true }
-}
-
-// Returns the indent that keeps the next block in its lists. If it's an item, and some of them have
-// no item yet to nest it in, they get an empty one.
-fn Writer.start_block(edit self, is_item: Bool) -> Text {
-  if not is_item {
-    @open_items = min(@open_items, @lists)
-    return indent.repeat(@open_items)
-  }
-
-  depth = max(@lists - 1, 0)
-  for level in @open_items..depth { @blocks.push("{indent.repeat(level)}- ") }
-  @open_items = depth + 1
-  indent.repeat(depth)
-}

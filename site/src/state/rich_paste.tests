@@ -10,11 +10,7 @@ fn element(
   :element(ParsedElement { tag, attributes: Map.of(attributes, pair => pair), children })
 }
 
-fn pasted(nodes: [ParsedNode]) -> List<Block> {
-  var writer = Writer {}
-  writer.add_block(:paragraph, nodes)
-  article.parse(writer.blocks.join("\n\n"))
-}
+fn pasted(nodes: [ParsedNode]) -> List<Block> { article.parse(walk(nodes).writer.markdown()) }
 
 fn outline(nodes: [ParsedNode]) -> List<Text> {
   pasted(nodes).map(block => "{block.role().label}: {block.text}")
