@@ -8,6 +8,7 @@ import ../rules/list_writer { Numbering }
 import ../rules/markdown_signs
 import ../rules/no_break
 import ./page_styles
+import ./parting { Parting }
 
 // If the HTML has only plain paragraphs, and its plain text does as well, that text is used.
 pub type Pasted = markdown(Text) | plain(Text)
@@ -32,12 +33,10 @@ pub fn read(html: Str, text: Str) -> Pasted {
 // Goes through a page's nodes in order, and tells the writer what each one is.
 type PageWalk {
   writer: BlockWriter = BlockWriter(),
+  parting: Parting = Parting(),
   // The page's own characters, with nothing to mark them.
   all_text: Text = "",
   is_in_code: Bool = false,
-  // Whether what holds this text is a flex row or a grid.
-  is_in_row: Bool = false,
-  join: Join = :joined,
 }
 
 fn walk(nodes: [ParsedNode]) -> PageWalk {
@@ -45,9 +44,6 @@ fn walk(nodes: [ParsedNode]) -> PageWalk {
   page.add_block(:paragraph, nodes)
   page
 }
-
-// How the next text stands to the text before it. Nothing parts it at the start of an inline box.
-type Join = joined | parted | box_start
 
 table kind_of(tag: Str) -> Kind? {
   "h1"                      => :heading(:h1)
@@ -81,7 +77,11 @@ fn PageWalk.add_all(edit self, nodes: [ParsedNode]) {
     match node {
       :text(text) => @add_text(text)
       :element(_) if is_copied_space(nodes, i) => @add_text(" ")
-      :element(element) => @add_styled(element)
+      :element(element) => {
+        entered = @parting.enter(element)
+        @add_element(element)
+        @parting.leave(entered)
+      }
     }
   }
 }
@@ -93,52 +93,6 @@ fn is_copied_space(nodes: [ParsedNode], at: Int) -> Bool {
   is_within_text = nodes.get(at - 1) is some(:text(_)) and nodes.get(at + 1) is some(:text(_))
   span.attributes.get("class") == "Apple-converted-space"
     or (span.attributes.is_empty() and not is_within_text)
-}
-
-// A style can part an element's words from its neighbors', but it never begins another block.
-fn PageWalk.add_styled(edit self, element: ParsedElement) {
-  is_lifted = page_styles.is_lifted(element)
-  if is_lifted and letters_in(element) <= longest_drop_cap { return @add_element(element) }
-  display = page_styles.display_of(element)
-  is_item = @is_in_row and display != :contents
-  is_apart = is_lifted or is_item or display.is_block or is_set_off(element.tag)
-  if is_apart { @part() }
-  was_in_row = @is_in_row
-  if display != :contents { @is_in_row = display.is_row }
-  if display.is_box { @add_box(element) } else { @add_element(element) }
-  @is_in_row = was_in_row
-  if is_apart { @part() }
-}
-
-// A box with no text is an icon or a spacer.
-fn PageWalk.add_box(edit self, element: ParsedElement) {
-  (outer_join, size) = (@join, @all_text.size)
-  if @join == :joined { @join = :box_start }
-  @add_element(element)
-  @join = if @all_text.size > size {
-    :joined
-  } else if outer_join == :joined {
-    :parted
-  } else {
-    outer_join
-  }
-}
-
-fn PageWalk.part(edit self) {
-  if @join == :joined { @join = :parted }
-}
-
-// A browser draws these between words, or with room round them.
-fn is_set_off(tag: Str) -> Bool { tag is "img" | "svg" | "button" | "option" | "dialog" }
-
-// A drop cap may have a quotation mark before its letter.
-const longest_drop_cap = 2
-
-fn letters_in(element: ParsedElement) -> Int {
-  element.children.sum(node => match node {
-    :text(text) => text.trim().char_count()
-    :element(child) => letters_in(child)
-  })
 }
 
 fn PageWalk.add_element(edit self, element: ParsedElement) {
@@ -186,7 +140,7 @@ fn number_in(element: ParsedElement, attribute: Str) -> Int? {
 
 fn PageWalk.add_text(edit self, text: Str) {
   if text.is_empty() { return }
-  if replace(edit @join, :joined) == :parted { @add_text(" ") }
+  if @parting.pass_text() { @add_text(" ") }
   @all_text.add(text)
   if @is_in_code { @writer.line.add_code(text) } else { @writer.line.add_words(text) }
 }
