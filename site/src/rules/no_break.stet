@@ -18,37 +18,52 @@ pub fn tidied(kind: Kind, words: Str) -> Text {
 }
 
 // A browser makes them all ordinary in the plain `text` that it copies. This puts back those that
-// the `page` has between two words. The text may have more than the page, such as a picture's name.
+// the `page` has between two words.
 pub fn restored(text: Str, page: Str) -> Text {
   if not page.contains(space) { return text }
-  var lines = List<Text>()
-  var (page_gap, rest) = unicode.split_prefix_where(page, is_space)
-  for given in text.split('\n') {
-    var line = "", gap = "", words = 0
-    for c in given.chars {
-      if is_space(c) {
-        gap.push_char(c)
-        continue
-      }
+  var lines = List<Text>(), unmatched = Unmatched(page)
+  for line in text.split('\n') { lines.push(restored_line(line, edit unmatched)) }
+  lines.join("\n")
+}
 
-      var after = rest
-      if after.next_char() == c {
-        was_lost = page_gap.contains(space) and page_gap.replace(space, " ") == gap
-        if was_lost and (words > 1 or (words == 1 and not line_marks.is_mark(line.trim()))) {
-          gap = page_gap
-        }
-
-        (page_gap, rest) = unicode.split_prefix_where(after, is_space)
-      }
-
-      if words == 0 or not gap.is_empty() { words += 1 }
-      line.add(gap)
-      line.push_char(c)
-      gap.clear()
-    }
-
-    lines.push(line + gap)
+fn restored_line(given: Str, edit page: Unmatched) -> Text {
+  var line = "", words = 0, rest = given
+  while not rest.is_empty() {
+    (gap, from_word) = unicode.split_prefix_where(rest, is_space)
+    (word, after_word) = unicode.split_prefix_where(from_word, c => not is_space(c))
+    page_gap = page.match_word(word)
+    was_lost = page_gap.contains(space) and page_gap.replace(space, " ") == gap
+    line.add(if was_lost and not is_only_a_lead(line, words) { page_gap } else { gap })
+    line.add(word)
+    words += 1
+    rest = after_word
   }
 
-  lines.join("\n")
+  line
+}
+
+// Whether the next gap is an indent, or follows a typed mark. Those stay ordinary, or the line
+// would be misread. The count of its words saves reading a long line again at every gap.
+fn is_only_a_lead(line: Str, words: Int) -> Bool {
+  words == 0 or (words == 1 and line_marks.is_mark(line.trim()))
+}
+
+// What's left of the page, as the plain text is matched to it: a gap, and all that follows that.
+type Unmatched { gap: Str, rest: Str }
+
+fn Unmatched.new(page: Str) -> Unmatched {
+  (gap, rest) = unicode.split_prefix_where(page, is_space)
+  Unmatched { gap, rest }
+}
+
+// Goes past this word, and returns the gap that the page has before it. The plain text may have
+// more than the page, such as a picture's name, so a character that isn't next is skipped.
+fn Unmatched.match_word(edit self, word: Str) -> Str {
+  gap = if @rest.starts_with(word.first_chars(1)) and not word.is_empty() { @gap } else { "" }
+  for c in word.chars {
+    var after = @rest
+    if after.next_char() == c { self = Unmatched(after) }
+  }
+
+  gap
 }
