@@ -41,7 +41,9 @@ pub fn Parting.leave(edit self, entered: Entered) {
   Entered { is_apart, is_box, outside } = entered
   @is_in_row = outside.is_in_row
   has_text = @texts_passed > outside.texts_passed
-  if is_box { @join = if has_text { :joined } else { outside.join } }
+  if is_box {
+    @join = if has_text { :joined } else { outside.join }
+  }
 
   // A box with no text is an icon or a spacer.
   if is_apart or (is_box and not has_text) { @part() }

@@ -39,9 +39,6 @@ pub view ArticleEditor() {
   </div>
 }
 
-// Whether all of the article's words were selected as the edit that's under way began.
-var had_all_selected = false
-
 // A browser's Undo would replay old edits on a text that code has put in a field. So each edition
 // gets a new field, with no history, which takes over the old one's focus and scrolling.
 view SourceField() {
@@ -61,9 +58,10 @@ view SourceField() {
     on.focus={@has_focus = true}
     on.blur={@has_focus = is_still_focused()}
     on.scroll={@scrolled = event.top.round().to_int() else panic("a distance is finite")}
-    on.compositionstart={note_selection(event)}
-    on.beforeinput={if not event.is_composing { note_selection(event) }}
-    on.input={take_edit(event, value)}
+    // An input method selects its own unfinished word at each key, so only its start is noted.
+    on.compositionstart={manuscript.begin_edit(event)}
+    on.beforeinput={if not event.is_composing { manuscript.begin_edit(event) }}
+    on.input={manuscript.finish_edit(event, value)}
     on.paste={paste(event)}
   ></textarea>
 }
@@ -76,33 +74,8 @@ fn clear() {
   Window.focus("source")
 }
 
-// An input method selects its own unfinished word at each key, so only its start is noted.
-fn note_selection(event: TextEvent) { @had_all_selected = selects_all(event, manuscript.source) }
-
-fn selects_all(event: TextEvent, text: Str) -> Bool {
-  event.selection is some((start, end))
-    and start < end
-    and text[..start].is_blank()
-    and text[end..].is_blank()
-}
-
-fn take_edit(event: TextEvent, text: Str) {
-  is_replaced = match event.input_type {
-    // Undo selects what it puts back. What a Redo replaces was set aside the first time.
-    "historyUndo" => selects_all(event, text)
-    "historyRedo" => false
-    else => @had_all_selected
-  }
-
-  // Deleting an article a letter at a time leaves nothing that's worth keeping.
-  is_removed = text.is_blank() and manuscript.source.trim().char_count() > 1
-  if is_replaced or is_removed { manuscript.set_article_aside() }
-  @had_all_selected = false
-  manuscript.revise(text)
-}
-
 fn paste(event: TextEvent) {
-  note_selection(event)
+  manuscript.begin_edit(event)
   pasted = rich_paste.read(event.html, event.text)
   if pasted is :plain(text) and text == event.text { return }
   (start, end) = event.selection else return
