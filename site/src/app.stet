@@ -3,6 +3,7 @@ import widgets/shortcuts { Command }
 import widgets/toasts { ToastList }
 import widgets/tooltips { Tooltips }
 import ./state/fonts { CanvasFonts, Fonts }
+import ./state/pasting
 import ./state/studio
 import ./views/top_bar { TopBar }
 import ./views/workspace { Workspace }
@@ -26,8 +27,12 @@ fn press(key: KeyEvent) {
   }
 }
 
+fn paste(event: TextEvent) {
+  if pasting.paste_as_article(event) { workspace.show_preview() }
+}
+
 view Page() {
-  <div class="app" on.keydown={press(event)} on.paste={workspace.preview_paste(event)}>
+  <div class="app" on.keydown={press(event)} on.paste={paste(event)}>
     <TopBar/>
     <Workspace/>
     <ConfirmDialog/>

@@ -1,11 +1,8 @@
 // Lays out the settings, the ruler and what's under it. A window that has no room for panes shows
 // the side panels as tabs.
-import browser
 import extra/panes { Pane, Panes }
 import widgets/tabs
 import ../rules/diagnosis { Diagnosis }
-import ../state/manuscript
-import ../state/rich_paste
 import ../state/viewport
 import ./article_editor { ArticleEditor }
 import ./article_page
@@ -54,22 +51,7 @@ action preview_at(found: Diagnosis) {
   Window.scroll_to(article_page.block_id(block))
 }
 
-// A paste that no field takes is a new article.
-pub fn preview_paste(event: TextEvent) {
-  if event.in_text_field and not is_in_a_list(event) { return }
-  pasted = match rich_paste.read(event.html, event.text) {
-    :markdown(text) | :plain(text) => manuscript.with_plain_breaks(text)
-  }
-
-  if pasted.is_blank() { return }
-  if pasted != manuscript.source { manuscript.replace_with(pasted) }
-  @chosen_tab = :preview
-}
-
-// A drop-down list counts as a text field, though it takes no paste.
-fn is_in_a_list(event: TextEvent) -> Bool {
-  browser.event_of(event.handle)?.target?.as<Element>()?.closest("select") is not none
-}
+pub fn show_preview() { @chosen_tab = :preview }
 
 pub view Workspace() {
   if @has_panes {
