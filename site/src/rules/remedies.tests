@@ -1,6 +1,7 @@
 import ./design { Limits }
 import ./diagnosis
 import ./examples { even_heading, measures, plain, settled }
+import ./roles { Role, Steps }
 
 fn offer(kind: Trouble, chosen: Design) -> Text? {
   remedies_for(kind, chosen, measures(0.5)).first()?.label
