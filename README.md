@@ -62,7 +62,7 @@ These are proved too:
 
 The proofs stop at the numbers. What's written or drawn from them is **only tested**, as is the rest:
 
-- That the exported CSS gives the same lengths as the page, and keeps the headings in order, the text at the minimum or above, and line heights on the grid. test/css_in_browser.sh has Chromium work them out from 200 to 3840 px: for 19 chosen designs at every 8 px, and for the presets and 360 generated designs at about 20 widths each, which include the ends of the range. Three of the chosen ones and 60 of the generated have a Largest H1, and one is also tried with a reader's text size of 20 px.
+- That the exported CSS gives the same lengths as the page, and keeps the headings in order, the text at the minimum or above, and line heights on the grid. test/in_chromium.sh has Chromium work them out from 200 to 3840 px: for 19 chosen designs at every 8 px, and for the presets and 360 generated designs at about 20 widths each, which include the ends of the range. Three of the chosen ones and 60 of the generated have a Largest H1, and one is also tried with a reader's text size of 20 px.
 - That the exported CSS alone draws an article with the table's lines and spacing, on the grid and no smaller than the minimum. The same script measures some 2,600 generated articles, and holds ruby, formulas and form controls to the minimum.
 - That the preview and the exported CSS put each line of a heading, paragraph, list, nested list, quotation, caption and block of code in the same place. The script compares them for the 19 designs, at six widths each.
 - That the marks and the tints for headings that don't fit are what the preview draws, unless a line is within 1% of the column's width. The script compares them for 13 English headlines, in all nine fonts at 31 widths, and in the default font at the ends of each one's marks. A slow model checks the marks, the worst heading and both remedies on generated designs.

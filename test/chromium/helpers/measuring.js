@@ -1,11 +1,10 @@
 // Draws an article with nothing but the exported rules, and measures its boxes.
-const mistakes = [];
-let checked = 0;
+import { check } from "./verdict.js";
 
 const frame = document.body.appendChild(document.createElement("iframe"));
 
 // Returns the element that holds the article.
-function draw(rules, width, html) {
+export function draw(rules, width, html) {
   const page = frame.contentDocument;
   page.write(`<!doctype html><style>html { scrollbar-width: none } body { margin: 0 } ${rules}</style>`);
   page.write(`<article class="article">${html}</article>`);
@@ -14,15 +13,15 @@ function draw(rules, width, html) {
   return page.querySelector("article");
 }
 
-function resize(width) {
+export function resize(width) {
   frame.style.width = `${width}px`;
   frame.getBoundingClientRect();
 }
 
-const box = element => element.getBoundingClientRect();
+export const box = element => element.getBoundingClientRect();
 
 // The box round the last piece of text in an element.
-function textBox(element) {
+export function textBox(element) {
   let text = element;
   while (text.lastChild) text = text.lastChild;
   const range = element.ownerDocument.createRange();
@@ -31,7 +30,7 @@ function textBox(element) {
 }
 
 // Far down a page, a box's edges are rounded (see blurIn), so a gap is read where it's on screen.
-function gap(upper, lower) {
+export function gap(upper, lower) {
   const view = upper.ownerDocument.defaultView;
   view.scrollTo(0, box(upper).bottom);
   const found = box(lower).top - box(upper).bottom;
@@ -39,34 +38,23 @@ function gap(upper, lower) {
   return found;
 }
 
-function textWidth(element) {
+export function textWidth(element) {
   const style = getComputedStyle(element);
   const edges = [style.borderLeftWidth, style.paddingLeft, style.paddingRight, style.borderRightWidth];
   return edges.reduce((width, edge) => width - parseFloat(edge), box(element).width);
 }
 
-function check(isRight, complaint) {
-  checked += 1;
-  if (!isRight) mistakes.push(complaint);
-}
-
 // Chromium lays boxes out in 64ths of a pixel.
-function expectLength(what, found, expected, blur = 0) {
+export function expectLength(what, found, expected, blur = 0) {
   check(Math.abs(found - expected) <= 1 / 64 + blur, `${what} is ${found}, not ${expected}`);
 }
 
 // A box's edges are read as floats of 24 bits, which can't hold 64ths beyond 262,144 px.
-function blurIn(article) {
+export function blurIn(article) {
   const { bottom } = box(article);
   return bottom > 2 ** 18 ? bottom * 2 ** -23 : 0;
 }
 
-function expectMultiple(what, found, unit) {
+export function expectMultiple(what, found, unit) {
   check(found % unit === 0, `${what} is ${found}, not a multiple of ${unit}`);
-}
-
-// css_in_browser.sh looks for the verdict's line.
-function report() {
-  const verdict = `${mistakes.length} of ${checked} lengths differ`;
-  document.body.textContent = ["", verdict, ...mistakes.slice(0, 40), ""].join("\n");
 }

@@ -1,5 +1,10 @@
 // Small articles whose lengths were worked out by hand.
-function tryExamples() {
+import { cases } from "../cases.js";
+import { inside } from "../helpers/markup.js";
+import { box, draw, expectLength, expectMultiple, gap, textBox } from "../helpers/measuring.js";
+import { check } from "../helpers/verdict.js";
+
+export function run() {
   const [usual, gridless, largeBody, limited] = cases.map(({ rules }) => rules);
 
   for (const [rules, line, space] of [[usual, 24, 16], [gridless, 25.5, 8.5]]) {

@@ -1,4 +1,9 @@
 // Holds the ruler's marks and the preview's tints to the headings that the preview really draws.
+import { cases } from "../cases.js";
+import { app, inApp, openApp, save, showPreview, until } from "../helpers/driving.js";
+import { box } from "../helpers/measuring.js";
+import { check } from "../helpers/verdict.js";
+
 const headlines = [
   "Accessibility Recommendations for Small Teams",
   "Troubleshooting Your Connection",
@@ -67,7 +72,7 @@ async function compareAt(where, width, mostLines) {
   check(isMarked === tinted.includes(true), `${where} at ${width} px, the ruler's mark is ${isMarked}`);
 }
 
-async function tryHeadlines() {
+export async function run() {
   await openApp();
   save("article", ["#", "###"].flatMap(level => headlines.map(text => `${level} ${text}`)).join("\n\n"));
   for (const [i, heading_face] of faces.entries()) {

@@ -1,5 +1,11 @@
 // Generates blocks whose text has no spaces, and holds the words that are pasted from each to those
 // that the browser draws apart.
+import { oneOf, roll, several } from "../helpers/dice.js";
+import { app, inApp, openApp, until } from "../helpers/driving.js";
+import { inside } from "../helpers/markup.js";
+import { box, draw } from "../helpers/measuring.js";
+import { check } from "../helpers/verdict.js";
+
 const ownLines = ["block", "flow-root", "list-item", "table", "-webkit-box", "BLOCK !important; display: inline"];
 const rows = ["flex", "grid", "block flex", "flex; flex-direction: column"];
 const inLine = ["inline", "contents", "block; display: inline", "inline; font-family: 'a;display:block;'"];
@@ -50,7 +56,7 @@ function drawnWords(block) {
   return words;
 }
 
-async function tryPastes() {
+export async function run() {
   await openApp();
   const blocks = Array.from({ length: 600 }, () => {
     const tag = oneOf(["h1", "h2", "div", "li", "blockquote", "figcaption"]);

@@ -1,17 +1,14 @@
 // Generates articles with every kind of block, nested in each other and with any inline markup, and
 // holds what the browser draws to the table's lengths and the preview's indents.
+import { cases } from "../cases.js";
+import { oneOf, roll, several } from "../helpers/dice.js";
+import { inlineTags, inside } from "../helpers/markup.js";
+import { blurIn, box, draw, expectLength, expectMultiple, gap, textWidth } from "../helpers/measuring.js";
+import { check } from "../helpers/verdict.js";
 
 // These are in the order of a sample's styles.
 const roles = ["h1", "h2", "h3", "h4", "h5", "h6", "article", "figcaption"];
-const inlineTags = "a abbr b cite code del dfn em i kbd mark samp small strong sub sup tt var".split(" ");
 const blockTags = "h1, h2, h3, h4, h5, h6, p, div, ul, ol, li, blockquote, figure, figcaption, pre, hr, img";
-
-// The seed is fixed, so that a failure repeats.
-let seed = 1;
-const roll = limit => (seed = (seed * 48271) % 2147483647) % limit;
-const oneOf = choices => choices[roll(choices.length)];
-const several = (most, make) => Array.from({ length: 1 + roll(most) }, make).join("");
-const inside = (tag, html) => `<${tag}>${html}</${tag}>`;
 
 function words(depth = 3) {
   return several(3, () => (depth > 0 && roll(2) ? inside(oneOf(inlineTags), words(depth - 1)) : "Ag "));
@@ -100,7 +97,7 @@ function checkArticle(where, article, { unit, minimum }, { column, styles }) {
   }
 }
 
-function tryGeneratedArticles() {
+export function run() {
   cases.forEach((design, number) => {
     for (let round = 0; round < design.articles; round++) {
       const sample = oneOf(design.samples);

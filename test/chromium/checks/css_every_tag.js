@@ -1,4 +1,9 @@
 // Holds each tag of HTML and MathML that can show text to the minimum, even within itself.
+import { cases } from "../cases.js";
+import { inside } from "../helpers/markup.js";
+import { draw } from "../helpers/measuring.js";
+import { check } from "../helpers/verdict.js";
+
 const textTags = `a abbr address article aside b bdi bdo blockquote button cite code data dd del dfn div dl
   dt em fieldset figcaption figure footer form h1 h2 h3 h4 h5 h6 header hgroup i input ins kbd label
   legend li main mark menu nav ol output p pre q s samp search section select small span strong sub
@@ -10,7 +15,7 @@ function formula(tag, depth) {
   return depth === 0 ? "<mn>2</mn>" : inside(tag, formula(tag, depth - 1).repeat(2));
 }
 
-function tryEveryTag() {
+export function run() {
   const all = [
     ...textTags.map(tag => inside(tag, `a${inside(tag, "b")}`)),
     ...mathTags.map(tag => inside("math", formula(tag, 2))),

@@ -1,5 +1,10 @@
 // Sets one article in the built page's preview and by the exported rules, and compares where each
 // line of text is drawn. It knows no lengths of its own, so it notices a change to either side.
+import { cases } from "../cases.js";
+import { inApp, openApp, save, showPreview } from "../helpers/driving.js";
+import { blurIn, box, draw, expectLength } from "../helpers/measuring.js";
+import { check } from "../helpers/verdict.js";
+
 const prose = "Text that looks right on a laptop often fails on a phone, so try it at every width. ".repeat(3).trim();
 const codes = [
   "const scale = steps.map(step => base * ratio ** step);",
@@ -60,7 +65,7 @@ function compareWithPreview(where, rules, width) {
   });
 }
 
-async function tryPreviews() {
+export async function run() {
   await openApp();
   save("article", blocks.map(([markdown]) => markdown).join("\n\n"));
   for (const [number, { design, rules, previewed }] of cases.entries()) {

@@ -1,4 +1,10 @@
 // A row, a grid or a style makes blocks of inline tags. Each of those is then a line of its own.
+import { cases } from "../cases.js";
+import { oneOf } from "../helpers/dice.js";
+import { inlineTags, inside } from "../helpers/markup.js";
+import { box, draw, expectMultiple, textBox } from "../helpers/measuring.js";
+import { check } from "../helpers/verdict.js";
+
 const rowShapes = [
   (tag, html) => `<div style="display: flex">${inside(tag, html).repeat(2)}</div>`,
   (tag, html) => `<div class="row">Ag ${inside(tag, html)}</div>`,
@@ -10,7 +16,7 @@ const rowShapes = [
   (tag, html) => inside(tag, `<div class="row">${inside("span", html).repeat(2)}</div>`),
 ];
 
-function tryRows() {
+export function run() {
   cases.slice(0, 23).forEach(({ rules, unit }, number) => {
     const rows = rowShapes.flatMap(shape => inlineTags.map(tag => shape(tag, oneOf(["Ag", inside(oneOf(inlineTags), "Ag")]))));
     for (const width of [320, 768, 1440]) {
