@@ -14,6 +14,8 @@ import ./generated_designs
 data Sample is Json { width: Int, column: Int, styles: List<List<Pixels>> }
 
 data Case is Json {
+  name: Text,
+  is_generated: Bool = false,
   design: Design,
   rules: Text,
   unit: Int?,
@@ -25,45 +27,67 @@ data Case is Json {
   previewed: List<Width> = [],
 }
 
-const designs: List<Design> = [
-  // examples.js uses these first four.
-  Design {},
-  Design { rhythm: Rhythm { has_grid: false, below_paragraph: 0.5 } },
-  Design { steps: Steps { body: 4, h6: -3, caption: -3 } },
-  Design {
-    narrow: Screen { width: 320, base: 17, ratio: 1.2 },
-    widest_column: 560,
-    largest_h1: 62,
-  },
-  // Every heading reaches Largest H1, and the body and the captions pass it.
-  Design {
-    steps: Steps { h5: 2, h6: 2, body: 5, caption: 3 },
-    rhythm: Rhythm { has_grid: false },
-    largest_h1: 21.37,
-  },
-  // The minimum outranks Largest H1.
-  Design { steps: Steps { h5: 2, h6: 2, body: 5, caption: 3 }, minimum: 24, largest_h1: 20 },
-  Design { rhythm: Rhythm { has_grid: false, body_leading: 1.62 }, minimum: 19.5 },
-  // Many of its lengths are exactly between two grid lines, and a float puts 40 × 1.15 just under.
-  Design {
-    narrow: Screen { width: 400, base: 20, ratio: 1.25 },
-    wide: Screen { width: 1200, base: 40, ratio: 1.5 },
-    rhythm: Rhythm { body_leading: 1.3, heading_leading: 1.15, below_paragraph: 0.7 },
-  },
-  // 23.33 × 0.3 is 6.999, so a tie-break of just 0.001 px would make a tie of its own.
-  Design {
-    wide: Screen { width: 1440, base: 23.33, ratio: 1.25 },
-    rhythm: Rhythm { below_paragraph: 0.3, grid_unit: 2 },
-  },
-  // Its sizes shrink as the screen grows, on a coarse grid.
-  Design {
-    narrow: Screen { width: 333, base: 23.45, ratio: 1.414 },
-    wide: Screen { width: 1777, base: 11, ratio: 1.001 },
-    steps: Steps { h1: 8, h2: 3, body: 1, caption: -3 },
-    rhythm: Rhythm { grid_unit: 13, heading_leading: 1 },
-    margin: 80,
-  },
-]
+// A check can ask for one of these by its name.
+type Chosen =
+  | default
+  | gridless
+  | large_body
+  | limited
+  | all_limited
+  | minimum_over_limit
+  | gridless_held
+  | ties
+  | near_tie
+  | shrinking
+
+fn Chosen.design(self) -> Design {
+  match self {
+    :default => Design {}
+    :gridless => Design { rhythm: Rhythm { has_grid: false, below_paragraph: 0.5 } }
+    :large_body => Design { steps: Steps { body: 4, h6: -3, caption: -3 } }
+    :limited => Design {
+      narrow: Screen { width: 320, base: 17, ratio: 1.2 },
+      widest_column: 560,
+      largest_h1: 62,
+    }
+    // Every heading reaches Largest H1, and the body and the captions pass it.
+    :all_limited => Design {
+      steps: Steps { h5: 2, h6: 2, body: 5, caption: 3 },
+      rhythm: Rhythm { has_grid: false },
+      largest_h1: 21.37,
+    }
+    // The minimum outranks Largest H1.
+    :minimum_over_limit => Design {
+      steps: Steps { h5: 2, h6: 2, body: 5, caption: 3 },
+      minimum: 24,
+      largest_h1: 20,
+    }
+    :gridless_held => Design {
+      rhythm: Rhythm { has_grid: false, body_leading: 1.62 },
+      minimum: 19.5,
+    }
+    // Many of its lengths are exactly between two grid lines, and a float puts 40 × 1.15 just
+    // under.
+    :ties => Design {
+      narrow: Screen { width: 400, base: 20, ratio: 1.25 },
+      wide: Screen { width: 1200, base: 40, ratio: 1.5 },
+      rhythm: Rhythm { body_leading: 1.3, heading_leading: 1.15, below_paragraph: 0.7 },
+    }
+    // 23.33 × 0.3 is 6.999, so a tie-break of just 0.001 px would make a tie of its own.
+    :near_tie => Design {
+      wide: Screen { width: 1440, base: 23.33, ratio: 1.25 },
+      rhythm: Rhythm { below_paragraph: 0.3, grid_unit: 2 },
+    }
+    // Its sizes shrink as the screen grows, on a coarse grid.
+    :shrinking => Design {
+      narrow: Screen { width: 333, base: 23.45, ratio: 1.414 },
+      wide: Screen { width: 1777, base: 11, ratio: 1.001 },
+      steps: Steps { h1: 8, h2: 3, body: 1, caption: -3 },
+      rhythm: Rhythm { grid_unit: 13, heading_leading: 1 },
+      margin: 80,
+    }
+  }
+}
 
 // Whether a line grows depends on its font, and a line with no leading has the least room to spare.
 fn set_solid(face: Typeface) -> Design {
@@ -108,8 +132,9 @@ fn widths_for(chosen: Design, spacing: Int, edit dice: random.Rng) -> List<Width
   widths.filter_map(width => Width.of(width))
 }
 
-fn case_of(chosen: Design, widths: [Width], articles: Int) -> Case {
+fn case_of(name: Str, chosen: Design, widths: [Width], articles: Int) -> Case {
   Case {
+    name,
     design: chosen,
     rules: stylesheet.write(chosen),
     unit: if chosen.rhythm.has_grid { chosen.rhythm.grid_unit } else { none },
@@ -119,19 +144,36 @@ fn case_of(chosen: Design, widths: [Width], articles: Int) -> Case {
   }
 }
 
+// The designs that were written to be hard get the most widths and articles, and the preview.
+fn thorough_case(name: Str, chosen: Design, edit dice: random.Rng) -> Case {
+  tried = case_of(name, chosen, widths_for(chosen, 8, edit dice), 100)
+  Case { ..tried, previewed: [200, 320, 361, 768, 1440, 3840] }
+}
+
+fn brief_case(name: Str, chosen: Design, edit dice: random.Rng) -> Case {
+  case_of(name, chosen, widths_for(chosen, 728, edit dice), 2)
+}
+
 fn main() {
   // The seed is fixed, so that a failure repeats.
   var dice = random.new(1), cases = List<Case>()
-  for chosen in designs + Typeface.all.map(set_solid) {
-    tried = case_of(chosen, widths_for(chosen, 8, edit dice), 100)
-    cases.push(Case { ..tried, previewed: [200, 320, 361, 768, 1440, 3840] })
+  for chosen in Chosen.all {
+    cases.push(thorough_case(chosen.name, chosen.design(), edit dice))
   }
 
-  var others = Preset.all.map(preset => preset.design())
-  for _ in 0..300 { others.push(generated_designs.next(edit dice)) }
-  for _ in 0..60 { others.push(generated_designs.next_limited(edit dice)) }
-  for chosen in others {
-    cases.push(case_of(chosen, widths_for(chosen, 728, edit dice), 2))
+  for face in Typeface.all {
+    cases.push(thorough_case("solid_{face.name}", set_solid(face), edit dice))
+  }
+
+  var generated = List<Design>()
+  for _ in 0..300 { generated.push(generated_designs.next(edit dice)) }
+  for _ in 0..60 { generated.push(generated_designs.next_limited(edit dice)) }
+  for preset in Preset.all {
+    cases.push(brief_case(preset.name, preset.design(), edit dice))
+  }
+
+  for i, chosen in generated {
+    cases.push(Case { ..brief_case("generated_{i}", chosen, edit dice), is_generated: true })
   }
 
   Console.print(json.encode(cases))

@@ -1,6 +1,6 @@
 // Generates articles with every kind of block, nested in each other and with any inline markup, and
 // holds what the browser draws to the table's lengths and the preview's indents.
-import { cases } from "../cases.js";
+import { cases } from "../helpers/designs.js";
 import { oneOf, roll, several } from "../helpers/dice.js";
 import { inlineTags, inside } from "../helpers/markup.js";
 import { blurIn, box, draw, expectLength, expectMultiple, gap, textWidth } from "../helpers/measuring.js";
@@ -98,11 +98,11 @@ function checkArticle(where, article, { unit, minimum }, { column, styles }) {
 }
 
 export function run() {
-  cases.forEach((design, number) => {
+  cases.forEach(design => {
     for (let round = 0; round < design.articles; round++) {
       const sample = oneOf(design.samples);
       const article = draw(design.rules, sample.width, several(12, () => block(design.unit ?? 4, 2)));
-      checkArticle(`In design ${number} at ${sample.width} px,`, article, design, sample);
+      checkArticle(`In design ${design.name} at ${sample.width} px,`, article, design, sample);
     }
   });
 }

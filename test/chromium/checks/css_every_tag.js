@@ -1,5 +1,5 @@
 // Holds each tag of HTML and MathML that can show text to the minimum, even within itself.
-import { cases } from "../cases.js";
+import { handWritten } from "../helpers/designs.js";
 import { inside } from "../helpers/markup.js";
 import { draw } from "../helpers/measuring.js";
 import { check } from "../helpers/verdict.js";
@@ -23,11 +23,11 @@ export function run() {
     "<table><caption>a<tr><th>b<td>c</table>",
   ].join(" ");
 
-  cases.slice(0, 23).forEach(({ rules, minimum }, number) => {
+  handWritten.forEach(({ name: design, rules, minimum }) => {
     for (const element of draw(rules, 200, all + inside("figcaption", all)).querySelectorAll("*")) {
       const size = parseFloat(getComputedStyle(element).fontSize);
       const name = `${element.parentElement.localName} > ${element.localName}`;
-      check(size >= minimum, `In design ${number}, ${name} is ${size}, under the minimum`);
+      check(size >= minimum, `In design ${design}, ${name} is ${size}, under the minimum`);
     }
   });
 }

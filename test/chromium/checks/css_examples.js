@@ -1,11 +1,11 @@
 // Small articles whose lengths were worked out by hand.
-import { cases } from "../cases.js";
+import { named } from "../helpers/designs.js";
 import { inside } from "../helpers/markup.js";
 import { box, draw, expectLength, expectMultiple, gap, textBox } from "../helpers/measuring.js";
 import { check } from "../helpers/verdict.js";
 
 export function run() {
-  const [usual, gridless, largeBody, limited] = cases.map(({ rules }) => rules);
+  const [usual, gridless, largeBody, limited] = ["default", "gridless", "large_body", "limited"].map(name => named(name).rules);
 
   for (const [rules, line, space] of [[usual, 24, 16], [gridless, 25.5, 8.5]]) {
     for (const list of ["ul", "ol"]) {

@@ -1,5 +1,5 @@
 // Holds the lengths that the browser works out from the exported rules to those that the page shows.
-import { cases } from "../cases.js";
+import { cases } from "../helpers/designs.js";
 import { draw, expectMultiple, resize } from "../helpers/measuring.js";
 import { check } from "../helpers/verdict.js";
 
@@ -31,11 +31,11 @@ function checkRules(where, found, { unit, minimum }) {
 
 export function run() {
   const html = tags.map(tag => (tag === "caption" ? "<table><caption></table>" : `<${tag}></${tag}>`)).join("");
-  cases.forEach((design, number) => {
+  cases.forEach(design => {
     const article = draw(design.rules, 200, html);
     for (const { width, column, styles } of design.samples) {
       resize(width);
-      const where = `In design ${number} at ${width} px,`;
+      const where = `In design ${design.name} at ${width} px,`;
       compare(`${where} the column`, article.querySelector("p").clientWidth, column);
       const found = [...article.querySelectorAll(tags.join())].map(lengthsOf);
       tags.forEach((tag, role) => {

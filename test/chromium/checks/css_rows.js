@@ -1,5 +1,5 @@
 // A row, a grid or a style makes blocks of inline tags. Each of those is then a line of its own.
-import { cases } from "../cases.js";
+import { handWritten } from "../helpers/designs.js";
 import { oneOf } from "../helpers/dice.js";
 import { inlineTags, inside } from "../helpers/markup.js";
 import { box, draw, expectMultiple, textBox } from "../helpers/measuring.js";
@@ -17,12 +17,12 @@ const rowShapes = [
 ];
 
 export function run() {
-  cases.slice(0, 23).forEach(({ rules, unit }, number) => {
+  handWritten.forEach(({ name: design, rules, unit }) => {
     const rows = rowShapes.flatMap(shape => inlineTags.map(tag => shape(tag, oneOf(["Ag", inside(oneOf(inlineTags), "Ag")]))));
     for (const width of [320, 768, 1440]) {
       const article = draw(`${rules} .row { display: flex } * { white-space: nowrap }`, width, rows.map(row => inside("section", row)).join(""));
       [...article.children].forEach((section, i) => {
-        const name = `In design ${number} at ${width} px, ${rows[i]}`;
+        const name = `In design ${design} at ${width} px, ${rows[i]}`;
         const { top, bottom, height } = box(section);
         const size = parseFloat(getComputedStyle([...section.querySelectorAll("*")].at(-1)).fontSize);
         if (unit) expectMultiple(name, height, unit);

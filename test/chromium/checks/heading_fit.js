@@ -1,5 +1,5 @@
 // Holds the ruler's marks and the preview's tints to the headings that the preview really draws.
-import { cases } from "../cases.js";
+import { cases } from "../helpers/designs.js";
 import { app, inApp, openApp, save, showPreview, until } from "../helpers/driving.js";
 import { box } from "../helpers/measuring.js";
 import { check } from "../helpers/verdict.js";

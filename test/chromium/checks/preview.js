@@ -1,6 +1,6 @@
 // Sets one article in the built page's preview and by the exported rules, and compares where each
 // line of text is drawn. It knows no lengths of its own, so it notices a change to either side.
-import { cases } from "../cases.js";
+import { cases } from "../helpers/designs.js";
 import { inApp, openApp, save, showPreview } from "../helpers/driving.js";
 import { blurIn, box, draw, expectLength } from "../helpers/measuring.js";
 import { check } from "../helpers/verdict.js";
@@ -68,11 +68,11 @@ function compareWithPreview(where, rules, width) {
 export async function run() {
   await openApp();
   save("article", blocks.map(([markdown]) => markdown).join("\n\n"));
-  for (const [number, { design, rules, previewed }] of cases.entries()) {
+  for (const { name, design, rules, previewed } of cases) {
     if (previewed.length > 0) save("design", design);
     for (const width of previewed) {
       await showPreview(width);
-      compareWithPreview(`In design ${number} at ${width} px,`, rules, width);
+      compareWithPreview(`In design ${name} at ${width} px,`, rules, width);
     }
   }
 }
