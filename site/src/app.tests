@@ -1,8 +1,28 @@
 import test_tabs { css, open_blank_tab, open_tab }
 import ./rules/examples { largest, smallest }
-import ./views/driving { EvenFonts, open_with, table_rows }
+import ./views/driving { EvenFonts, open_fresh, open_with, paste_anywhere, table_rows }
 
 with test_tabs, Fonts = EvenFonts {}
+
+test "the example in README.md runs as it's shown" {
+  tab = open_fresh()
+  paragraph = "Walk out an hour before low water, and come back when the gulls do."
+  paste_anywhere(tab, "# Low Tide\n\n## When to go\n\n{paragraph}\n")
+  expect tab.name_of(css(".collapse .mark")) == "Headings collapse at 320–574 px"
+  tab.click("See it at 320 px")
+  expect tab.texts(css(".tag")) == ["H1 27.38", "H2 24.89", "Body 17"]
+  tab.click("Set the narrow ratio to 1.15")
+  expect tab.count(css(".collapse .mark")) == 0
+  expect tab.texts(css(".tag")) == ["H1 34.19", "H2 29.73", "Body 17"]
+  expect table_rows(tab)[0] == "H1 | 5 | 34.19 → 67.14 | 40 → 76 | 44 → 84 | 16 → 32"
+  tab.click("CSS")
+  tab.click("Download CSS")
+  expect tab.downloads()[0].text().contains("""
+    .article h1 \{
+      /* H1 is step 5, from 34.19px to 67.14px. */
+      --size: calc(2.136875rem + 2.059375 * var(--fluid));
+    """)
+}
 
 test "on a phone, every tab fits, and a finding leads back to the preview" {
   tab = open_blank_tab()
