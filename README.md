@@ -87,7 +87,7 @@ In the CSS tab, press Download CSS. Add type-scale.css to your site, and give `c
 - A setting takes just the numbers that are within its limits and its precision, and that keep the narrow screen narrower than the wide one. It changes nothing else in the design. Reading the number from what you typed is only tested.
 - Emptying Largest H1 takes the limit off, and nothing else that's typed does.
 - Moving a heading to another step takes along just those that it would have passed.
-- The new list of earlier articles has every article with any words that was on it or was showing, apart from the one that shows next. Noticing that an article is being replaced, and saving that list, are only tested.
+- When your article is set aside, it and every earlier one are still in the list of earlier articles, unless one is blank or is the one that shows next. Noticing that it has to be set aside, and saving that list, are only tested.
 
 ## What is only tested
 
