@@ -27,19 +27,26 @@ pub fn restored(text: Str, page: Str) -> Text {
 }
 
 fn restored_line(given: Str, edit page: Unmatched) -> Text {
-  var line = "", words = 0, rest = given
-  while not rest.is_empty() {
-    (gap, from_word) = unicode.split_prefix_where(rest, is_space)
-    (word, after_word) = unicode.split_prefix_where(from_word, c => not is_space(c))
-    page_gap = page.match_word(word)
-    was_lost = page_gap.contains(space) and page_gap.replace(space, " ") == gap
-    line.add(if was_lost and not is_only_a_lead(line, words) { page_gap } else { gap })
-    line.add(word)
-    words += 1
-    rest = after_word
+  var line = "", gap = "", words = 0
+  for c in given.chars {
+    if is_space(c) {
+      gap.push_char(c)
+      continue
+    }
+
+    page_gap = page.go_past(c)
+    begins_a_word = words == 0 or not gap.is_empty()
+    if begins_a_word {
+      was_lost = page_gap.contains(space) and page_gap.replace(space, " ") == gap
+      line.add(if was_lost and not is_only_a_lead(line, words) { page_gap } else { gap })
+      gap.clear()
+      words += 1
+    }
+
+    line.push_char(c)
   }
 
-  line
+  line + gap
 }
 
 // Whether the next gap is an indent, or follows a typed mark. Those stay ordinary, or the line
@@ -56,14 +63,12 @@ fn Unmatched.new(page: Str) -> Unmatched {
   Unmatched { gap, rest }
 }
 
-// Goes past this word, and returns the gap that the page has before it. The plain text may have
-// more than the page, such as a picture's name, so a character that isn't next is skipped.
-fn Unmatched.match_word(edit self, word: Str) -> Str {
-  gap = if @rest.starts_with(word.first_chars(1)) and not word.is_empty() { @gap } else { "" }
-  for c in word.chars {
-    var after = @rest
-    if after.next_char() == c { self = Unmatched(after) }
-  }
-
+// Returns the gap that the page has before this character. The plain text may have more than the
+// page, such as a picture's name, so one that isn't the page's next has no gap, and moves nothing.
+fn Unmatched.go_past(edit self, c: Char) -> Str {
+  var after = @rest
+  if after.next_char() != c { return "" }
+  gap = @gap
+  (@gap, @rest) = unicode.split_prefix_where(after, is_space)
   gap
 }
